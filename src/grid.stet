@@ -1,0 +1,34 @@
+// The geometry of a deck's cells, which are numbered row by row from 0.
+
+pub type CellSize = Int where 10 <= it <= 10_000, "a cell's side must be 10 to 10,000 mm"
+pub type Extent = Int where 1 <= it < 1 << 31, "a grid needs from 1 to 2^31 - 1 rows and columns"
+
+// A grid of square cells. A cell's number is `row * columns + column`.
+pub data Grid { columns: Extent, rows: Extent, cell_mm: CellSize }
+
+// A rectangle of cells, which includes its last column and row.
+pub data Zone { first_column: Size, first_row: Size, last_column: Size, last_row: Size }
+  where first_column <= last_column and first_row <= last_row, "a zone can't end before it starts"
+
+pub fn Grid.cell_count(self) -> Int { @columns * @rows }
+
+pub fn Grid.cell_at(self, column: Size, row: Size) -> Size { row * @columns + column }
+
+pub fn Grid.column_of(self, cell: Size) -> Size { cell % @columns }
+
+pub fn Grid.row_of(self, cell: Size) -> Size { cell / @columns }
+
+pub fn Grid.cell_area_mm2(self) -> Int { @cell_mm * @cell_mm }
+
+// Returns the part of the grid that's at most `reach` columns and `reach` rows from a cell.
+pub fn Grid.around(self, cell: Size, reach: Size) -> Zone {
+  require cell < @cell_count()
+
+  (column, row) = (@column_of(cell), @row_of(cell))
+  Zone {
+    first_column: max(column - reach, 0),
+    first_row: max(row - reach, 0),
+    last_column: min(column + reach, @columns - 1),
+    last_row: min(row + reach, @rows - 1),
+  }
+}

@@ -1,0 +1,14 @@
+// Small decks for the other tests.
+
+import ./grid { Grid }
+import ./survey { Cell, Survey }
+
+// A floor of 1 m cells with these heights, and no drains or spaces.
+pub fn bare_floor(columns: Int, heights_mm: [Int]) -> Survey {
+  Survey {
+    grid: Grid { columns, rows: heights_mm.size / columns, cell_mm: 1000 },
+    thickness_mm: 120,
+    cells: heights_mm.map(height => Cell { height_mm: F64(height), cover_mm: 40 }),
+    spaces: [],
+  }
+}

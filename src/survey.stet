@@ -1,0 +1,76 @@
+// What the operator knows about one floor of a garage.
+
+import ./grid { Grid }
+
+pub type Height = F64 where -1e7 <= it <= 1e7, "a height must be within 10 km of the datum"
+pub type Depth = Int where 1 <= it <= 2000, "a cover or a thickness must be 1 to 2,000 mm"
+pub type CrackWidth = Int where 0 <= it, "a crack's width can't be negative"
+pub type CarsPerDay = F64 where 0.0 <= it <= 1440.0, "a space takes 0 to 1,440 cars a day"
+
+// A `drain` is floor that water leaves by. A `wall` is any cell that has no floor and keeps water
+// out, such as a column or a curbed stairwell.
+pub type CellKind = floor | drain | wall
+
+pub data Cell {
+  kind: CellKind = :floor,
+  // The height of the surface above any datum. Slopes are the differences between cells.
+  height_mm: Height,
+  // The depth of the reinforcing steel.
+  cover_mm: Depth,
+  // The width of the cell's widest crack, or 0.
+  crack_um: CrackWidth = 0,
+  // The parking space that the cell is part of, as an index into the survey's spaces.
+  space: Size? = none,
+}
+
+// A parking space, with the number of cars that arrive in it on an average winter day.
+pub data Space { cars_per_day: CarsPerDay }
+
+pub data Survey { grid: Grid, thickness_mm: Depth, cells: List<Cell>, spaces: List<Space> }
+
+// Why a survey was refused. A number is the index of the cell or space that's at fault.
+pub type BadSurvey =
+  | wrong_cell_count
+  | steel_below_slab(Size)
+  | unknown_space(Size)
+  | space_in_wall(Size)
+  | space_without_cells(Size)
+
+BadSurvey is Shown {
+  fn text(self) -> Text {
+    match self {
+      :wrong_cell_count => "the number of cells isn't the grid's columns times its rows"
+      :steel_below_slab(cell) => "the steel of cell {cell} isn't inside the slab"
+      :unknown_space(cell) => "cell {cell} is part of a space that the survey doesn't list"
+      :space_in_wall(cell) => "cell {cell} is both a wall and part of a space"
+      :space_without_cells(space) => "space {space} has no cells"
+    }
+  }
+}
+
+// Fails unless the survey's parts agree with each other.
+pub fn Survey.validate(self) {
+  if @cells.size != @grid.cell_count() { fail BadSurvey.wrong_cell_count }
+
+  for index, cell in @cells {
+    if cell.kind != :wall and cell.cover_mm >= @thickness_mm {
+      fail BadSurvey.steel_below_slab(index)
+    }
+
+    space = cell.space else continue
+    if space >= @spaces.size { fail BadSurvey.unknown_space(index) }
+    if cell.kind == :wall { fail BadSurvey.space_in_wall(index) }
+  }
+
+  // Its cars' slush would have nowhere to land.
+  if @cells_per_space().find(0) is some(space) { fail BadSurvey.space_without_cells(space) }
+}
+
+pub fn Survey.cells_per_space(self) -> List<Int> {
+  var counts = List.filled(@spaces.size, 0)
+  for cell in @cells {
+    if cell.space is some(space) { counts[space] += 1 }
+  }
+
+  counts
+}
