@@ -1,0 +1,126 @@
+// Runs one winter day's slush from the parked cars toward the deck's low spots.
+
+import ./conditions { Winter }
+import ./slopes
+import ./survey { Survey }
+
+// Where a winter day's meltwater ends up, in microlitres.
+pub data Meltwater {
+  dripped_ul: Int,
+  // What dries on each cell, and leaves its salt there.
+  dried_ul: List<Int>,
+  drained_ul: Int = 0,
+  // What can neither dry nor reach a drain.
+  standing_ul: Int = 0,
+}
+
+// Water that has wetted a cell, and has yet to leave it.
+type Trickle { cell: Size, height_mm: F64, ul: Int }
+
+pub fn run(survey: Survey, winter: Winter) -> Meltwater {
+  // **Water.**
+  claim result.dripped_ul == drips(survey, winter).sum()
+  claim result.dried_ul.sum() + result.drained_ul + result.standing_ul == result.dripped_ul
+
+  dripped = drips(survey, winter)
+  var dried = List.filled(survey.cells.size, 0), drained = 0, standing = 0
+  var moving = Heap<Trickle>()
+  for cell, ul in dripped {
+    invariant dried.sum() + volume(moving) == dripped[..cell].sum()
+
+    wet(survey, winter, cell, ul, edit dried, edit moving)
+  }
+
+  loop {
+    invariant dried.sum() + volume(moving) + drained + standing == dripped.sum()
+
+    trickle = take_highest(edit moving) else break
+    if survey.cells[trickle.cell].kind == :drain {
+      drained += trickle.ul
+    } else if slopes.downhill(survey, trickle.cell) is some(next) {
+      wet(survey, winter, next, trickle.ul, edit dried, edit moving)
+    } else {
+      standing += trickle.ul
+    }
+  }
+
+  Meltwater {
+    dripped_ul: dripped.sum(),
+    dried_ul: dried,
+    drained_ul: drained,
+    standing_ul: standing,
+  }
+}
+
+spec fn volume(moving: Heap<Trickle>) -> Int { moving.items().sum(trickle => trickle.ul) }
+
+// Returns the most that can dry on one cell in a day.
+pub fn drying_limit_ul(survey: Survey, winter: Winter) -> Int {
+  (survey.grid.cell_area_mm2() * winter.drying_um_per_day).ceil_div(1000)
+}
+
+// Shares each space's slush evenly among its cells.
+fn drips(survey: Survey, winter: Winter) -> List<Int> {
+  var cells_left = survey.cells_per_space()
+  var slush_left = survey.spaces.map(space => {
+    ul = space.cars_per_day * F64(winter.slush_ml_per_car * 1000)
+    ul.round().to_int() else panic("both factors have a range")
+  })
+
+  var dripped = List.filled(survey.cells.size, 0)
+  for index, cell in survey.cells {
+    space = cell.space else continue
+    dripped[index] = slush_left[space] / cells_left[space]
+    slush_left[space] -= dripped[index]
+    cells_left[space] -= 1
+  }
+
+  dripped
+}
+
+// Brings water to a cell, where some dries. The rest keeps moving.
+fn wet(
+  survey: Survey,
+  winter: Winter,
+  cell: Size,
+  ul: Int,
+  edit dried: [Int],
+  edit moving: Heap<Trickle>,
+) {
+  claim dried.sum() + volume(moving) == old (dried.sum() + volume(moving)) + ul
+
+  is_sloping = survey.cells[cell].kind == :drain or slopes.downhill(survey, cell) is not none
+  side = survey.grid.cell_mm
+  lingering = if is_sloping { Int(i128(ul) * side / (side + winter.run_mm)) } else { ul }
+  drying = min(lingering, drying_limit_ul(survey, winter) - dried[cell])
+  dried[cell] += drying
+  if drying != ul {
+    moving.push(
+      Trickle { cell, height_mm: survey.cells[cell].height_mm, ul: ul - drying },
+      is_higher,
+    )
+  }
+}
+
+// Removes the highest trickle, joined with the others on its cell. Working from the top down lets
+// a stream gather all of its water before it moves, so few cells are crossed twice.
+fn take_highest(edit moving: Heap<Trickle>) -> Trickle? {
+  claim match result {
+    some(trickle) => volume(moving) + trickle.ul == old volume(moving)
+    none => old volume(moving) == 0
+  }
+
+  var joined = try moving.pop(is_higher)
+  while moving.peek() is some(next) and next.cell == joined.cell {
+    invariant volume(moving) + joined.ul == old volume(moving)
+
+    joined.ul += next.ul
+    moving.pop(is_higher)
+  }
+
+  joined
+}
+
+fn is_higher(a: Trickle, b: Trickle) -> Bool {
+  if a.height_mm == b.height_mm { a.cell < b.cell } else { a.height_mm > b.height_mm }
+}
