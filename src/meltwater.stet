@@ -1,6 +1,7 @@
 // Runs one winter day's slush from the parked cars toward the deck's low spots.
 
 import ./conditions { Winter }
+import ./ponds { Ponds }
 import ./slopes
 import ./survey { Survey }
 
@@ -31,16 +32,25 @@ pub fn run(survey: Survey, winter: Winter) -> Meltwater {
     wet(survey, winter, cell, ul, edit dried, edit moving)
   }
 
+  var ponds = Ponds.new(survey)
   loop {
     invariant dried.sum() + volume(moving) + drained + standing == dripped.sum()
 
     trickle = take_highest(edit moving) else break
     if survey.cells[trickle.cell].kind == :drain {
       drained += trickle.ul
-    } else if slopes.downhill(survey, trickle.cell) is some(next) {
-      wet(survey, winter, next, trickle.ul, edit dried, edit moving)
-    } else {
-      standing += trickle.ul
+      continue
+    }
+
+    match ponds.outlet(survey, trickle.cell) {
+      :runs_to(next) => wet(survey, winter, next, trickle.ul, edit dried, edit moving)
+      :floods(next) => {
+        wet(survey, winter, next, trickle.ul, edit dried, edit moving, is_pond: true)
+        if dried[next] == drying_limit_ul(survey, winter) {
+          ponds.cover(survey, trickle.cell, next)
+        }
+      }
+      :nowhere => standing += trickle.ul
     }
   }
 
@@ -86,12 +96,18 @@ fn wet(
   ul: Int,
   edit dried: [Int],
   edit moving: Heap<Trickle>,
+  is_pond: Bool = false,
 ) {
   claim dried.sum() + volume(moving) == old (dried.sum() + volume(moving)) + ul
 
   is_sloping = survey.cells[cell].kind == :drain or slopes.downhill(survey, cell) is not none
   side = survey.grid.cell_mm
-  lingering = if is_sloping { Int(i128(ul) * side / (side + winter.run_mm)) } else { ul }
+  lingering = if is_sloping and not is_pond {
+    Int(i128(ul) * side / (side + winter.run_mm))
+  } else {
+    ul
+  }
+
   drying = min(lingering, drying_limit_ul(survey, winter) - dried[cell])
   dried[cell] += drying
   if drying != ul {

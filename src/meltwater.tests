@@ -1,4 +1,4 @@
-import ./samples { bare_floor, park }
+import ./samples { bare_floor, park, rough_floor }
 
 // A car drips a litre, a cell can dry a litre, and a sloping cell holds back half of what passes.
 const winter = Winter { slush_ml_per_car: 1000, run_mm: 1000, drying_um_per_day: 1000 }
@@ -33,4 +33,71 @@ test "a heavy stream dries no faster than a pond" {
   survey.cells[1].kind = :drain
   water = run(survey, winter)
   expect dried_ml(water) == [1000, 1000] and water.drained_ul == 48_000_000
+}
+
+// Two dips, with a low rim between them and a higher one before the drain.
+fn two_dips(cars: F64) -> Meltwater {
+  var survey = bare_floor(8, [50, 0, 10, 20, 15, 5, 30, 25])
+  park(edit survey, [1], cars)
+  survey.cells[7].kind = :drain
+  run(survey, winter)
+}
+
+test "a pond grows until it dries as fast as it's fed" {
+  expect dried_ml(two_dips(1.5)) == [0, 1000, 500, 0, 0, 0, 0, 0]
+}
+
+test "a full pond spills over its lowest rim" {
+  expect dried_ml(two_dips(4.0)) == [0, 1000, 1000, 1000, 500, 500, 0, 0]
+}
+
+test "two full ponds join, and rise together until they reach a drain" {
+  expect dried_ml(two_dips(5.5)) == [0, 1000, 1000, 1000, 1000, 1000, 500, 0]
+  water = two_dips(10.0)
+  expect dried_ml(water) == [0, 1000, 1000, 1000, 1000, 1000, 1000, 1000]
+  expect (water.drained_ul, water.standing_ul) == (3_000_000, 0)
+}
+
+test "a puddle on a level floor spreads to every side" {
+  var survey = bare_floor(5, List.filled(25, 0))
+  park(edit survey, [12], 9.0)
+  for cell, ml in dried_ml(run(survey, winter)) {
+    expect ml == if [6, 7, 8, 11, 12, 13, 16, 17, 18].has(cell) { 1000 } else { 0 }
+  }
+}
+
+test "water that's walled off from the drain stands" {
+  var survey = bare_floor(4, [20, 10, 0, 0])
+  park(edit survey, [1], 5.0)
+  survey.cells[2].kind = :wall
+  survey.cells[3].kind = :drain
+  water = run(survey, winter)
+  expect dried_ml(water) == [1000, 1000, 0, 0]
+  expect (water.drained_ul, water.standing_ul) == (0, 3_000_000)
+}
+
+test "on a rough floor, water climbs only out of a cell that's soaked" (seed: u32) {
+  survey = rough_floor(seed)
+  water = run(survey, winter)
+  for cell, ul in water.dried_ul {
+    expect 0 <= ul <= if survey.cells[cell].kind == :wall { 0 } else { 1_000_000 }
+    if ul == 0 or survey.cells[cell].space is not none { continue }
+
+    var is_fed = false
+    slopes.each_neighbor(survey, cell, other => {
+      is_above = survey.cells[other].height_mm > survey.cells[cell].height_mm
+      needed = if is_above { 1 } else { 1_000_000 }
+      if survey.cells[other].kind == :floor and water.dried_ul[other] >= needed { is_fed = true }
+    })
+
+    expect is_fed
+  }
+}
+
+test "no water stands on an open floor with a drain, however high that is" (seed: u32) {
+  var survey = rough_floor(seed)
+  for edit cell in survey.cells { cell.kind = :floor }
+  for edit space in survey.spaces { space.cars_per_day = 1000.0 }
+  survey.cells[0].kind = :drain
+  expect run(survey, winter).standing_ul == 0
 }

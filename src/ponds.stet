@@ -1,0 +1,92 @@
+// Ponds, which grow from low spots a cell at a time. A pond always sends more water to the lowest
+// cell on its shore. If that's below the pond's level, the water has crossed a rim and runs away.
+// Otherwise the pond rises to cover it, and joins any other pond that's there.
+
+import graph { UnionFind }
+import ./slopes
+import ./survey { Survey }
+
+pub type Ponds {
+  is_flooded: List<Bool>,
+  joined: UnionFind = UnionFind.new(),
+  by_root: Map<Size, Pond> = Map(),
+  flooded_count: Int = 0,
+}
+
+// The shore may still list cells that the pond has since covered.
+type Pond { level_mm: F64, shore: Heap<Shore> }
+
+// On a level floor, the cell that was reached first floods first, so that a puddle spreads evenly.
+type Shore { cell: Size, height_mm: F64, reached: Int }
+
+// Where more water goes from a cell.
+pub type Outlet = runs_to(Size) | floods(Size) | nowhere
+
+pub fn Ponds.new(survey: Survey) -> Ponds {
+  Ponds { is_flooded: List.filled(survey.cells.size, false) }
+}
+
+// Returns where water that a cell can't dry goes next. At a low spot, this starts a pond.
+pub fn Ponds.outlet(edit self, survey: Survey, cell: Size) -> Outlet {
+  if not @is_flooded[cell] {
+    if slopes.downhill(survey, cell) is some(next) { return :runs_to(next) }
+    @start(survey, cell)
+  }
+
+  next = @lowest_shore(cell) else return :nowhere
+  spills = @level_mm(survey, next) < @level_mm(survey, cell)
+  if spills or survey.cells[next].kind == :drain { :runs_to(next) } else { :floods(next) }
+}
+
+// Spreads the pond at `cell` over `shore`, which `outlet` said that it floods.
+pub fn Ponds.cover(edit self, survey: Survey, cell: Size, shore: Size) {
+  if not @is_flooded[shore] { @start(survey, shore) }
+
+  var larger = @remove(cell), smaller = @remove(shore)
+  if larger.shore.size < smaller.shore.size { swap(edit larger, edit smaller) }
+  larger.level_mm = max(larger.level_mm, smaller.level_mm)
+  for edge in smaller.shore.unordered() { larger.shore.push(edge, is_lower) }
+
+  _ = @joined.union(cell, shore)
+  root = @joined.find(cell)
+  @by_root[root] = larger
+}
+
+fn Ponds.start(edit self, survey: Survey, cell: Size) {
+  var shore = Heap<Shore>()
+  slopes.each_neighbor(survey, cell, other => {
+    height_mm = survey.cells[other].height_mm
+    shore.push(Shore { cell: other, height_mm, reached: @flooded_count }, is_lower)
+  })
+
+  @is_flooded[cell] = true
+  @flooded_count += 1
+  @by_root[cell] = Pond { level_mm: survey.cells[cell].height_mm, shore }
+}
+
+fn Ponds.remove(edit self, cell: Size) -> Pond {
+  root = @joined.find(cell)
+  @by_root.swap_remove(root) else panic("a flooded cell has a pond")
+}
+
+// Returns the height of the water on a cell, or of its floor if it isn't flooded.
+fn Ponds.level_mm(edit self, survey: Survey, cell: Size) -> F64 {
+  root = @joined.find(cell)
+  @by_root.get(root)?.level_mm else survey.cells[cell].height_mm
+}
+
+// Returns none if the pond covers all the floor that it can reach.
+fn Ponds.lowest_shore(edit self, cell: Size) -> Size? {
+  root = @joined.find(cell)
+  edit pond = @by_root.get(root) else panic("a flooded cell has a pond")
+  loop {
+    lowest = (try pond.shore.peek()).cell
+    if @joined.find(lowest) != root { return lowest }
+    pond.shore.pop(is_lower)
+  }
+}
+
+fn is_lower(a: Shore, b: Shore) -> Bool {
+  if a.height_mm != b.height_mm { return a.height_mm < b.height_mm }
+  (a.reached, a.cell) < (b.reached, b.cell)
+}
