@@ -1,10 +1,15 @@
 // What a forecast assumes about the weather and the materials. "Salt" always means its chloride.
 
+import ./salt { Percent }
+
 pub type WinterMonths = Int where 0 <= it <= 12, "a winter lasts 0 to 12 months"
 pub type Slush = Int where 0 <= it <= 100_000, "a car drips 0 to 100,000 ml"
 pub type Salinity = Int where 0 <= it <= 400_000, "slush holds 0 to 400,000 mg of salt a litre"
 pub type Distance = Int where 0 <= it <= 10_000_000, "a distance must be 0 to 10,000,000 mm"
 pub type Drying = Int where 1 <= it <= 50_000, "a pond dries by 1 to 50,000 um a day"
+pub type Diffusion = Int where 0 <= it <= 5000, "diffusion must be 0 to 5,000 mm2 a year"
+pub type Ppm = Int where 0 <= it <= 1_000_000, "salt must be 0 to 1,000,000 ppm"
+pub type RustDepth = Int where 1 <= it <= 10_000, "rust must be 1 to 10,000 um"
 
 pub data Winter {
   // How many months cars bring in salt, counted from the start of each year.
@@ -17,4 +22,26 @@ pub data Winter {
   drying_um_per_day: Drying = 1000,
 }
 
-pub data Conditions { winter: Winter = Winter {} }
+pub data Concrete {
+  // How fast salt spreads where there's no crack. 31.5 is 1e-12 m2 a second.
+  diffusion_mm2_per_year: Diffusion = 30,
+  // What a crack of 1 mm or more adds to that. A narrower one adds in proportion.
+  crack_diffusion_mm2_per_year: Diffusion = 200,
+  // How much of the loose salt on the surface tires and wind carry off in a month.
+  tracked_off_percent: Percent = 15,
+}
+
+pub data Steel {
+  // Rust begins when salt at the steel passes this, in parts per million of the concrete's mass.
+  threshold_ppm: Ppm = 500,
+  // How fast rust eats into steel under floor that's always wet.
+  rust_um_per_year: RustDepth = 25,
+  // The depth of rust that breaks the surface away, for each millimetre of cover.
+  breaking_rust_um_per_mm: RustDepth = 2,
+}
+
+pub data Conditions {
+  winter: Winter = Winter {},
+  concrete: Concrete = Concrete {},
+  steel: Steel = Steel {},
+}

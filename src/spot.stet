@@ -1,0 +1,116 @@
+// One cell of the slab as it ages: its salt, its steel's rust and the work that's done on it.
+
+import ./conditions { Concrete, Steel }
+import ./salt { Percent, Ppb, Salt }
+import ./survey { Cell, CrackWidth, Depth }
+
+// A cell is `damaged` once rust has broken its surface away.
+pub type Condition = sound | rusting | damaged
+
+pub type Years = Int where 1 <= it <= 1000, "a year or a number of years must be 1 to 1,000"
+
+// When it's new, a sealer blocks this share of the salt that would enter. It wears evenly to
+// nothing over its life.
+pub data Sealer { blocks_percent: Percent, life_years: Years }
+
+type Coat { sealer: Sealer, months_left: Size }
+
+// A crack that's this wide is fully open to salt.
+const open_crack_um = 1000
+
+// Steel under dry floor rusts at this share of the rate under a pond, on the damp in the air.
+const dry_rust_percent = 25
+
+pub type Spot {
+  pub readonly salt: Salt,
+  pub readonly cover_mm: Depth,
+  pub readonly steel: Steel,
+  // The most salt that has been at the steel since the concrete was poured or patched.
+  pub readonly peak_ppb: Ppb = 0,
+  pub readonly rust_nm: Size = 0,
+  concrete: Concrete,
+  crack_um: CrackWidth,
+  coat: Coat? = none,
+}
+  // **Threshold.** There's rust exactly if salt has passed it, and only salt moves the peak up.
+  claim (@rust_nm > 0) == (@peak_ppb > 1000 * @steel.threshold_ppm)
+  claim every method {
+    @peak_ppb <= old @peak_ppb or @peak_ppb == @salt.at_depth(@cover_mm)
+  }
+  claim every method { @steel == old @steel and @cover_mm == old @cover_mm }
+  // **Sealing.** Only a patch takes salt out of the concrete, or undoes rust.
+  claim every method except [patch] { @salt.layers.sum() >= old @salt.layers.sum() }
+  claim every method except [patch] { @rust_nm >= old @rust_nm }
+
+pub fn Spot.new(cell: Cell, thickness_mm: Depth, concrete: Concrete, steel: Steel) -> Spot {
+  salt = Salt.new(thickness_mm)
+  Spot { salt, cover_mm: cell.cover_mm, steel, concrete, crack_um: cell.crack_um }
+}
+
+pub fn Spot.condition(self) -> Condition {
+  claim (result == :sound) == (@rust_nm == 0)
+
+  if @rust_nm == 0 { return :sound }
+  if @rust_nm < 1000 * @steel.breaking_rust_um_per_mm * @cover_mm { :rusting } else { :damaged }
+}
+
+// Ages the spot by a month in which cars leave `new_salt` on it. `wetness` is 100 in a pond.
+pub fn Spot.pass_month(edit self, new_salt: Size, wetness: Percent) {
+  // **Threshold.** Sound steel begins to rust exactly when the salt at its depth passes it.
+  claim if old @rust_nm == 0 {
+    (@rust_nm > 0) == (@salt.at_depth(@cover_mm) > 1000 * @steel.threshold_ppm)
+  }
+
+  blocked = @blocked_percent()
+  @salt.deposit(new_salt)
+  @salt.soak(@diffusion(), blocked)
+  @salt.sweep(@concrete.tracked_off_percent)
+
+  @peak_ppb = max(@peak_ppb, @salt.at_depth(@cover_mm))
+  if @peak_ppb > 1000 * @steel.threshold_ppm {
+    @rust_nm += monthly_rust_nm(@steel, wetness * (100 - blocked) / 100)
+  }
+
+  if edit @coat is some(coat) and coat.months_left > 0 { coat.months_left -= 1 }
+}
+
+fn monthly_rust_nm(steel: Steel, wetness: Percent) -> Size {
+  percent = dry_rust_percent + (100 - dry_rust_percent) * wetness / 100
+  (1000 * steel.rust_um_per_year * percent).ceil_div(12 * 100)
+}
+
+fn Spot.diffusion(self) -> Size {
+  opening = min(@crack_um, open_crack_um)
+  @concrete.diffusion_mm2_per_year
+    + @concrete.crack_diffusion_mm2_per_year * opening / open_crack_um
+}
+
+// A surface that has broken away holds no sealer.
+fn Spot.blocked_percent(self) -> Percent {
+  coat = @coat else return 0
+  if @condition() == :damaged { return 0 }
+  (coat.sealer.blocks_percent * coat.months_left).ceil_div(12 * coat.sealer.life_years)
+}
+
+pub fn Spot.wash(edit self, removes: Percent) {
+  claim @salt.layers == old @salt.layers and @rust_nm == old @rust_nm
+
+  @salt.sweep(removes)
+}
+
+// Puts on a new coat, in place of any old one.
+pub fn Spot.seal(edit self, sealer: Sealer) {
+  // **Sealing.**
+  claim @salt.layers == old @salt.layers and @rust_nm == old @rust_nm
+
+  @coat = Coat { sealer, months_left: 12 * sealer.life_years }
+}
+
+// Cleans the steel, and replaces the concrete around it with some that's uncracked and unsealed.
+pub fn Spot.patch(edit self, behind_steel_mm: Size) {
+  claim @rust_nm == 0
+
+  @salt.cut_out(@cover_mm + behind_steel_mm)
+  (@peak_ppb, @rust_nm, @crack_um) = (0, 0, 0)
+  @coat = none
+}
