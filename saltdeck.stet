@@ -2,6 +2,9 @@
 
 import ./src/conditions { Conditions }
 import ./src/meltwater { Meltwater }
+import ./src/plan { Plan }
+import ./src/site { Core, Site }
+import ./src/spot { Years }
 import ./src/survey { BadSurvey, Survey }
 
 // One floor of a garage. No call changes it, so several threads may use it at once.
@@ -20,3 +23,35 @@ export fn explain(problem: BadSurvey) -> Text { "{problem}" }
 
 // Returns where each winter day's meltwater goes, which is the same under every plan.
 export fn Deck.meltwater(self) -> Meltwater { @water }
+
+// Follows one cell under a plan, and returns a core for each year's end, to set beside real ones.
+export fn Deck.cores(self, cell: Size, plan: Plan, years: Years) -> List<Core> {
+  require @survey.has_floor(cell), "the deck has no floor at that cell"
+  require plan.fits(@survey.grid), "a treatment's zone reaches off the deck"
+
+  claim result.size == years
+
+  // **Threshold.**
+  claim every core in result {
+    (core.condition != :sound) == (core.peak_steel_ppb > 1000 * @conditions.steel.threshold_ppm)
+  }
+
+  // **Sealing.** However a deck is sealed and washed, the salt inside it never falls.
+  claim plan.has_patches() or every year in 1..years {
+    result[year].layers_ppb.sum() >= result[year - 1].layers_ppb.sum()
+  }
+
+  var site = @site(cell), cores = List<Core>()
+  for _ in 0..years {
+    invariant if cores.last() is some(last) { last.layers_ppb == site.spot.salt.layers }
+
+    site.pass_year(@survey.grid, plan)
+    cores.push(site.core())
+  }
+
+  cores
+}
+
+fn Deck.site(self, cell: Size) -> Site {
+  Site.new(@survey, @conditions, cell, @water.dried_ul[cell])
+}

@@ -32,3 +32,10 @@ pub fn Grid.around(self, cell: Size, reach: Size) -> Zone {
     last_row: min(row + reach, @rows - 1),
   }
 }
+
+pub fn Grid.fits(self, zone: Zone) -> Bool { zone.last_column < @columns and zone.last_row < @rows }
+
+pub fn Grid.is_in(self, cell: Size, zone: Zone) -> Bool {
+  zone.first_column <= @column_of(cell) <= zone.last_column
+    and zone.first_row <= @row_of(cell) <= zone.last_row
+}

@@ -74,3 +74,7 @@ pub fn Survey.cells_per_space(self) -> List<Int> {
 
   counts
 }
+
+pub fn Survey.has_floor(self, cell: Size) -> Bool {
+  cell < @cells.size and @cells[cell].kind != :wall
+}

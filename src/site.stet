@@ -1,0 +1,97 @@
+// Takes one cell through the seasons under a plan. Cells age independently once their share of the
+// meltwater is known.
+
+import ./conditions { Conditions, WinterMonths }
+import ./grid { Grid }
+import ./meltwater
+import ./plan { Plan }
+import ./salt { Percent, Ppb, ug_per_m2_in_ppb }
+import ./spot { Condition, Spot, Years }
+import ./survey { Survey }
+
+const days_per_month = 30
+
+pub type Site {
+  pub readonly cell: Size,
+  pub readonly spot: Spot,
+  // The deck opens in month 1. A patch doesn't reset this.
+  pub readonly first_rust_month: Size? = none,
+  pub readonly was_patched_this_year: Bool = false,
+  months_passed: Size = 0,
+  winter_months: WinterMonths,
+  salt_per_winter_month: Size,
+  wetness: Percent,
+}
+
+// What a core that's drilled from a cell at a year's end would show. Salt is in parts per billion.
+pub data Core {
+  condition: Condition,
+  steel_ppb: Ppb,
+  // The most salt that has been at the steel since the concrete was poured or patched.
+  peak_steel_ppb: Ppb,
+  // The salt in each `layer_mm` of concrete, from the surface down.
+  layers_ppb: List<Ppb>,
+}
+
+// `dried_ul` is the meltwater that dries on the cell in a winter day.
+pub fn Site.new(survey: Survey, conditions: Conditions, cell: Size, dried_ul: Int) -> Site {
+  winter = conditions.winter
+  monthly_ng = i128(dried_ul) * winter.salt_mg_per_l * days_per_month
+  ug_per_m2 = Int(1000 * monthly_ng / survey.grid.cell_area_mm2())
+  Site {
+    cell,
+    spot: Spot.new(survey.cells[cell], survey.thickness_mm, conditions.concrete, conditions.steel),
+    winter_months: winter.months,
+    salt_per_winter_month: ug_per_m2 / ug_per_m2_in_ppb,
+    wetness: 100 * dried_ul / meltwater.drying_limit_ul(survey, winter),
+  }
+}
+
+// A year begins in the autumn, with patching and then sealing. Washing follows the winter.
+pub fn Site.pass_year(edit self, grid: Grid, plan: Plan) {
+  // **Sealing.**
+  claim @was_patched_this_year or @spot.salt.layers.sum() >= old @spot.salt.layers.sum()
+  claim if @was_patched_this_year { plan.has_patches() }
+
+  (cell, year) = (@cell, @months_passed / 12 + 1)
+  @was_patched_this_year = false
+  for treatment in plan.treatments {
+    :patch(patch) = treatment.work else continue
+    if treatment.is_due(grid, cell, year) and patch.applies_to(@spot) {
+      @spot.patch(patch.behind_steel_mm)
+      @was_patched_this_year = true
+    }
+  }
+
+  for treatment in plan.treatments {
+    if treatment.work is :seal(sealer) and treatment.is_due(grid, cell, year) { @spot.seal(sealer) }
+  }
+
+  @pass_months(@winter_months, @salt_per_winter_month)
+  for treatment in plan.treatments {
+    if treatment.work is :wash(share) and treatment.is_due(grid, cell, year) { @spot.wash(share) }
+  }
+
+  @pass_months(12 - @winter_months, 0)
+}
+
+fn Site.pass_months(edit self, count: Size, monthly_salt: Size) {
+  claim @spot.salt.layers.sum() >= old @spot.salt.layers.sum()
+
+  for _ in 0..count {
+    @spot.pass_month(monthly_salt, @wetness)
+    @months_passed += 1
+    if @first_rust_month is none and @spot.condition() != :sound {
+      @first_rust_month = @months_passed
+    }
+  }
+}
+
+pub fn Site.core(self) -> Core {
+  Core {
+    condition: @spot.condition(),
+    steel_ppb: @spot.salt.at_depth(@spot.cover_mm),
+    peak_steel_ppb: @spot.peak_ppb,
+    layers_ppb: @spot.salt.layers,
+  }
+}
