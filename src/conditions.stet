@@ -1,4 +1,4 @@
-// What a forecast assumes about the weather and the materials. "Salt" always means its chloride.
+// What a forecast assumes about the weather, the materials and repair work. "Salt" means chloride.
 
 import ./salt { Percent }
 
@@ -40,8 +40,17 @@ pub data Steel {
   breaking_rust_um_per_mm: RustDepth = 2,
 }
 
+// A gap runs from one cell's edge to the other's, along the rows or the columns, whichever is more.
+pub data RepairRules {
+  // Damaged cells with no more than this between them are repaired in one job.
+  join_gap_mm: Distance = 1000,
+  // A job closes the spaces that it's in, and those that are less than this away.
+  clearance_mm: Distance = 1000,
+}
+
 pub data Conditions {
   winter: Winter = Winter {},
   concrete: Concrete = Concrete {},
   steel: Steel = Steel {},
+  repairs: RepairRules = RepairRules {},
 }

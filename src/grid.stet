@@ -39,3 +39,20 @@ pub fn Grid.is_in(self, cell: Size, zone: Zone) -> Bool {
   zone.first_column <= @column_of(cell) <= zone.last_column
     and zone.first_row <= @row_of(cell) <= zone.last_row
 }
+
+pub fn Grid.area_m2(self, cells: Size) -> F64 { F64(cells) * F64(@cell_area_mm2()) / 1e6 }
+
+// Returns the smallest zone that holds the cells.
+pub fn Grid.bounds(self, cells: [Size]) -> Zone {
+  require not cells.is_empty()
+
+  var zone = @around(cells[0], 0)
+  for cell in cells {
+    zone.first_column = min(zone.first_column, @column_of(cell))
+    zone.first_row = min(zone.first_row, @row_of(cell))
+    zone.last_column = max(zone.last_column, @column_of(cell))
+    zone.last_row = max(zone.last_row, @row_of(cell))
+  }
+
+  zone
+}
