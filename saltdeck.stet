@@ -1,8 +1,10 @@
 // Forecasts where and when road salt will damage a parking deck. C++ makes the calls in this file.
 
 import ./src/conditions { Conditions }
+import ./src/forecast { Forecast, Slab, YearEnd }
 import ./src/meltwater { Meltwater }
 import ./src/plan { Plan }
+import ./src/repairs { Estimator }
 import ./src/site { Core, Site }
 import ./src/spot { Years }
 import ./src/survey { BadSurvey, Survey }
@@ -23,6 +25,31 @@ export fn explain(problem: BadSurvey) -> Text { "{problem}" }
 
 // Returns where each winter day's meltwater goes, which is the same under every plan.
 export fn Deck.meltwater(self) -> Meltwater { @water }
+
+// Ages the deck from its opening day under a plan, and returns each year's damage and repairs.
+export fn Deck.forecast(self, plan: Plan, years: Years) -> Forecast {
+  require plan.fits(@survey.grid), "a treatment's zone reaches off the deck"
+
+  claim result.years.size == years and result.cells.size == @survey.cells.size
+
+  // **Threshold.**
+  claim every cell in result.cells { cell.agrees_with(@conditions.steel.threshold_ppm) }
+
+  // **One repair.**
+  claim every year in result.years { year.has_one_repair_per_cell() }
+
+  // **Counted once.**
+  claim every year in result.years { year.counts_spaces_once() }
+
+  estimator = Estimator.new(@survey, @conditions.repairs)
+  var slab = Slab.new(@survey, @conditions, @water), year_ends = List<YearEnd>()
+  for done in 0..years {
+    slab.pass_year(plan)
+    year_ends.push(slab.year_end(done + 1, estimator))
+  }
+
+  Forecast { years: year_ends, cells: slab.outlooks() }
+}
 
 // Follows one cell under a plan, and returns a core for each year's end, to set beside real ones.
 export fn Deck.cores(self, cell: Size, plan: Plan, years: Years) -> List<Core> {

@@ -1,5 +1,6 @@
+import ./src/grid { Zone }
 import ./src/plan { Patch, Treatment, Work }
-import ./src/samples { bare_floor, park }
+import ./src/samples { bare_floor, park, rough_floor }
 import ./src/spot { Sealer }
 
 const washing = Work.wash(80)
@@ -82,4 +83,66 @@ test "a patch is sealed in the same year, whichever the plan lists first" {
   cores = bay().cores(low_spot, yearly([sealing, patching]), 60)
   expect cores.any(core => core.condition == :damaged)
   expect cores == bay().cores(low_spot, yearly([patching, sealing]), 60)
+}
+
+test "a neglected bay ends as one repair that closes its space" {
+  ahead = bay().forecast(Plan {}, 60)
+  expect ahead.years[0].repairs.is_empty() and ahead.years[0].closed_spaces.is_empty()
+  last = ahead.years[59]
+  expect last.year == 60 and last.damaged_m2 == 2.0 and last.closed_spaces == [0]
+  expect last.repairs.map(repair => repair.cells) == [[2, 3]]
+
+  // The top of the space gets no runoff, so the salt at its steel is still under the threshold.
+  expect 0 < ahead.cells[1].peak_steel_ppb < 500_000 and ahead.cells[1].first_rust_month is none
+}
+
+test "a deck with no winter never rusts, even at a threshold of 0" {
+  var conditions = typical_conditions()
+  conditions.winter.months = 0
+  conditions.steel.threshold_ppm = 0
+  expect bay(conditions).forecast(Plan {}, 20).cells.all(cell => cell.first_rust_month is none)
+}
+
+test "yearly patching makes just the repairs that the year before proposed" {
+  years = bay().forecast(yearly([patching]), 60).years
+  expect years.any(year => year.patched_m2 > 0.0)
+  for index in 1..60 {
+    expect years[index].patched_m2 == years[index - 1].damaged_m2
+  }
+}
+
+test "a membrane protects only its zone" {
+  zone = Zone { first_column: 2, first_row: 0, last_column: 2, last_row: 0 }
+  plan = Plan { treatments: [Treatment { work: membrane, zone }] }
+  expect bay().forecast(plan, 60).years[59].damaged_cells == [3]
+}
+
+type Works = List<Work> where it.size <= 3
+
+test "a forecast tells the same story as each cell's cores" (seed: u32, works: Works) {
+  survey = rough_floor(seed)
+  deck = Deck.new(survey, typical_conditions())
+  ahead = deck.forecast(yearly(works), 8)
+  var rusting_m2 = [0.0; 8]
+  for cell, outlook in ahead.cells {
+    if not survey.has_floor(cell) { continue }
+
+    cores = deck.cores(cell, yearly(works), 8)
+    first_rust = cores.find_where(core => core.condition != :sound)
+    expect outlook.first_rust_month.map(month => (month - 1) / 12) == first_rust
+    expect outlook.peak_steel_ppb == cores.map(core => core.peak_steel_ppb).max()
+    for index, core in cores {
+      expect ahead.years[index].damaged_cells.has(cell) == (core.condition == :damaged)
+      if core.condition == :rusting { rusting_m2[index] += 1.0 }
+    }
+  }
+
+  for index, year in ahead.years { expect year.rusting_m2 == rusting_m2[index] }
+}
+
+test "any conditions in range can be forecast" (seed: u32, conditions: Conditions, works: Works) {
+  var survey = rough_floor(seed)
+  survey.grid.cell_mm = [10, 333, 10_000][seed % 3]
+  ahead = Deck.new(survey, conditions).forecast(yearly(works), 2)
+  for cell in ahead.years[1].damaged_cells { expect ahead.cells[cell].first_rust_month is not none }
 }

@@ -11,17 +11,31 @@ import ./survey { Survey }
 
 const days_per_month = 30
 
+// The worst that happens to a cell in a whole forecast. A patch doesn't reset it.
+pub data Outlook {
+  // When the steel first begins to rust, if it does. The deck opens in month 1.
+  first_rust_month: Size? = none,
+  // The most salt that's ever at the steel, in parts per billion.
+  peak_steel_ppb: Ppb = 0,
+}
+
+pub spec fn Outlook.agrees_with(self, threshold_ppm: Int) -> Bool {
+  (@first_rust_month is not none) == (@peak_steel_ppb > 1000 * threshold_ppm)
+}
+
 pub type Site {
-  pub readonly cell: Size,
   pub readonly spot: Spot,
-  // The deck opens in month 1. A patch doesn't reset this.
-  pub readonly first_rust_month: Size? = none,
+  pub readonly outlook: Outlook = Outlook {},
   pub readonly was_patched_this_year: Bool = false,
+  cell: Size,
   months_passed: Size = 0,
   winter_months: WinterMonths,
   salt_per_winter_month: Size,
   wetness: Percent,
 }
+  // **Threshold.**
+  claim @outlook.agrees_with(@spot.steel.threshold_ppm)
+  claim @spot.peak_ppb <= @outlook.peak_steel_ppb
 
 // What a core that's drilled from a cell at a year's end would show. Salt is in parts per billion.
 pub data Core {
@@ -81,8 +95,9 @@ fn Site.pass_months(edit self, count: Size, monthly_salt: Size) {
   for _ in 0..count {
     @spot.pass_month(monthly_salt, @wetness)
     @months_passed += 1
-    if @first_rust_month is none and @spot.condition() != :sound {
-      @first_rust_month = @months_passed
+    @outlook.peak_steel_ppb = max(@outlook.peak_steel_ppb, @spot.peak_ppb)
+    if @outlook.first_rust_month is none and @spot.condition() != :sound {
+      @outlook.first_rust_month = @months_passed
     }
   }
 }

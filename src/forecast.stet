@@ -1,0 +1,102 @@
+// Ages a whole deck under a plan, and reports on each year.
+
+import ./conditions { Conditions, Steel }
+import ./grid { Grid }
+import ./meltwater { Meltwater }
+import ./plan { Plan }
+import ./repairs { Estimator, Repair, closed_by_any, times_listed }
+import ./site { Outlook, Site }
+import ./spot { Years }
+import ./survey { Survey }
+
+// The deck at the end of a year. Lists of cells and spaces are in rising order.
+pub data YearEnd {
+  year: Years,
+  // The area that the plan patched when this year began.
+  patched_m2: F64,
+  // The area whose steel is rusting under a surface that's still whole.
+  rusting_m2: F64,
+  damaged_m2: F64,
+  damaged_cells: List<Size>,
+  // Each damaged cell is in exactly one of these. They're proposed again until they're patched.
+  repairs: List<Repair>,
+  // The spaces that the repairs would close between them, each listed once.
+  closed_spaces: List<Size>,
+}
+
+// `cells` has an item for each cell of the survey.
+pub data Forecast { years: List<YearEnd>, cells: List<Outlook> }
+
+pub spec fn YearEnd.has_one_repair_per_cell(self) -> Bool {
+  every cell: Size {
+    times_listed(@repairs, cell) == if @damaged_cells.has(cell) { 1 } else { 0 }
+  }
+}
+
+pub spec fn YearEnd.counts_spaces_once(self) -> Bool {
+  every space: Size {
+    is_closed = @repairs.any(job => job.closed_spaces.has(space))
+    @closed_spaces.count_of(space) == (if is_closed { 1 } else { 0 })
+      and every repair in @repairs { repair.closed_spaces.count_of(space) <= 1 }
+  }
+}
+
+// Every cell of a deck as it ages. A wall has no site.
+pub type Slab { grid: Grid, pub readonly steel: Steel, sites: List<Site?> }
+  claim every place in @sites {
+    if place is some(site) { site.spot.steel == @steel }
+  }
+
+pub fn Slab.new(survey: Survey, conditions: Conditions, water: Meltwater) -> Slab {
+  sites = List<Site?>.filled_by(survey.cells.size, cell => {
+    if not survey.has_floor(cell) { return none }
+    Site.new(survey, conditions, cell, water.dried_ul[cell])
+  })
+
+  Slab { grid: survey.grid, steel: conditions.steel, sites }
+}
+
+pub fn Slab.pass_year(edit self, plan: Plan) {
+  grid = @grid
+  @sites.parallel_each((_, edit place) => {
+    if edit place is some(site) { site.pass_year(grid, plan) }
+  })
+}
+
+// Returns the cells that pass a test, in rising order.
+pub fn Slab.cells_where(self, passes: fn(Site) -> Bool) -> List<Size> {
+  claim every cell: Size { result.count_of(cell) <= 1 }
+
+  var cells = List<Size>()
+  for cell, place in @sites {
+    invariant every other: Size {
+      cells.count_of(other) <= if other < cell { 1 } else { 0 }
+    }
+
+    if place is some(site) and passes(site) { cells.push(cell) }
+  }
+
+  cells
+}
+
+pub fn Slab.year_end(self, year: Years, estimator: Estimator) -> YearEnd {
+  claim result.has_one_repair_per_cell() and result.counts_spaces_once()
+
+  damaged = @cells_where(site => site.spot.condition() == :damaged)
+  repairs = estimator.propose(damaged)
+  YearEnd {
+    year,
+    patched_m2: @grid.area_m2(@cells_where(site => site.was_patched_this_year).size),
+    rusting_m2: @grid.area_m2(@cells_where(site => site.spot.condition() == :rusting).size),
+    damaged_m2: @grid.area_m2(damaged.size),
+    damaged_cells: damaged,
+    closed_spaces: closed_by_any(repairs),
+    repairs,
+  }
+}
+
+pub fn Slab.outlooks(self) -> List<Outlook> {
+  claim every outlook in result { outlook.agrees_with(@steel.threshold_ppm) }
+
+  @sites.map(site => site?.outlook else Outlook {})
+}
