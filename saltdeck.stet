@@ -4,6 +4,7 @@ import ./src/conditions { Conditions }
 import ./src/forecast { Forecast, Slab, YearEnd }
 import ./src/meltwater { Meltwater }
 import ./src/plan { Plan }
+import ./src/ranking { Outcome }
 import ./src/repairs { Estimator }
 import ./src/site { Core, Site }
 import ./src/spot { Years }
@@ -49,6 +50,18 @@ export fn Deck.forecast(self, plan: Plan, years: Years) -> Forecast {
   }
 
   Forecast { years: year_ends, cells: slab.outlooks() }
+}
+
+// Forecasts each plan, and returns their outcomes with the one that holds off rust longest first.
+export fn Deck.compare(self, plans: [Plan], years: Years) -> List<Outcome> {
+  require plans.all(plan => plan.fits(@survey.grid)), "a treatment's zone reaches off the deck"
+
+  var outcomes = List<Outcome>()
+  for index, plan in plans {
+    outcomes.push(ranking.summarize(index, @forecast(plan, years)))
+  }
+
+  ranking.best_first(outcomes)
 }
 
 // Follows one cell under a plan, and returns a core for each year's end, to set beside real ones.

@@ -146,3 +146,21 @@ test "any conditions in range can be forecast" (seed: u32, conditions: Condition
   ahead = Deck.new(survey, conditions).forecast(yearly(works), 2)
   for cell in ahead.years[1].damaged_cells { expect ahead.cells[cell].first_rust_month is not none }
 }
+
+test "washing and sealing delay the first rust, and patching only limits what follows" {
+  plans = [Plan {}, yearly([patching]), yearly([washing]), yearly([sealing]), yearly([membrane])]
+  ranked = bay().compare(plans, 60)
+  expect ranked.map(outcome => outcome.plan) == [4, 3, 2, 1, 0]
+  expect ranked[0].first_rust_month is none and ranked[0].rusted_m2_years == 0.0
+  expect ranked[3].first_rust_month == ranked[4].first_rust_month
+  expect ranked.filter(outcome => outcome.patched_m2 > 0.0).map(outcome => outcome.plan) == [1]
+}
+
+test "an outcome counts each cell's rust from the year that it begins" {
+  months = bay().forecast(Plan {}, 60).cells.filter_map(cell => cell.first_rust_month)
+  outcome = bay().compare([Plan {}], 60)[0]
+  expect months.size == 2 and months[0] > months[1] and outcome.first_rust_month == months[1]
+  expect outcome.rusted_m2_years == F64(months.sum(month => 60 - (month - 1) / 12))
+}
+
+test "no plans have no outcomes" { expect bay().compare([], 10).is_empty() }
