@@ -29,7 +29,7 @@ export fn Deck.meltwater(self) -> Meltwater { @water }
 
 // Ages the deck from its opening day under a plan, and returns each year's damage and repairs.
 export fn Deck.forecast(self, plan: Plan, years: Years) -> Forecast {
-  require plan.fits(@survey.grid), "a treatment's zone reaches off the deck"
+  require plan.keeps_zones_inside(@survey.grid)
 
   claim result.years.size == years and result.cells.size == @survey.cells.size
 
@@ -54,7 +54,7 @@ export fn Deck.forecast(self, plan: Plan, years: Years) -> Forecast {
 
 // Forecasts each plan, and returns their outcomes with the one that holds off rust longest first.
 export fn Deck.compare(self, plans: [Plan], years: Years) -> List<Outcome> {
-  require plans.all(plan => plan.fits(@survey.grid)), "a treatment's zone reaches off the deck"
+  require plans.all(plan => plan.keeps_zones_inside(@survey.grid))
 
   var outcomes = List<Outcome>()
   for index, plan in plans {
@@ -66,8 +66,8 @@ export fn Deck.compare(self, plans: [Plan], years: Years) -> List<Outcome> {
 
 // Follows one cell under a plan, and returns a core for each year's end, to set beside real ones.
 export fn Deck.cores(self, cell: Size, plan: Plan, years: Years) -> List<Core> {
-  require @survey.has_floor(cell), "the deck has no floor at that cell"
-  require plan.fits(@survey.grid), "a treatment's zone reaches off the deck"
+  require @survey.has_floor(cell)
+  require plan.keeps_zones_inside(@survey.grid)
 
   claim result.size == years
 

@@ -2,14 +2,14 @@
 
 import ./salt { Percent }
 
-pub type WinterMonths = Int where 0 <= it <= 12, "a winter lasts 0 to 12 months"
-pub type Slush = Int where 0 <= it <= 100_000, "a car drips 0 to 100,000 ml"
-pub type Salinity = Int where 0 <= it <= 400_000, "slush holds 0 to 400,000 mg of salt a litre"
-pub type Distance = Int where 0 <= it <= 10_000_000, "a distance must be 0 to 10,000,000 mm"
-pub type Drying = Int where 1 <= it <= 50_000, "a pond dries by 1 to 50,000 um a day"
-pub type Diffusion = Int where 0 <= it <= 5000, "diffusion must be 0 to 5,000 mm2 a year"
-pub type Ppm = Int where 0 <= it <= 1_000_000, "salt must be 0 to 1,000,000 ppm"
-pub type RustDepth = Int where 1 <= it <= 10_000, "rust must be 1 to 10,000 um"
+pub type WinterMonths = Int where 0 <= it <= 12
+pub type Slush = Int where 0 <= it <= 100_000
+pub type Salinity = Int where 0 <= it <= 400_000
+pub type Distance = Int where 0 <= it <= 10_000_000
+pub type Drying = Int where 1 <= it <= 50_000
+pub type Diffusion = Int where 0 <= it <= 5000
+pub type Ppm = Int where 0 <= it <= 1_000_000
+pub type RustDepth = Int where 1 <= it <= 10_000
 
 pub data Winter {
   // How many months cars bring in salt, counted from the start of each year.

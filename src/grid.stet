@@ -1,14 +1,14 @@
 // The geometry of a deck's cells, which are numbered row by row from 0.
 
-pub type CellSize = Int where 10 <= it <= 10_000, "a cell's side must be 10 to 10,000 mm"
-pub type Extent = Int where 1 <= it < 1 << 31, "a grid needs from 1 to 2^31 - 1 rows and columns"
+pub type CellSize = Int where 10 <= it <= 10_000
+pub type Extent = Int where 1 <= it < 1 << 31
 
 // A grid of square cells. A cell's number is `row * columns + column`.
 pub data Grid { columns: Extent, rows: Extent, cell_mm: CellSize }
 
 // A rectangle of cells, which includes its last column and row.
 pub data Zone { first_column: Size, first_row: Size, last_column: Size, last_row: Size }
-  where first_column <= last_column and first_row <= last_row, "a zone can't end before it starts"
+  where first_column <= last_column and first_row <= last_row
 
 pub fn Grid.cell_count(self) -> Int { @columns * @rows }
 

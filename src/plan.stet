@@ -3,7 +3,7 @@
 import ./conditions { Distance, Ppm }
 import ./grid { Grid, Zone }
 import ./salt { Percent }
-import ./spot { Sealer, Spot, Years }
+import ./spot { Sealer, Spot, Years, max_years }
 
 // Patches the damaged cells.
 pub data Patch {
@@ -19,11 +19,11 @@ pub type Work = wash(Percent) | seal(Sealer) | patch(Patch)
 pub data Treatment {
   work: Work,
   first_year: Years = 1,
-  last_year: Years = 1000,
+  last_year: Years = max_years,
   every_years: Years = 1,
   // Without a zone, the whole deck is treated.
   zone: Zone? = none,
-} where first_year <= last_year, "a treatment can't end before it starts"
+} where first_year <= last_year
 
 // A plan with no treatments leaves the deck alone.
 pub data Plan { treatments: List<Treatment> = [] }
@@ -32,7 +32,7 @@ pub spec fn Plan.has_patches(self) -> Bool {
   any treatment in @treatments { treatment.work is :patch(_) }
 }
 
-pub fn Plan.fits(self, grid: Grid) -> Bool {
+pub fn Plan.keeps_zones_inside(self, grid: Grid) -> Bool {
   @treatments.all(treatment => treatment.zone.map(zone => grid.fits(zone)) else true)
 }
 

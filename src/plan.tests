@@ -18,6 +18,7 @@ test "a plan fits a deck that holds all of its zones" {
     treatments: [Treatment { work: :wash(1) }, Treatment { work: :wash(1), zone: middle }],
   }
 
-  expect plan.fits(Grid { ..square, columns: 3, rows: 3 })
-  expect not plan.fits(Grid { ..square, columns: 2 }) and not plan.fits(Grid { ..square, rows: 2 })
+  expect plan.keeps_zones_inside(Grid { ..square, columns: 3, rows: 3 })
+  expect not plan.keeps_zones_inside(Grid { ..square, columns: 2 })
+    and not plan.keeps_zones_inside(Grid { ..square, rows: 2 })
 }

@@ -18,7 +18,7 @@ const whole = 1 << 24
 const max_rate = whole / 4
 
 pub type Ppb = Int where 0 <= it <= saturated
-pub type Percent = Int where 0 <= it <= 100, "a percentage must be 0 to 100"
+pub type Percent = Int where 0 <= it <= 100
 type Rate = Int where 0 <= it <= max_rate
 type Amount = Int where it >= 0
 

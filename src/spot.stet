@@ -7,7 +7,9 @@ import ./survey { Cell, CrackWidth, Depth }
 // A cell is `damaged` once rust has broken its surface away.
 pub type Condition = sound | rusting | damaged
 
-pub type Years = Int where 1 <= it <= 1000, "a year or a number of years must be 1 to 1,000"
+export const max_years = 1000
+
+pub type Years = Int where 1 <= it <= max_years
 
 // When it's new, a sealer blocks this share of the salt that would enter. It wears evenly to
 // nothing over its life.

@@ -2,10 +2,10 @@
 
 import ./grid { Grid }
 
-pub type Height = F64 where -1e7 <= it <= 1e7, "a height must be within 10 km of the datum"
-pub type Depth = Int where 1 <= it <= 2000, "a cover or a thickness must be 1 to 2,000 mm"
-pub type CrackWidth = Int where 0 <= it, "a crack's width can't be negative"
-pub type CarsPerDay = F64 where 0.0 <= it <= 1440.0, "a space takes 0 to 1,440 cars a day"
+pub type Height = F64 where -1e7 <= it <= 1e7
+pub type Depth = Int where 1 <= it <= 2000
+pub type CrackWidth = Int where 0 <= it
+pub type CarsPerDay = F64 where 0.0 <= it <= 1440.0
 
 // A `drain` is floor that water leaves by. A `wall` is any cell that has no floor and keeps water
 // out, such as a column or a curbed stairwell.

@@ -1,0 +1,133 @@
+// Tests the built library as a C++ program sees it.
+#include <cmath>
+#include <cstdio>
+#include <cstdlib>
+#include <future>
+#include <string_view>
+
+#include "saltdeck.hpp"
+
+using namespace saltdeck;
+
+#define CHECK(condition) ((condition) ? (void)0 : fail(__LINE__, #condition))
+#define CHECK_REFUSED(call, words) check_refused(__LINE__, [&] { (void)call; }, words)
+
+namespace {
+
+[[noreturn]] void fail(int line, const char *what) {
+  std::fprintf(stderr, "tests.cpp:%d: failed: %s\n", line, what);
+  std::exit(1);
+}
+
+void check_refused(int line, auto call, std::string_view words) {
+  try {
+    call();
+  } catch (const Error &error) {
+    if (std::string_view(error.what()).find(words) == std::string_view::npos) fail(line, error.what());
+    return;
+  }
+
+  fail(line, "the call wasn't refused");
+}
+
+// A dry ridge, and then a space of two cells that slopes to a low spot.
+Survey bay() {
+  Survey survey{.grid = {.columns = 4, .rows = 1, .cell_mm = 1000}, .thickness_mm = 120};
+  for (double height_mm : {30, 20, 10, 0}) survey.cells.push_back(floor_cell(height_mm, 40));
+  survey.cells[1].space = survey.cells[2].space = some(0);
+  survey.spaces = {{.cars_per_day = 0.2}};
+  return survey;
+}
+
+const int64_t low_spot = 3;
+
+Deck open(const Survey &survey) { return Deck(survey, saltdeck_typical_conditions()); }
+
+void results_outlive_their_deck() {
+  const auto water = open(bay()).meltwater();
+  CHECK(water->dripped_ul == 1'000'000 && items(water->dried_ul)[0] == 0);
+
+  const auto forecast = open(bay()).forecast({}, 60);
+  const saltdeck_YearEnd &last = items(forecast->years).back();
+  CHECK(last.year == 60 && last.damaged_m2 == 2 && last.repairs.size == 1);
+  CHECK(last.closed_spaces.size == 1 && items(last.repairs)[0].bounds.last_column == low_spot);
+}
+
+void plans_are_ranked() {
+  const auto ranked = open(bay()).compare(
+      {{}, {every(1, patch(20))}, {every(1, wash(80))}, {every(1, seal(100, 1000))}}, 60);
+  CHECK(ranked.size() == 4 && !ranked[0].first_rust_month.is_some);
+  for (int place = 0; place < 4; ++place) CHECK(ranked[place].plan == 3 - place);
+  CHECK(open(bay()).compare({}, 60).empty());
+}
+
+void a_zone_limits_a_patch() {
+  const saltdeck_Zone zone{.first_column = low_spot, .first_row = 0, .last_column = low_spot,
+                           .last_row = 0};
+  const auto forecast = open(bay()).forecast({within(zone, in_year(60, patch(20)))}, 60);
+  const saltdeck_YearEnd &last = items(forecast->years).back();
+  CHECK(last.patched_m2 == 1 && last.damaged_cells.size == 1 && items(last.damaged_cells)[0] == 2);
+}
+
+void the_supplied_threshold_decides() {
+  const auto cores = open(bay()).cores(low_spot, {}, 10);
+  const int64_t reached_ppm = items(*cores).back().peak_steel_ppb / 1000;
+  for (int64_t threshold_ppm : {reached_ppm - 1, reached_ppm + 1}) {
+    saltdeck_Conditions conditions = saltdeck_typical_conditions();
+    conditions.steel.threshold_ppm = threshold_ppm;
+    const auto ranked = Deck(bay(), conditions).compare({Plan{}}, 10);
+    CHECK(ranked[0].first_rust_month.is_some == (threshold_ppm < reached_ppm));
+  }
+}
+
+void bad_surveys_throw() {
+  Survey survey = bay();
+  survey.cells[2].cover_mm = 120;
+  CHECK_REFUSED(open(survey), "the steel of cell 2 isn't inside the slab");
+  survey.cells[2].cover_mm = -1;
+  CHECK_REFUSED(open(survey), "isn't a valid Depth");
+  survey.cells[2] = floor_cell(NAN, 40);
+  CHECK_REFUSED(open(survey), "isn't a valid Height");
+  survey.cells.clear();
+  CHECK_REFUSED(open(survey), "the number of cells");
+}
+
+void a_deck_survives_bad_calls() {
+  const Deck deck = open(bay());
+  const saltdeck_Zone too_wide{.first_column = 0, .first_row = 0, .last_column = 4, .last_row = 0};
+  const Plan off_deck{within(too_wide, every(1, wash(80)))};
+  CHECK_REFUSED(deck.forecast({}, 0), "isn't a valid Years");
+  CHECK_REFUSED(deck.forecast({every(0, wash(80))}, 5), "isn't a valid Years");
+  CHECK_REFUSED(deck.forecast({every(1, wash(101))}, 5), "isn't a valid Percent");
+  CHECK_REFUSED(deck.forecast({every(1, wash(80), 5, 4)}, 5), "isn't a valid Treatment");
+  CHECK_REFUSED(deck.forecast(off_deck, 5), "keeps_zones_inside");
+  CHECK_REFUSED(deck.compare({off_deck}, 5), "keeps_zones_inside");
+  CHECK_REFUSED(deck.cores(4, {}, 5), "has_floor(cell)");
+
+  const auto forecast = deck.forecast({}, saltdeck_max_years);
+  CHECK(forecast->years.size == saltdeck_max_years);
+}
+
+void threads_share_a_deck() {
+  const Deck deck = open(bay());
+  const auto rust_with_wash = [&](int percent) {
+    return deck.compare({{every(1, wash(percent))}}, 500)[0].rusted_m2_years;
+  };
+
+  std::vector<std::future<double>> calls;
+  for (int i = 0; i <= 10; ++i) calls.push_back(std::async(std::launch::async, rust_with_wash, 10 * i));
+  for (int i = 0; i <= 10; ++i) CHECK(calls[i].get() == rust_with_wash(10 * i));
+}
+
+}  // namespace
+
+int main() {
+  results_outlive_their_deck();
+  plans_are_ranked();
+  a_zone_limits_a_patch();
+  the_supplied_threshold_decides();
+  bad_surveys_throw();
+  a_deck_survives_bad_calls();
+  threads_share_a_deck();
+  std::puts("The C++ tests passed.");
+}
