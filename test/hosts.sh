@@ -12,3 +12,7 @@ compile() {
 
 compile tests
 dist/tests
+
+compile planner
+dist/planner > dist/planner.txt
+diff hosts/cpp/planner.txt dist/planner.txt
