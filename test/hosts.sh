@@ -16,3 +16,6 @@ dist/tests
 compile planner
 dist/planner > dist/planner.txt
 diff hosts/cpp/planner.txt dist/planner.txt
+
+compile large
+dist/large 40 250 40

@@ -1,23 +1,17 @@
 // Tests the built library as a C++ program sees it.
 #include <cmath>
 #include <cstdio>
-#include <cstdlib>
 #include <future>
 #include <string_view>
 
+#include "check.hpp"
 #include "saltdeck.hpp"
 
 using namespace saltdeck;
 
-#define CHECK(condition) ((condition) ? (void)0 : fail(__LINE__, #condition))
 #define CHECK_REFUSED(call, words) check_refused(__LINE__, [&] { (void)call; }, words)
 
 namespace {
-
-[[noreturn]] void fail(int line, const char *what) {
-  std::fprintf(stderr, "tests.cpp:%d: failed: %s\n", line, what);
-  std::exit(1);
-}
 
 void check_refused(int line, auto call, std::string_view words) {
   try {
