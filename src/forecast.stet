@@ -82,6 +82,11 @@ pub fn Slab.cells_where(self, passes: fn(Site) -> Bool) -> List<Size> {
 pub fn Slab.year_end(self, year: Years, estimator: Estimator) -> YearEnd {
   claim result.has_one_repair_per_cell() and result.counts_spaces_once()
 
+  // No damage goes unreported, and no whole surface is sent for repair.
+  claim every cell, place in @sites {
+    result.damaged_cells.has(cell) == (place is some(site) and site.spot.condition() == :damaged)
+  }
+
   damaged = @cells_where(site => site.spot.condition() == :damaged)
   repairs = estimator.propose(damaged)
   YearEnd {

@@ -91,6 +91,7 @@ pub fn Site.pass_year(edit self, grid: Grid, plan: Plan) {
 
 fn Site.pass_months(edit self, count: Size, monthly_salt: Size) {
   claim @spot.salt.layers.sum() >= old @spot.salt.layers.sum()
+  claim @outlook.peak_steel_ppb == max(old @outlook.peak_steel_ppb, @spot.peak_ppb)
 
   for _ in 0..count {
     @spot.pass_month(monthly_salt, @wetness)
