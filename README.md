@@ -1,2 +1,72 @@
 # Salt in the Parking Deck
-A library for C++ that forecasts when road salt will rust the steel in a garage's floors. SPEC.md describes it.
+A library for C++ that follows road salt from parked cars into a garage floor over decades. It runs meltwater toward low spots, soaks the salt downward, and grows rust until the surface breaks away. It ranks plans for washing, sealing and patching by when the steel begins to rust, and groups each year's damage into repair jobs, with the parking spaces that each would close.
+
+## Building it
+You need Stet, and gcc or clang with C++20.
+```sh
+stet build saltdeck.stet --lib c -o dist/c
+(cd dist/c && cc -O2 -c saltdeck_rt.c saltdeck_try.c && ar rs libsaltdeck.a saltdeck_rt.o saltdeck_try.o)
+c++ -std=c++20 -O2 -Idist/c -Ihosts/cpp hosts/cpp/planner.cpp dist/c/libsaltdeck.a -pthread -o dist/planner
+dist/planner
+```
+The planner is a small caller that compares five plans for a sample floor, and prints [this report](hosts/cpp/planner.txt). `test/hosts.sh` runs the C++ tests.
+
+## Calling it
+Compile this in place of planner.cpp.
+```cpp
+#include <iostream>
+#include "saltdeck.hpp"
+using namespace saltdeck;
+
+int main() {
+  // Three 1 m cells, with steel 40 mm down. A space covers the two that slope to a low spot.
+  Survey survey{.grid = {.columns = 3, .rows = 1, .cell_mm = 1000}, .thickness_mm = 180};
+  for (double height_mm : {20, 10, 0}) survey.cells.push_back(floor_cell(height_mm, 40));
+  survey.spaces = {{.cars_per_day = 0.2}};
+  survey.cells[0].space = survey.cells[1].space = some(0);
+
+  saltdeck_Conditions conditions = saltdeck_typical_conditions();
+  conditions.steel.threshold_ppm = 400;
+  const Deck deck(survey, conditions);
+
+  const std::vector<Plan> plans{{}, {every(1, wash(80))}, {every(5, seal(95, 15)), every(10, patch(25))}};
+  for (const saltdeck_Outcome &outcome : deck.compare(plans, 40)) {
+    if (!outcome.first_rust_month.is_some) continue;
+    std::cout << "plan " << outcome.plan << " rusts in month " << outcome.first_rust_month.value << "\n";
+  }
+
+  const auto forecast = deck.forecast(plans[0], 40);
+  for (const saltdeck_Repair &repair : items(items(forecast->years).back().repairs)) {
+    std::cout << repair.area_m2 << " m2 to repair, closing " << repair.closed_spaces.size << " space\n";
+  }
+}
+```
+
+| A `Deck`'s call | Returns |
+|-|-|
+| `compare(plans, years)` | Each plan's outcome, with the latest first rust first |
+| `forecast(plan, years)` | Each year's damaged cells, repairs and closed spaces, and when each cell first rusts |
+| `cores(cell, plan, years)` | One cell's salt by depth in each year, to set beside real cores |
+| `meltwater()` | Where a winter day's water dries, drains or stands |
+
+A Deck is one floor. Results free themselves, and bad input throws `saltdeck::Error`. The generated dist/c/saltdeck.h gives each field's meaning, unit and range.
+
+## The model
+- **Water** drips evenly over each space, and takes the steepest way down. Some dries as it goes and leaves its salt. A pond grows until it dries as fast as it's fed, or spills.
+- **Salt** lies loose on the surface until it soaks in, is tracked off or is washed away. Inside, it diffuses through 5 mm layers by Fick's law, faster under a crack.
+- **Rust** begins when salt at the steel passes the threshold, and grows faster under wetter floor. Deeper cover takes more rust to break.
+
+The typical conditions are plausible round numbers, and haven't been fitted to a real garage. Calibrate them against your own cores before you budget by the dates. [NOTES.md](NOTES.md) has the finer rules.
+
+## What's proved
+These hold for every call that returns.
+- **Threshold.** Sound steel begins to rust in exactly the month that salt at its depth passes the supplied threshold, and a cell with no rust is never damaged. Reading the salt at a depth from the layers is only tested.
+- **Sealing.** Sealing or washing leaves every layer's salt as it was. Under a plan with no patches, the total salt inside a cell never falls.
+- **One repair.** A year lists just the cells that are damaged. Each of them is in exactly one repair, and no other cell is in any. Which cells are near enough to share one is only tested.
+- **Counted once.** No repair lists a space twice, and a year lists once each space that any of its repairs closes, and no other. Which spaces a repair closes is only tested.
+- **Water.** What dries, drains and stands adds up to what dripped on the cells. How much drips, and where it goes, are only tested.
+
+## What's only tested
+Diffusion is compared with the exact solution of Fick's law, and grouping and closed spaces with brute-force versions on random decks. Ponds, the speed of rust, wear on sealers, schedules, areas, ranking and the C++ header have example tests, and some have random ones. The ranges of inputs, and indexes and overflow, are checked at run time.
+
+On four cores, a 50-year forecast takes under 2 s for 100,000 cells. A million take about 15 s and 900 MB.
