@@ -58,7 +58,7 @@ export fn Deck.compare(self, plans: [Plan], years: Years) -> List<Outcome> {
 
   var outcomes = List<Outcome>()
   for index, plan in plans {
-    outcomes.push(ranking.summarize(index, @forecast(plan, years)))
+    outcomes.push(ranking.summarize(index, @forecast(plan, years), @survey.grid))
   }
 
   ranking.best_first(outcomes)

@@ -164,3 +164,29 @@ test "an outcome counts each cell's rust from the year that it begins" {
 }
 
 test "no plans have no outcomes" { expect bay().compare([], 10).is_empty() }
+
+// Cells that are all alike, each a space of its own, so that they rust and break together.
+fn even_row(cell_mm: Int) -> Deck {
+  var survey = bare_floor(3, [0, 0, 0])
+  survey.grid.cell_mm = cell_mm
+  for cell in 0..3 { park(edit survey, [cell], 100.0) }
+  Deck.new(survey, typical_conditions()) catch e { panic("{e}") }
+}
+
+fn column(index: Size) -> Zone {
+  Zone { first_column: index, first_row: 0, last_column: index, last_row: 0 }
+}
+
+// Replacing a cell's whole depth buys the same number of sound years, whenever it's done.
+test "plans that tie keep the caller's order, whatever the size of a cell" {
+  work = Work.patch(Patch { behind_steel_mm: 500 })
+  plans = [12, 15, 18, 21, 24, 27].map(year => Plan {
+    treatments: [Treatment { work, first_year: year, last_year: year, zone: column(0) }],
+  })
+
+  deck = even_row(each(1000, 10, 100, 300, 333, 1100))
+  ranked = deck.compare(each(plans, plans.reversed()), 40)
+  expect ranked.map(outcome => outcome.plan) == [0, 1, 2, 3, 4, 5]
+  expect ranked.all(outcome => Outcome { ..outcome, plan: 0 } == ranked[0])
+  expect ranked[0].patched_m2 > 0.0
+}

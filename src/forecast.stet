@@ -22,6 +22,9 @@ pub data YearEnd {
   repairs: List<Repair>,
   // The spaces that the repairs would close between them, each listed once.
   closed_spaces: List<Size>,
+  // The numbers of cells in `patched_m2` and `rusting_m2`. Unlike areas, they add up exactly.
+  patched_count: Size,
+  rusting_count: Size,
 }
 
 // `cells` has an item for each cell of the survey.
@@ -89,14 +92,18 @@ pub fn Slab.year_end(self, year: Years, estimator: Estimator) -> YearEnd {
 
   damaged = @cells_where(site => site.spot.condition() == :damaged)
   repairs = estimator.propose(damaged)
+  patched_count = @cells_where(site => site.was_patched_this_year).size
+  rusting_count = @cells_where(site => site.spot.condition() == :rusting).size
   YearEnd {
     year,
-    patched_m2: @grid.area_m2(@cells_where(site => site.was_patched_this_year).size),
-    rusting_m2: @grid.area_m2(@cells_where(site => site.spot.condition() == :rusting).size),
+    patched_m2: @grid.area_m2(patched_count),
+    rusting_m2: @grid.area_m2(rusting_count),
     damaged_m2: @grid.area_m2(damaged.size),
     damaged_cells: damaged,
     closed_spaces: closed_by_any(repairs),
     repairs,
+    patched_count,
+    rusting_count,
   }
 }
 

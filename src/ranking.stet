@@ -1,6 +1,7 @@
 // Compares plans by when the steel begins to rust.
 
 import ./forecast { Forecast }
+import ./grid { Grid }
 
 // How one plan turns out.
 pub data Outcome {
@@ -12,17 +13,19 @@ pub data Outcome {
   rusted_m2_years: F64,
   // All the area that the plan patches. A cell counts each time.
   patched_m2: F64,
+  // `rusted_m2_years` in whole cells. Ties are settled by this, so that rounding has no say.
+  rusted_cell_years: Size,
 }
 
-pub fn summarize(plan: Size, ahead: Forecast) -> Outcome {
-  var rusted_m2_years = 0.0, patched_m2 = 0.0
-  for year in ahead.years {
-    rusted_m2_years += year.rusting_m2 + year.damaged_m2
-    patched_m2 += year.patched_m2
+pub fn summarize(plan: Size, ahead: Forecast, grid: Grid) -> Outcome {
+  rusted_cell_years = ahead.years.sum(year => year.rusting_count + year.damaged_cells.size)
+  Outcome {
+    plan,
+    first_rust_month: ahead.cells.filter_map(cell => cell.first_rust_month).min(),
+    rusted_m2_years: grid.area_m2(rusted_cell_years),
+    patched_m2: grid.area_m2(ahead.years.sum(year => year.patched_count)),
+    rusted_cell_years,
   }
-
-  first_rust_month = ahead.cells.filter_map(cell => cell.first_rust_month).min()
-  Outcome { plan, first_rust_month, rusted_m2_years, patched_m2 }
 }
 
 // Puts first the plan that holds off rust longest. Patching damage can't delay the first rust, so
@@ -30,6 +33,6 @@ pub fn summarize(plan: Size, ahead: Forecast) -> Outcome {
 pub fn best_first(outcomes: [Outcome]) -> List<Outcome> {
   outcomes.sorted_by(outcome => {
     first_rust = outcome.first_rust_month
-    (first_rust is not none, -(first_rust else 0), outcome.rusted_m2_years)
+    (first_rust is not none, -(first_rust else 0), outcome.rusted_cell_years)
   })
 }

@@ -1,13 +1,13 @@
-fn outcome(plan: Size, first_rust_month: Size?, rusted_m2_years: F64) -> Outcome {
-  Outcome { plan, first_rust_month, rusted_m2_years, patched_m2: 0.0 }
+fn outcome(plan: Size, first_rust_month: Size?, rusted_cell_years: Size) -> Outcome {
+  Outcome { plan, first_rust_month, rusted_m2_years: 0.0, patched_m2: 0.0, rusted_cell_years }
 }
 
 test "no rust beats late rust, which beats early rust however little follows" {
-  ranked = best_first([outcome(0, 10, 1.0), outcome(1, none, 0.0), outcome(2, 11, 900.0)])
+  ranked = best_first([outcome(0, 10, 1), outcome(1, none, 0), outcome(2, 11, 900)])
   expect ranked.map(it => it.plan) == [1, 2, 0]
 }
 
 test "a tie goes to less rust, and then to the earlier plan" {
-  ranked = best_first([outcome(0, 10, 5.0), outcome(1, 10, 4.0), outcome(2, 10, 5.0)])
+  ranked = best_first([outcome(0, 10, 5), outcome(1, 10, 4), outcome(2, 10, 5)])
   expect ranked.map(it => it.plan) == [1, 0, 2]
 }
