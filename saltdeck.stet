@@ -56,8 +56,27 @@ export fn Deck.forecast(self, plan: Plan, years: Years) -> Forecast {
 export fn Deck.compare(self, plans: [Plan], years: Years) -> List<Outcome> {
   require plans.all(plan => plan.keeps_zones_inside(@survey.grid))
 
+  // **Ranking.** Each plan comes back once, with its own forecast's figures, and in order.
+  claim result.size == plans.size
+  claim every index in 0..plans.size { result.count(outcome => outcome.plan == index) == 1 }
+  claim every outcome in result {
+    outcome.plan < plans.size
+      and outcome.sums_up(@forecast(plans[outcome.plan], years), @survey.grid)
+  }
+
+  claim ranking.is_ranked(result)
+
   var outcomes = List<Outcome>()
   for index, plan in plans {
+    invariant outcomes.size == index
+    invariant every at, outcome in outcomes {
+      outcome.plan == at and outcome.sums_up(@forecast(plans[at], years), @survey.grid)
+    }
+
+    invariant every at in 0..plans.size {
+      outcomes.count(outcome => outcome.plan == at) == if at < index { 1 } else { 0 }
+    }
+
     outcomes.push(ranking.summarize(index, @forecast(plan, years), @survey.grid))
   }
 

@@ -190,3 +190,15 @@ test "plans that tie keep the caller's order, whatever the size of a cell" {
   expect ranked.all(outcome => Outcome { ..outcome, plan: 0 } == ranked[0])
   expect ranked[0].patched_m2 > 0.0
 }
+
+test "areas are in square metres, on cells of half a metre" {
+  plan = Plan { treatments: [Treatment { work: patching, first_year: 20, zone: column(1) }] }
+  years = even_row(500).forecast(plan, 20).years
+  expect (years[6].rusting_m2, years[7].rusting_m2) == (0.0, 0.75)
+  expect (years[19].patched_m2, years[19].damaged_m2) == (0.25, 0.5)
+  expect years[19].repairs.map(repair => repair.area_m2) == [0.5]
+
+  // Three cells have rust from year 8 to year 19, and two in year 20.
+  outcome = even_row(500).compare([plan], 20)[0]
+  expect (outcome.rusted_cell_years, outcome.rusted_m2_years, outcome.patched_m2) == (38, 9.5, 0.25)
+}

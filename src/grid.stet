@@ -40,7 +40,15 @@ pub fn Grid.is_in(self, cell: Size, zone: Zone) -> Bool {
     and zone.first_row <= @row_of(cell) <= zone.last_row
 }
 
-pub fn Grid.area_m2(self, cells: Size) -> F64 { F64(cells) * F64(@cell_area_mm2()) / 1e6 }
+pub spec fn Grid.is_area_of(self, m2: F64, cells: Int) -> Bool {
+  Size.of(cells) is some(count) and identical(m2, F64(count) * F64(@cell_mm * @cell_mm) / 1e6)
+}
+
+pub fn Grid.area_m2(self, cells: Size) -> F64 {
+  claim @is_area_of(result, cells)
+
+  F64(cells) * F64(@cell_area_mm2()) / 1e6
+}
 
 // Returns the smallest zone that holds the cells.
 pub fn Grid.bounds(self, cells: [Size]) -> Zone {
