@@ -12,11 +12,18 @@ import ./src/survey { BadSurvey, Survey }
 
 // One floor of a garage. No call changes it, so several threads may use it at once.
 pub type Deck { survey: Survey, conditions: Conditions, water: Meltwater }
+  claim @survey.is_valid()
+  claim @water.dripped_ul == meltwater.brought_ul(@survey, @conditions.winter)
 
 // Returns a starting point for ordinary concrete in a snowy city. Calibrate it to your own cores.
 export fn typical_conditions() -> Conditions { Conditions {} }
 
 export fn Deck.new(survey: Survey, conditions: Conditions) -> Deck fails BadSurvey {
+  claim succeeds == survey.is_valid()
+  claim if succeeds {
+    identical(result.survey, survey) and result.conditions == conditions
+  }
+
   survey.validate()
   Deck { survey, conditions, water: meltwater.run(survey, conditions.winter) }
 }

@@ -3,7 +3,7 @@
 import ./conditions { Winter }
 import ./ponds { Ponds }
 import ./slopes
-import ./survey { Survey }
+import ./survey { Space, Survey }
 
 // Where a winter day's meltwater ends up, in microlitres.
 pub data Meltwater {
@@ -19,8 +19,11 @@ pub data Meltwater {
 type Trickle { cell: Size, height_mm: F64, ul: Int }
 
 pub fn run(survey: Survey, winter: Winter) -> Meltwater {
+  proved require survey.is_valid()
+
   // **Water.**
   claim result.dripped_ul == drips(survey, winter).sum()
+  claim result.dripped_ul == brought_ul(survey, winter)
   claim result.dried_ul.sum() + result.drained_ul + result.standing_ul == result.dripped_ul
 
   dripped = drips(survey, winter)
@@ -69,16 +72,43 @@ pub fn drying_limit_ul(survey: Survey, winter: Winter) -> Int {
   (survey.grid.cell_area_mm2() * winter.drying_um_per_day).ceil_div(1000)
 }
 
+// All the slush that a day's cars bring in.
+pub spec fn brought_ul(survey: Survey, winter: Winter) -> Int {
+  survey.spaces.sum(space => slush_ul(space, winter))
+}
+
+fn slush_ul(space: Space, winter: Winter) -> Int {
+  claim never panics
+  claim result >= 0
+
+  // It's what the space's cars bring, to the nearest microlitre.
+  claim (F64(result) - 1000.0 * F64(winter.slush_ml_per_car) * space.cars_per_day).abs() <= 0.501
+
+  ul = space.cars_per_day * F64(winter.slush_ml_per_car * 1000)
+  ul.round().to_int() else panic("both factors have a range")
+}
+
 // Shares each space's slush evenly among its cells.
 fn drips(survey: Survey, winter: Winter) -> List<Int> {
-  var cells_left = survey.cells_per_space()
-  var slush_left = survey.spaces.map(space => {
-    ul = space.cars_per_day * F64(winter.slush_ml_per_car * 1000)
-    ul.round().to_int() else panic("both factors have a range")
-  })
+  proved require survey.is_valid()
+  claim result.size == survey.cells.size and result.sum() == brought_ul(survey, winter)
+  claim every cell, ul in result { ul == 0 or (ul > 0 and survey.cells[cell].space is not none) }
 
+  var cells_left = survey.cells_per_space()
+  var slush_left = survey.spaces.map(space => slush_ul(space, winter))
   var dripped = List.filled(survey.cells.size, 0)
   for index, cell in survey.cells {
+    invariant dripped.sum() + slush_left.sum() == brought_ul(survey, winter)
+    invariant every at, ul in dripped {
+      ul == 0 or (ul > 0 and at < index and survey.cells[at].space is not none)
+    }
+
+    invariant every at, count in cells_left {
+      count == survey.cells[index..].count(other => other.space == at)
+    }
+
+    invariant every at, ul in slush_left { ul == 0 or (ul > 0 and cells_left[at] > 0) }
+
     space = cell.space else continue
     dripped[index] = slush_left[space] / cells_left[space]
     slush_left[space] -= dripped[index]

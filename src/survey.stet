@@ -48,8 +48,19 @@ BadSurvey is Shown {
   }
 }
 
+pub spec fn Survey.is_valid(self) -> Bool {
+  @cells.size == @grid.columns * @grid.rows
+    and (every cell in @cells { cell.kind == :wall or cell.cover_mm < @thickness_mm })
+    and (every cell in @cells {
+      if cell.space is some(space) { space < @spaces.size and cell.kind != :wall }
+    })
+    and every space in 0..@spaces.size { @cells.count(cell => cell.space == space) > 0 }
+}
+
 // Fails unless the survey's parts agree with each other.
 pub fn Survey.validate(self) {
+  claim succeeds == @is_valid()
+
   if @cells.size != @grid.cell_count() { fail BadSurvey.wrong_cell_count }
 
   for index, cell in @cells {
@@ -67,8 +78,15 @@ pub fn Survey.validate(self) {
 }
 
 pub fn Survey.cells_per_space(self) -> List<Int> {
+  claim result.size == @spaces.size
+  claim every space, count in result { count == @cells.count(cell => cell.space == space) }
+
   var counts = List.filled(@spaces.size, 0)
-  for cell in @cells {
+  for index, cell in @cells {
+    invariant every space, count in counts {
+      count == @cells[..index].count(other => other.space == space)
+    }
+
     if cell.space is some(space) { counts[space] += 1 }
   }
 

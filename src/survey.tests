@@ -41,3 +41,10 @@ test "each space needs a cell" {
   survey.spaces.push(Space { cars_per_day: 1.0 })
   expect survey.validate() fails :space_without_cells(1)
 }
+
+test "each refusal says what's at fault" {
+  expect "{BadSurvey.wrong_cell_count}".starts_with("the number of cells isn't")
+  expect "{BadSurvey.unknown_space(3)}" == "cell 3 is part of a space that the survey doesn't list"
+  expect "{BadSurvey.space_in_wall(4)}" == "cell 4 is both a wall and part of a space"
+  expect "{BadSurvey.space_without_cells(5)}" == "space 5 has no cells"
+}
