@@ -13,7 +13,7 @@ import ./src/survey { BadSurvey, Survey }
 // One floor of a garage. No call changes it, so several threads may use it at once.
 pub type Deck { survey: Survey, conditions: Conditions, water: Meltwater }
   claim @survey.is_valid()
-  claim @water.dripped_ul == meltwater.brought_ul(@survey, @conditions.winter)
+  claim @water.is_accounted_for(@survey, @conditions.winter)
 
 // Returns a starting point for ordinary concrete in a snowy city. Calibrate it to your own cores.
 export fn typical_conditions() -> Conditions { Conditions {} }
@@ -32,7 +32,12 @@ export fn Deck.new(survey: Survey, conditions: Conditions) -> Deck fails BadSurv
 export fn explain(problem: BadSurvey) -> Text { "{problem}" }
 
 // Returns where each winter day's meltwater goes, which is the same under every plan.
-export fn Deck.meltwater(self) -> Meltwater { @water }
+export fn Deck.meltwater(self) -> Meltwater {
+  // **Water.**
+  claim result.is_accounted_for(@survey, @conditions.winter)
+
+  @water
+}
 
 // Ages the deck from its opening day under a plan, and returns each year's damage and repairs.
 export fn Deck.forecast(self, plan: Plan, years: Years) -> Forecast {

@@ -18,19 +18,37 @@ pub data Meltwater {
 // Water that has wetted a cell, and has yet to leave it.
 type Trickle { cell: Size, height_mm: F64, ul: Int }
 
+// What the cars bring all dries, drains or stands, and each part is one that could really happen.
+pub spec fn Meltwater.is_accounted_for(self, survey: Survey, winter: Winter) -> Bool {
+  @dripped_ul == brought_ul(survey, winter)
+    and @dried_ul.sum() + @drained_ul + @standing_ul == @dripped_ul
+    and can_dry(@dried_ul, survey, winter)
+    and @drained_ul >= 0
+    and @standing_ul >= 0
+    and (@drained_ul == 0 or survey.cells.any(cell => cell.kind == :drain))
+}
+
+// A cell dries at most a day's depth of water, rounded up to a microlitre, and a wall dries none.
+spec fn can_dry(dried: [Int], survey: Survey, winter: Winter) -> Bool {
+  most_nl = survey.grid.cell_mm * survey.grid.cell_mm * winter.drying_um_per_day
+  dried.size == survey.cells.size and every cell, ul in dried {
+    ul == 0 or (0 < 1000 * ul < most_nl + 1000 and survey.cells[cell].kind != :wall)
+  }
+}
+
 pub fn run(survey: Survey, winter: Winter) -> Meltwater {
   proved require survey.is_valid()
 
   // **Water.**
   claim result.dripped_ul == drips(survey, winter).sum()
-  claim result.dripped_ul == brought_ul(survey, winter)
-  claim result.dried_ul.sum() + result.drained_ul + result.standing_ul == result.dripped_ul
+  claim result.is_accounted_for(survey, winter)
 
   dripped = drips(survey, winter)
   var dried = List.filled(survey.cells.size, 0), drained = 0, standing = 0
   var moving = Heap<Trickle>()
   for cell, ul in dripped {
     invariant dried.sum() + volume(moving) == dripped[..cell].sum()
+    invariant can_dry(dried, survey, winter) and is_on_floor(moving, survey)
 
     wet(survey, winter, cell, ul, edit dried, edit moving)
   }
@@ -38,8 +56,11 @@ pub fn run(survey: Survey, winter: Winter) -> Meltwater {
   var ponds = Ponds.new(survey)
   loop {
     invariant dried.sum() + volume(moving) + drained + standing == dripped.sum()
+    invariant can_dry(dried, survey, winter) and is_on_floor(moving, survey)
+    invariant drained >= 0 and standing >= 0 and ponds.avoids_walls(survey)
+    invariant drained == 0 or survey.cells.any(cell => cell.kind == :drain)
 
-    trickle = take_highest(edit moving) else break
+    trickle = take_highest(edit moving, proof_only(survey)) else break
     if survey.cells[trickle.cell].kind == :drain {
       drained += trickle.ul
       continue
@@ -67,13 +88,17 @@ pub fn run(survey: Survey, winter: Winter) -> Meltwater {
 
 spec fn volume(moving: Heap<Trickle>) -> Int { moving.items().sum(trickle => trickle.ul) }
 
+spec fn is_on_floor(moving: Heap<Trickle>, survey: Survey) -> Bool {
+  every trickle in moving.items() { trickle.ul > 0 and survey.has_floor(trickle.cell) }
+}
+
 // Returns the most that can dry on one cell in a day.
 pub fn drying_limit_ul(survey: Survey, winter: Winter) -> Int {
   (survey.grid.cell_area_mm2() * winter.drying_um_per_day).ceil_div(1000)
 }
 
 // All the slush that a day's cars bring in.
-pub spec fn brought_ul(survey: Survey, winter: Winter) -> Int {
+spec fn brought_ul(survey: Survey, winter: Winter) -> Int {
   survey.spaces.sum(space => slush_ul(space, winter))
 }
 
@@ -128,6 +153,9 @@ fn wet(
   edit moving: Heap<Trickle>,
   is_pond: Bool = false,
 ) {
+  proved require ul == 0 or (ul > 0 and survey.has_floor(cell))
+  proved require can_dry(dried, survey, winter) and is_on_floor(moving, survey)
+  claim can_dry(dried, survey, winter) and is_on_floor(moving, survey)
   claim dried.sum() + volume(moving) == old (dried.sum() + volume(moving)) + ul
 
   is_sloping = survey.cells[cell].kind == :drain or slopes.downhill(survey, cell) is not none
@@ -150,7 +178,10 @@ fn wet(
 
 // Removes the highest trickle, joined with the others on its cell. Working from the top down lets
 // a stream gather all of its water before it moves, so few cells are crossed twice.
-fn take_highest(edit moving: Heap<Trickle>) -> Trickle? {
+fn take_highest(edit moving: Heap<Trickle>, survey: ProofOnly<Survey>) -> Trickle? {
+  proved require is_on_floor(moving, survey)
+  claim is_on_floor(moving, survey)
+  claim if result is some(trickle) { trickle.ul > 0 and survey.has_floor(trickle.cell) }
   claim match result {
     some(trickle) => volume(moving) + trickle.ul == old volume(moving)
     none => old volume(moving) == 0
@@ -159,6 +190,7 @@ fn take_highest(edit moving: Heap<Trickle>) -> Trickle? {
   var joined = try moving.pop(is_higher)
   while moving.peek() is some(next) and next.cell == joined.cell {
     invariant volume(moving) + joined.ul == old volume(moving)
+    invariant is_on_floor(moving, survey) and joined.ul > 0 and survey.has_floor(joined.cell)
 
     joined.ul += next.ul
     moving.pop(is_higher)

@@ -101,3 +101,46 @@ test "no water stands on an open floor with a drain, however high that is" (seed
   survey.cells[0].kind = :drain
   expect run(survey, winter).standing_ul == 0
 }
+
+// Returns the cells of each stretch of floor that walls cut off from the rest.
+fn rooms(survey: Survey) -> List<List<Size>> {
+  columns = survey.grid.columns
+  floor = List<Size>.filled_by(survey.cells.size, cell => cell).filter(at => survey.has_floor(at))
+  var room = List.filled_by(survey.cells.size, cell => cell)
+  for a in floor {
+    for b in floor {
+      if (a % columns - b % columns).abs() + (a / columns - b / columns).abs() != 1 { continue }
+      room = room.map(label => if label == room[a] { room[b] } else { label })
+    }
+  }
+
+  floor.group_by(cell => room[cell]).values()
+}
+
+test "water never crosses a wall, and stands only in a soaked room with no drain" (
+  seed: u32,
+  weather: Winter,
+) {
+  var survey = rough_floor(seed)
+  survey.grid.cell_mm = each(10, 333, 1000, 10_000)
+  for index, edit cell in survey.cells {
+    if cell.space is none and index % 3 == 0 { cell.kind = :wall }
+  }
+
+  water = run(survey, weather)
+  dripped = drips(survey, weather)
+  most_ul = (survey.grid.cell_mm.pow(2) * weather.drying_um_per_day + 999) / 1000
+  var drained = 0, standing = 0
+  for cells in rooms(survey) {
+    left = cells.sum(cell => dripped[cell] - water.dried_ul[cell])
+    expect left >= 0
+    if cells.any(cell => survey.cells[cell].kind == :drain) {
+      drained += left
+    } else {
+      expect left == max(cells.sum(cell => dripped[cell] - most_ul), 0)
+      standing += left
+    }
+  }
+
+  expect (water.drained_ul, water.standing_ul) == (drained, standing)
+}

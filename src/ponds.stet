@@ -22,30 +22,55 @@ type Shore { cell: Size, height_mm: F64, reached: Int }
 // Where more water goes from a cell.
 pub type Outlet = runs_to(Size) | floods(Size) | nowhere
 
+// No pond can spread over a wall, or spill onto one.
+pub spec fn Ponds.avoids_walls(self, survey: Survey) -> Bool {
+  every _, pond in @by_root { has_no_wall(pond.shore, survey) }
+}
+
+spec fn has_no_wall(shore: Heap<Shore>, survey: Survey) -> Bool {
+  every edge in shore.items() { survey.has_floor(edge.cell) }
+}
+
 pub fn Ponds.new(survey: Survey) -> Ponds {
+  claim result.avoids_walls(survey)
+
   Ponds { is_flooded: List.filled(survey.cells.size, false) }
 }
 
 // Returns where water that a cell can't dry goes next. At a low spot, this starts a pond.
 pub fn Ponds.outlet(edit self, survey: Survey, cell: Size) -> Outlet {
+  proved require @avoids_walls(survey)
+  claim @avoids_walls(survey)
+  claim match result {
+    :runs_to(next) | :floods(next) => survey.has_floor(next)
+    :nowhere => true
+  }
+
   if not @is_flooded[cell] {
     if slopes.downhill(survey, cell) is some(next) { return :runs_to(next) }
     @start(survey, cell)
   }
 
-  next = @lowest_shore(cell) else return :nowhere
+  next = @lowest_shore(cell, proof_only(survey)) else return :nowhere
   spills = @level_mm(survey, next) < @level_mm(survey, cell)
   if spills or survey.cells[next].kind == :drain { :runs_to(next) } else { :floods(next) }
 }
 
 // Spreads the pond at `cell` over `shore`, which `outlet` said that it floods.
 pub fn Ponds.cover(edit self, survey: Survey, cell: Size, shore: Size) {
+  proved require @avoids_walls(survey)
+  claim @avoids_walls(survey)
+
   if not @is_flooded[shore] { @start(survey, shore) }
 
   var larger = @remove(cell), smaller = @remove(shore)
   if larger.shore.size < smaller.shore.size { swap(edit larger, edit smaller) }
   larger.level_mm = max(larger.level_mm, smaller.level_mm)
-  for edge in smaller.shore.unordered() { larger.shore.push(edge, is_lower) }
+  for edge in smaller.shore.unordered() {
+    invariant has_no_wall(larger.shore, survey)
+
+    larger.shore.push(edge, is_lower)
+  }
 
   _ = @joined.union(cell, shore)
   root = @joined.find(cell)
@@ -53,8 +78,13 @@ pub fn Ponds.cover(edit self, survey: Survey, cell: Size, shore: Size) {
 }
 
 fn Ponds.start(edit self, survey: Survey, cell: Size) {
+  proved require @avoids_walls(survey)
+  claim @avoids_walls(survey)
+
   var shore = Heap<Shore>()
   slopes.each_neighbor(survey, cell, other => {
+    invariant has_no_wall(shore, survey)
+
     height_mm = survey.cells[other].height_mm
     shore.push(Shore { cell: other, height_mm, reached: @flooded_count }, is_lower)
   })
@@ -76,10 +106,16 @@ fn Ponds.level_mm(edit self, survey: Survey, cell: Size) -> F64 {
 }
 
 // Returns none if the pond covers all the floor that it can reach.
-fn Ponds.lowest_shore(edit self, cell: Size) -> Size? {
+fn Ponds.lowest_shore(edit self, cell: Size, survey: ProofOnly<Survey>) -> Size? {
+  proved require @avoids_walls(survey)
+  claim @avoids_walls(survey)
+  claim if result is some(next) { survey.has_floor(next) }
+
   root = @joined.find(cell)
   edit pond = @by_root.get(root) else panic("a flooded cell has a pond")
   loop {
+    invariant has_no_wall(pond.shore, survey)
+
     lowest = (try pond.shore.peek()).cell
     if @joined.find(lowest) != root { return lowest }
     pond.shore.pop(is_lower)

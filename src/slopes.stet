@@ -23,10 +23,19 @@ fn is_wall(survey: Survey, cell: Size) -> Bool { survey.cells[cell].kind == :wal
 
 // Returns the neighbor that the floor falls to most steeply, or none if no neighbor is lower.
 pub fn downhill(survey: Survey, cell: Size) -> Size? {
+  claim if result is some(next) {
+    survey.has_floor(next) and survey.cells[next].height_mm < survey.cells[cell].height_mm
+  }
+
   grid = survey.grid
   var steepest = 0.0
   var found: Size? = none
   each_neighbor(survey, cell, other => {
+    invariant steepest >= 0.0
+    invariant if found is some(next) {
+      survey.has_floor(next) and survey.cells[next].height_mm < survey.cells[cell].height_mm
+    }
+
     fall = survey.cells[cell].height_mm - survey.cells[other].height_mm
     is_diagonal =
       grid.row_of(other) != grid.row_of(cell) and grid.column_of(other) != grid.column_of(cell)
