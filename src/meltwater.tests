@@ -76,22 +76,40 @@ test "water that's walled off from the drain stands" {
   expect (water.drained_ul, water.standing_ul) == (0, 3_000_000)
 }
 
-test "on a rough floor, water climbs only out of a cell that's soaked" (seed: u32) {
-  survey = rough_floor(seed)
+// True if a wet neighbor above, or a soaked one, could have sent the cell water. A lone microlitre
+// wets nothing as it runs, since half of it rounds to 0, so those are followed back over dry floor.
+fn is_fed(survey: Survey, water: Meltwater, cell: Size, by_lone_drops: Bool) -> Bool {
+  var neighbors = List<Size>()
+  slopes.each_neighbor(survey, cell, other => neighbors.push(other))
+  neighbors.any(other => {
+    if survey.cells[other].kind != :floor { return false }
+    is_above = survey.cells[other].height_mm > survey.cells[cell].height_mm
+    if not is_above { return water.dried_ul[other] == 1_000_000 }
+    water.dried_ul[other] > 0 or (by_lone_drops and is_fed(survey, water, other, true))
+  })
+}
+
+fn expect_no_climbing(survey: Survey) {
   water = run(survey, winter)
+  sources = survey.cells.count(cell => cell.space is not none)
   for cell, ul in water.dried_ul {
     expect 0 <= ul <= if survey.cells[cell].kind == :wall { 0 } else { 1_000_000 }
     if ul == 0 or survey.cells[cell].space is not none { continue }
 
-    var is_fed = false
-    slopes.each_neighbor(survey, cell, other => {
-      is_above = survey.cells[other].height_mm > survey.cells[cell].height_mm
-      needed = if is_above { 1 } else { 1_000_000 }
-      if survey.cells[other].kind == :floor and water.dried_ul[other] >= needed { is_fed = true }
-    })
-
-    expect is_fed
+    // A trickle never splits, so each source ends as at most one lone drop.
+    expect is_fed(survey, water, cell, ul <= sources)
   }
+}
+
+test "on a rough floor, water climbs only out of a cell that's soaked" (seed: u32) {
+  expect_no_climbing(rough_floor(seed))
+}
+
+test "a pond that spills one microlitre sends it over dry floor to the next low spot" {
+  survey = rough_floor(2_604_367_658)
+  dried = run(survey, winter).dried_ul
+  expect (dried[23], dried[29], dried[35]) == (1_000_000, 0, 1)
+  expect_no_climbing(survey)
 }
 
 test "no water stands on an open floor with a drain, however high that is" (seed: u32) {
