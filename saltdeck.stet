@@ -6,6 +6,7 @@ import ./src/meltwater { Meltwater }
 import ./src/plan { Plan }
 import ./src/ranking { Outcome }
 import ./src/repairs { Estimator }
+import ./src/salt { is_salt_at }
 import ./src/site { Core, Site }
 import ./src/spot { Years }
 import ./src/survey { BadSurvey, Survey }
@@ -105,6 +106,12 @@ export fn Deck.cores(self, cell: Size, plan: Plan, years: Years) -> List<Core> {
   // **Threshold.**
   claim every core in result {
     (core.condition != :sound) == (core.peak_steel_ppb > 1000 * @conditions.steel.threshold_ppm)
+  }
+
+  // The salt that counts is at the depth that the survey gives for this cell's steel.
+  claim every core in result {
+    is_salt_at(core.steel_ppb, core.layers_ppb, @survey.cells[cell].cover_mm)
+      and core.steel_ppb <= core.peak_steel_ppb
   }
 
   // **Sealing.** However a deck is sealed and washed, the salt inside it never falls.

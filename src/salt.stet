@@ -43,6 +43,11 @@ pub fn Salt.sweep(edit self, share: Percent) {
 
 // Replaces the concrete down to a depth, rounded up to a whole layer, with some that has no salt.
 pub fn Salt.cut_out(edit self, depth_mm: Size) {
+  claim @loose == 0 and @layers.size == old @layers.size
+  claim every index, ppb in @layers {
+    ppb == if index * layer_mm < depth_mm { 0 } else { (old @layers)[index] }
+  }
+
   @loose = 0
   @layers[..min(depth_mm.ceil_div(layer_mm), @layers.size)].fill(0)
 }
@@ -83,8 +88,26 @@ fn diffuse(edit layers: [Ppb], entering: Ppb, rate: Rate) {
 
 fn crossing(difference: Int, rate: Rate) -> Int { difference * rate / whole }
 
+// True if `ppb` is the salt at a depth. The layers' middles are 2.5, 7.5, 12.5 mm down and so on.
+// Between two, it's less than 1 ppb off the straight line. Beyond them all, it's the nearest one's.
+pub spec fn is_salt_at(ppb: Int, layers: [Ppb], depth_mm: Int) -> Bool {
+  opaque
+
+  tenths = 10 * depth_mm
+  layers.size > 0
+    and (tenths > 25 or ppb == layers[0])
+    and (tenths < 50 * layers.size - 25 or ppb == layers[layers.size - 1])
+    and every lower in 1..layers.size {
+      (top, bottom) = (50 * lower - 25, 50 * lower + 25)
+      line = layers[lower - 1] * (bottom - tenths) + layers[lower] * (tenths - top)
+      if top <= tenths <= bottom { line - 50 < 50 * ppb < line + 50 }
+    }
+}
+
 // Returns the salt at a depth, on a straight line between the middles of the two nearest layers.
 pub fn Salt.at_depth(self, depth_mm: Size) -> Ppb {
+  claim is_salt_at(result, @layers, depth_mm)
+
   // These are in half millimetres, below the top layer's middle.
   offset = max(2 * depth_mm - layer_mm, 0)
   span = 2 * layer_mm

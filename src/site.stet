@@ -66,6 +66,8 @@ pub fn Site.pass_year(edit self, grid: Grid, plan: Plan) {
   // **Sealing.**
   claim @was_patched_this_year or @spot.salt.layers.sum() >= old @spot.salt.layers.sum()
   claim if @was_patched_this_year { plan.has_patches() }
+  claim @spot.cover_mm == old @spot.cover_mm
+  claim @spot.peak_ppb >= @spot.salt.at_depth(@spot.cover_mm)
 
   (cell, year) = (@cell, @months_passed / 12 + 1)
   @was_patched_this_year = false
@@ -92,8 +94,20 @@ pub fn Site.pass_year(edit self, grid: Grid, plan: Plan) {
 fn Site.pass_months(edit self, count: Size, monthly_salt: Size) {
   claim @spot.salt.layers.sum() >= old @spot.salt.layers.sum()
   claim @outlook.peak_steel_ppb == max(old @outlook.peak_steel_ppb, @spot.peak_ppb)
+  claim @spot.cover_mm == old @spot.cover_mm
+  claim if count == 0 {
+    self == old self
+  } else {
+    @spot.peak_ppb >= @spot.salt.at_depth(@spot.cover_mm)
+  }
 
-  for _ in 0..count {
+  for done in 0..count {
+    invariant if done == 0 {
+      self == old self
+    } else {
+      @spot.peak_ppb >= @spot.salt.at_depth(@spot.cover_mm)
+    }
+
     @spot.pass_month(monthly_salt, @wetness)
     @months_passed += 1
     @outlook.peak_steel_ppb = max(@outlook.peak_steel_ppb, @spot.peak_ppb)

@@ -63,6 +63,8 @@ pub fn Spot.pass_month(edit self, new_salt: Size, wetness: Percent) {
     (@rust_nm > 0) == (@salt.at_depth(@cover_mm) > 1000 * @steel.threshold_ppm)
   }
 
+  claim @peak_ppb == max(old @peak_ppb, @salt.at_depth(@cover_mm))
+
   blocked = @blocked_percent()
   @salt.deposit(new_salt)
   @salt.soak(@diffusion(), blocked)

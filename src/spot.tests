@@ -87,3 +87,14 @@ test "a patch lasts longer if it's cut behind the steel, and it closes the crack
   expect months[0] == 1 and 1 < months[1] <= months[2]
   expect months[2] == months_to_rust(new_spot())
 }
+
+test "rust goes on after the salt at the steel has fallen below the threshold again" {
+  var spot = new_spot(cover_mm: 5)
+  spot.pass_month(pond_salt, 0)
+  spot.wash(100)
+  expect spot.condition() == :rusting
+  for _ in 0..120 { spot.pass_month(0, 0) }
+  before = spot.rust_nm
+  spot.pass_month(0, 0)
+  expect spot.salt.at_depth(5) < 500_000 and spot.rust_nm > before
+}
