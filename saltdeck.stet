@@ -114,14 +114,18 @@ export fn Deck.cores(self, cell: Size, plan: Plan, years: Years) -> List<Core> {
       and core.steel_ppb <= core.peak_steel_ppb
   }
 
-  // **Sealing.** However a deck is sealed and washed, the salt inside it never falls.
-  claim plan.has_patches() or every year in 1..years {
-    result[year].layers_ppb.sum() >= result[year - 1].layers_ppb.sum()
+  // **Sealing.** The salt inside a cell falls only in a year when the plan patches that very cell.
+  claim every done in 1..years {
+    result[done].keeps_salt_of(result[done - 1], plan, @survey.grid, cell, done + 1)
   }
 
   var site = @site(cell), cores = List<Core>()
-  for _ in 0..years {
-    invariant if cores.last() is some(last) { last.layers_ppb == site.spot.salt.layers }
+  for passed in 0..years {
+    invariant cores.size == passed and site.months_passed == 12 * passed and site.cell == cell
+    invariant if cores.last() is some(last) { last == site.core() }
+    invariant every done in 1..passed {
+      cores[done].keeps_salt_of(cores[done - 1], plan, @survey.grid, cell, done + 1)
+    }
 
     site.pass_year(@survey.grid, plan)
     cores.push(site.core())

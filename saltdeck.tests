@@ -117,6 +117,13 @@ test "a membrane protects only its zone" {
   expect bay().forecast(plan, 60).years[59].damaged_cells == [3]
 }
 
+test "a patch in one zone leaves the salt under another's sealer" {
+  seal = Treatment { work: sealing, first_year: 10, every_years: 12 }
+  plan = Plan { treatments: [seal, Treatment { work: patching, zone: column(2) }] }
+  expect bay().cores(low_spot, plan, 60) == bay().cores(low_spot, Plan { treatments: [seal] }, 60)
+  expect not bay().cores(2, plan, 60).map(core => core.layers_ppb.sum()).is_sorted()
+}
+
 type Works = List<Work> where it.size <= 3
 
 test "a forecast tells the same story as each cell's cores" (seed: u32, works: Works) {

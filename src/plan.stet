@@ -3,7 +3,7 @@
 import ./conditions { Distance, Ppm }
 import ./grid { Grid, Zone }
 import ./salt { Percent }
-import ./spot { Sealer, Spot, Years, max_years }
+import ./spot { Condition, Sealer, Spot, Years, max_years }
 
 // Patches the damaged cells.
 pub data Patch {
@@ -28,8 +28,29 @@ pub data Treatment {
 // A plan with no treatments leaves the deck alone.
 pub data Plan { treatments: List<Treatment> = [] }
 
-pub spec fn Plan.has_patches(self) -> Bool {
-  any treatment in @treatments { treatment.work is :patch(_) }
+// True if this patches a cell that begins the year in this state.
+pub spec fn Treatment.patches(
+  self,
+  grid: Grid,
+  cell: Size,
+  year: Int,
+  condition: Condition,
+  steel_ppb: Int,
+) -> Bool {
+  @work is :patch(patch)
+    and @covers(grid, cell, year)
+    and (condition == :damaged or (patch.also_over_ppm is some(ppm) and steel_ppb > 1000 * ppm))
+}
+
+pub spec fn Treatment.covers(self, grid: Grid, cell: Size, year: Int) -> Bool {
+  opaque
+
+  @first_year <= year <= @last_year
+    and (year - @first_year) % @every_years == 0
+    and if @zone is some(zone) {
+      zone.first_column <= cell % grid.columns <= zone.last_column
+        and zone.first_row <= cell / grid.columns <= zone.last_row
+    }
 }
 
 pub fn Plan.keeps_zones_inside(self, grid: Grid) -> Bool {
@@ -37,6 +58,8 @@ pub fn Plan.keeps_zones_inside(self, grid: Grid) -> Bool {
 }
 
 pub fn Treatment.is_due(self, grid: Grid, cell: Size, year: Years) -> Bool {
+  claim result == @covers(grid, cell, year)
+
   if @zone is some(zone) and not grid.is_in(cell, zone) { return false }
   @first_year <= year <= @last_year and (year - @first_year) % @every_years == 0
 }

@@ -27,8 +27,8 @@ pub type Site {
   pub readonly spot: Spot,
   pub readonly outlook: Outlook = Outlook {},
   pub readonly was_patched_this_year: Bool = false,
-  cell: Size,
-  months_passed: Size = 0,
+  pub readonly cell: Size,
+  pub readonly months_passed: Size = 0,
   winter_months: WinterMonths,
   salt_per_winter_month: Size,
   wetness: Percent,
@@ -47,6 +47,20 @@ pub data Core {
   layers_ppb: List<Ppb>,
 }
 
+// True if this year's core holds as much salt as last year's, or else the plan patched its cell.
+pub spec fn Core.keeps_salt_of(
+  self,
+  last: Core,
+  plan: Plan,
+  grid: Grid,
+  cell: Size,
+  year: Int,
+) -> Bool {
+  @layers_ppb.sum() >= last.layers_ppb.sum() or any treatment in plan.treatments {
+    treatment.patches(grid, cell, year, last.condition, last.steel_ppb)
+  }
+}
+
 // `dried_ul` is the meltwater that dries on the cell in a winter day.
 pub fn Site.new(survey: Survey, conditions: Conditions, cell: Size, dried_ul: Int) -> Site {
   winter = conditions.winter
@@ -63,15 +77,27 @@ pub fn Site.new(survey: Survey, conditions: Conditions, cell: Size, dried_ul: In
 
 // A year begins in the autumn, with patching and then sealing. Washing follows the winter.
 pub fn Site.pass_year(edit self, grid: Grid, plan: Plan) {
+  spec condition = old @spot.condition()
+  spec steel_ppb = old @spot.salt.at_depth(@spot.cover_mm)
+
   // **Sealing.**
   claim @was_patched_this_year or @spot.salt.layers.sum() >= old @spot.salt.layers.sum()
-  claim if @was_patched_this_year { plan.has_patches() }
+  claim @was_patched_this_year == any treatment in plan.treatments {
+    treatment.patches(grid, @cell, old @months_passed / 12 + 1, condition, steel_ppb)
+  }
+
+  claim @cell == old @cell and @months_passed == old @months_passed + 12
   claim @spot.cover_mm == old @spot.cover_mm
   claim @spot.peak_ppb >= @spot.salt.at_depth(@spot.cover_mm)
 
   (cell, year) = (@cell, @months_passed / 12 + 1)
   @was_patched_this_year = false
-  for treatment in plan.treatments {
+  for index, treatment in plan.treatments {
+    invariant @was_patched_this_year or @spot == old @spot
+    invariant @was_patched_this_year == any earlier in plan.treatments[..index] {
+      earlier.patches(grid, cell, year, condition, steel_ppb)
+    }
+
     :patch(patch) = treatment.work else continue
     if treatment.is_due(grid, cell, year) and patch.applies_to(@spot) {
       @spot.patch(patch.behind_steel_mm)
@@ -95,6 +121,7 @@ fn Site.pass_months(edit self, count: Size, monthly_salt: Size) {
   claim @spot.salt.layers.sum() >= old @spot.salt.layers.sum()
   claim @outlook.peak_steel_ppb == max(old @outlook.peak_steel_ppb, @spot.peak_ppb)
   claim @spot.cover_mm == old @spot.cover_mm
+  claim @cell == old @cell and @months_passed == old @months_passed + count
   claim if count == 0 {
     self == old self
   } else {
