@@ -5,7 +5,7 @@ import ./conditions { Conditions, WinterMonths }
 import ./grid { Grid }
 import ./meltwater
 import ./plan { Plan }
-import ./salt { Percent, Ppb, ug_per_m2_in_ppb }
+import ./salt { Percent, Ppb, is_salt_at, ug_per_m2_in_ppb }
 import ./spot { Condition, Spot, Years }
 import ./survey { Survey }
 
@@ -23,6 +23,20 @@ pub spec fn Outlook.agrees_with(self, threshold_ppm: Int) -> Bool {
   (@first_rust_month is not none) == (@peak_steel_ppb > 1000 * threshold_ppm)
 }
 
+// A cell at a month's end. Only proofs keep these.
+pub spec data MonthEnd { layers_ppb: List<Ppb>, steel_ppb: Ppb }
+
+// True if the peak is the most salt of any month, and rust begins in the first month that's over.
+pub spec fn Outlook.sums_up(self, history: [MonthEnd], threshold_ppm: Int) -> Bool {
+  sound_months = if @first_rust_month is some(first) { first - 1 } else { history.size }
+  0 <= sound_months <= history.size
+    and (every index in 0..sound_months { history[index].steel_ppb <= 1000 * threshold_ppm })
+    and (@first_rust_month is none
+      or (history.get(sound_months) is some(month) and month.steel_ppb > 1000 * threshold_ppm))
+    and history.all(end => end.steel_ppb <= @peak_steel_ppb)
+    and (@peak_steel_ppb == 0 or history.any(end => end.steel_ppb == @peak_steel_ppb))
+}
+
 pub type Site {
   pub readonly spot: Spot,
   pub readonly outlook: Outlook = Outlook {},
@@ -32,10 +46,16 @@ pub type Site {
   winter_months: WinterMonths,
   salt_per_winter_month: Size,
   wetness: Percent,
+  pub readonly history: ProofOnly<List<MonthEnd>> = proof_only([]),
 }
   // **Threshold.**
   claim @outlook.agrees_with(@spot.steel.threshold_ppm)
   claim @spot.peak_ppb <= @outlook.peak_steel_ppb
+  claim @history.size == @months_passed
+  claim every month in @history {
+    is_salt_at(month.steel_ppb, month.layers_ppb, @spot.cover_mm)
+  }
+  claim @outlook.sums_up(@history, @spot.steel.threshold_ppm)
 
 // What a core that's drilled from a cell at a year's end would show. Salt is in parts per billion.
 pub data Core {
@@ -75,6 +95,14 @@ pub fn Site.new(survey: Survey, conditions: Conditions, cell: Size, dried_ul: In
   }
 }
 
+// True if the peak and the history take in the salt that's there now.
+pub spec fn Site.is_at_month_end(self) -> Bool {
+  @history.last() is some(month)
+    and month.layers_ppb == @spot.salt.layers
+    and month.steel_ppb == @spot.salt.at_depth(@spot.cover_mm)
+    and month.steel_ppb <= @spot.peak_ppb
+}
+
 // A year begins in the autumn, with patching and then sealing. Washing follows the winter.
 pub fn Site.pass_year(edit self, grid: Grid, plan: Plan) {
   spec condition = old @spot.condition()
@@ -88,7 +116,7 @@ pub fn Site.pass_year(edit self, grid: Grid, plan: Plan) {
 
   claim @cell == old @cell and @months_passed == old @months_passed + 12
   claim @spot.cover_mm == old @spot.cover_mm
-  claim @spot.peak_ppb >= @spot.salt.at_depth(@spot.cover_mm)
+  claim @is_at_month_end() and (old @history).is_prefix_of(@history)
 
   (cell, year) = (@cell, @months_passed / 12 + 1)
   @was_patched_this_year = false
@@ -122,26 +150,26 @@ fn Site.pass_months(edit self, count: Size, monthly_salt: Size) {
   claim @outlook.peak_steel_ppb == max(old @outlook.peak_steel_ppb, @spot.peak_ppb)
   claim @spot.cover_mm == old @spot.cover_mm
   claim @cell == old @cell and @months_passed == old @months_passed + count
-  claim if count == 0 {
-    self == old self
-  } else {
-    @spot.peak_ppb >= @spot.salt.at_depth(@spot.cover_mm)
-  }
+  claim if count == 0 { identical(self, old self) } else { @is_at_month_end() }
+  claim (old @history).is_prefix_of(@history)
 
   for done in 0..count {
-    invariant if done == 0 {
-      self == old self
-    } else {
-      @spot.peak_ppb >= @spot.salt.at_depth(@spot.cover_mm)
-    }
+    invariant if done == 0 { identical(self, old self) } else { @is_at_month_end() }
 
-    @spot.pass_month(monthly_salt, @wetness)
-    @months_passed += 1
-    @outlook.peak_steel_ppb = max(@outlook.peak_steel_ppb, @spot.peak_ppb)
-    if @outlook.first_rust_month is none and @spot.condition() != :sound {
-      @outlook.first_rust_month = @months_passed
-    }
+    @pass_month(monthly_salt)
   }
+}
+
+fn Site.pass_month(edit self, new_salt: Size) {
+  @spot.pass_month(new_salt, @wetness)
+  @months_passed += 1
+  @outlook.peak_steel_ppb = max(@outlook.peak_steel_ppb, @spot.peak_ppb)
+  if @outlook.first_rust_month is none and @spot.condition() != :sound {
+    @outlook.first_rust_month = @months_passed
+  }
+
+  spec steel_ppb = @spot.salt.at_depth(@spot.cover_mm)
+  @history = proof_only(@history + [MonthEnd { layers_ppb: @spot.salt.layers, steel_ppb }])
 }
 
 pub fn Site.core(self) -> Core {
