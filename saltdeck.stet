@@ -7,7 +7,7 @@ import ./src/plan { Plan }
 import ./src/ranking { Outcome }
 import ./src/repairs { Estimator }
 import ./src/salt { is_salt_at }
-import ./src/site { Core, Site }
+import ./src/site { Core, Outlook, Site, aged }
 import ./src/spot { Years }
 import ./src/survey { BadSurvey, Survey }
 
@@ -49,6 +49,21 @@ export fn Deck.forecast(self, plan: Plan, years: Years) -> Forecast {
   // **Threshold.**
   claim every cell in result.cells { cell.agrees_with(@conditions.steel.threshold_ppm) }
 
+  // A cell's first rust and peak are those of the salt at its steel, over every month of the plan.
+  claim every cell, outlook in result.cells { @is_outlook_of(outlook, cell, plan, years) }
+
+  // No cell is damaged before its steel has begun to rust.
+  claim every year in result.years {
+    every cell in year.damaged_cells {
+      result.cells.get(cell) is some(outlook) and outlook.has_rusted_by(year.year)
+    }
+  }
+
+  // Each year reports on the cells as they are at its end, which is also what their cores show.
+  claim every index, year in result.years {
+    year.year == index + 1 and year.reports_on(@sites_after(plan, index + 1), @survey.grid)
+  }
+
   // **One repair.**
   claim every year in result.years { year.has_one_repair_per_cell() }
 
@@ -58,7 +73,29 @@ export fn Deck.forecast(self, plan: Plan, years: Years) -> Forecast {
   estimator = Estimator.new(@survey, @conditions.repairs)
   var slab = Slab.new(@survey, @conditions, @water), year_ends = List<YearEnd>()
   for done in 0..years {
+    invariant identical(slab.sites, @sites_after(plan, done)) and slab.grid == @survey.grid
+    invariant year_ends.size == done
+    invariant every index, year in year_ends {
+      year.year == index + 1 and year.reports_on(@sites_after(plan, index + 1), @survey.grid)
+    }
+
+    invariant every year in year_ends {
+      every cell in year.damaged_cells {
+        cell < slab.sites.size
+          and slab.sites[cell] is some(site)
+          and site.outlook.has_rusted_by(year.year)
+      }
+    }
+
+    invariant every cell, place in slab.sites { (place is not none) == @survey.has_floor(cell) }
+    invariant every cell, place in slab.sites {
+      if place is some(site) {
+        site.months_passed == 12 * done and site.spot.cover_mm == @survey.cells[cell].cover_mm
+      }
+    }
+
     slab.pass_year(plan)
+    prove identical(slab.sites, @sites_after(plan, done + 1))
     year_ends.push(slab.year_end(done + 1, estimator))
   }
 
@@ -102,6 +139,9 @@ export fn Deck.cores(self, cell: Size, plan: Plan, years: Years) -> List<Core> {
   require plan.keeps_zones_inside(@survey.grid)
 
   claim result.size == years
+  claim every index, core in result {
+    @site_after(cell, plan, index + 1) is some(site) and core == site.core()
+  }
 
   // **Threshold.**
   claim every core in result {
@@ -122,6 +162,11 @@ export fn Deck.cores(self, cell: Size, plan: Plan, years: Years) -> List<Core> {
   var site = @site(cell), cores = List<Core>()
   for passed in 0..years {
     invariant cores.size == passed and site.months_passed == 12 * passed and site.cell == cell
+    invariant identical(@site_after(cell, plan, passed), some(site))
+    invariant every index, core in cores {
+      @site_after(cell, plan, index + 1) is some(then) and core == then.core()
+    }
+
     invariant if cores.last() is some(last) { last == site.core() }
     invariant every done in 1..passed {
       cores[done].keeps_salt_of(cores[done - 1], plan, @survey.grid, cell, done + 1)
@@ -136,4 +181,27 @@ export fn Deck.cores(self, cell: Size, plan: Plan, years: Years) -> List<Core> {
 
 fn Deck.site(self, cell: Size) -> Site {
   Site.new(@survey, @conditions, cell, @water.dried_ul[cell])
+}
+
+// A cell as it is after some years of a plan. A wall has no site.
+spec fn Deck.site_after(self, cell: Size, plan: Plan, years: Int) -> Site? {
+  aged(@opening_site(cell), @survey.grid, plan, years)
+}
+
+spec fn Deck.is_outlook_of(self, outlook: Outlook, cell: Size, plan: Plan, years: Int) -> Bool {
+  if not @survey.has_floor(cell) { return outlook == Outlook {} }
+
+  site = @site_after(cell, plan, years) else return false
+  cover_mm = @survey.cells[cell].cover_mm
+  site.history.size == 12 * years
+    and site.history.all(month => is_salt_at(month.steel_ppb, month.layers_ppb, cover_mm))
+    and outlook.sums_up(site.history, @conditions.steel.threshold_ppm)
+}
+
+spec fn Deck.sites_after(self, plan: Plan, years: Int) -> List<Site?> {
+  range_list(0, @survey.cells.size).map(cell => @site_after(cell, plan, years))
+}
+
+fn Deck.opening_site(self, cell: Size) -> Site? {
+  if @survey.has_floor(cell) { @site(cell) } else { none }
 }

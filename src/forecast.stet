@@ -5,7 +5,7 @@ import ./grid { Grid }
 import ./meltwater { Meltwater }
 import ./plan { Plan }
 import ./repairs { Estimator, Repair, closed_by_any, times_listed }
-import ./site { Outlook, Site }
+import ./site { Outlook, Site, a_year_older }
 import ./spot { Years }
 import ./survey { Survey }
 
@@ -44,8 +44,26 @@ pub spec fn YearEnd.counts_spaces_once(self) -> Bool {
   }
 }
 
+// True if the year lists and counts the cells that it should, when they're in these states.
+pub spec fn YearEnd.reports_on(self, sites: [Site?], grid: Grid) -> Bool {
+  (every cell in @damaged_cells { cell < sites.size })
+    and (every cell, place in sites {
+      @damaged_cells.has(cell) == (place is some(site) and site.spot.condition() == :damaged)
+    })
+    and @rusting_count
+      == sites.count(place => place is some(site) and site.spot.condition() == :rusting)
+    and @patched_count == sites.count(place => place is some(site) and site.was_patched_this_year)
+    and grid.is_area_of(@damaged_m2, @damaged_cells.size)
+    and grid.is_area_of(@rusting_m2, @rusting_count)
+    and grid.is_area_of(@patched_m2, @patched_count)
+}
+
 // Every cell of a deck as it ages. A wall has no site.
-pub type Slab { grid: Grid, pub readonly steel: Steel, sites: List<Site?> }
+pub type Slab {
+  pub readonly grid: Grid,
+  pub readonly steel: Steel,
+  pub readonly sites: List<Site?>,
+}
   claim every place in @sites {
     if place is some(site) { site.spot.steel == @steel }
   }
@@ -59,9 +77,19 @@ pub fn Slab.new(survey: Survey, conditions: Conditions, water: Meltwater) -> Sla
   Slab { grid: survey.grid, steel: conditions.steel, sites }
 }
 
+pub spec fn is_next(place: Site?, before: Site?, grid: Grid, plan: Plan) -> Bool {
+  identical(place, a_year_older(before, grid, plan)) and (place is none) == (before is none)
+}
+
 pub fn Slab.pass_year(edit self, plan: Plan) {
+  claim @grid == old @grid and @steel == old @steel and @sites.size == old @sites.size
+  claim every cell, place in @sites { is_next(place, (old @sites)[cell], @grid, plan) }
+
   grid = @grid
-  @sites.parallel_each((_, edit place) => {
+  @sites.parallel_each((at, edit place) => {
+    invariant every cell in 0..at { is_next(@sites[cell], (old @sites)[cell], grid, plan) }
+    invariant every cell in at..@sites.size { identical(@sites[cell], (old @sites)[cell]) }
+
     if edit place is some(site) { site.pass_year(grid, plan) }
   })
 }
@@ -69,6 +97,9 @@ pub fn Slab.pass_year(edit self, plan: Plan) {
 // Returns the cells that pass a test, in rising order.
 pub fn Slab.cells_where(self, passes: fn(Site) -> Bool) -> List<Size> {
   claim every cell: Size { result.count_of(cell) <= 1 }
+  claim every cell in result { cell < @sites.size }
+  claim every cell, place in @sites { result.has(cell) == (place is some(site) and passes(site)) }
+  claim result.size == @sites.count(place => place is some(site) and passes(site))
 
   var cells = List<Size>()
   for cell, place in @sites {
@@ -86,9 +117,7 @@ pub fn Slab.year_end(self, year: Years, estimator: Estimator) -> YearEnd {
   claim result.has_one_repair_per_cell() and result.counts_spaces_once()
 
   // No damage goes unreported, and no whole surface is sent for repair.
-  claim every cell, place in @sites {
-    result.damaged_cells.has(cell) == (place is some(site) and site.spot.condition() == :damaged)
-  }
+  claim result.year == year and result.reports_on(@sites, @grid)
 
   damaged = @cells_where(site => site.spot.condition() == :damaged)
   repairs = estimator.propose(damaged)
@@ -108,6 +137,7 @@ pub fn Slab.year_end(self, year: Years, estimator: Estimator) -> YearEnd {
 }
 
 pub fn Slab.outlooks(self) -> List<Outlook> {
+  claim identical(result, @sites.map(site => site?.outlook else Outlook {}))
   claim every outlook in result { outlook.agrees_with(@steel.threshold_ppm) }
 
   @sites.map(site => site?.outlook else Outlook {})

@@ -23,6 +23,10 @@ pub spec fn Outlook.agrees_with(self, threshold_ppm: Int) -> Bool {
   (@first_rust_month is not none) == (@peak_steel_ppb > 1000 * threshold_ppm)
 }
 
+pub spec fn Outlook.has_rusted_by(self, year: Int) -> Bool {
+  @first_rust_month is some(month) and month <= 12 * year
+}
+
 // A cell at a month's end. Only proofs keep these.
 pub spec data MonthEnd { layers_ppb: List<Ppb>, steel_ppb: Ppb }
 
@@ -116,6 +120,7 @@ pub fn Site.pass_year(edit self, grid: Grid, plan: Plan) {
 
   claim @cell == old @cell and @months_passed == old @months_passed + 12
   claim @spot.cover_mm == old @spot.cover_mm
+  claim if old @outlook.first_rust_month is some(month) { @outlook.first_rust_month == month }
   claim @is_at_month_end() and (old @history).is_prefix_of(@history)
 
   (cell, year) = (@cell, @months_passed / 12 + 1)
@@ -150,6 +155,7 @@ fn Site.pass_months(edit self, count: Size, monthly_salt: Size) {
   claim @outlook.peak_steel_ppb == max(old @outlook.peak_steel_ppb, @spot.peak_ppb)
   claim @spot.cover_mm == old @spot.cover_mm
   claim @cell == old @cell and @months_passed == old @months_passed + count
+  claim if old @outlook.first_rust_month is some(month) { @outlook.first_rust_month == month }
   claim if count == 0 { identical(self, old self) } else { @is_at_month_end() }
   claim (old @history).is_prefix_of(@history)
 
@@ -170,6 +176,20 @@ fn Site.pass_month(edit self, new_salt: Size) {
 
   spec steel_ppb = @spot.salt.at_depth(@spot.cover_mm)
   @history = proof_only(@history + [MonthEnd { layers_ppb: @spot.salt.layers, steel_ppb }])
+}
+
+// Returns a site as it is after some more years. Claims use this to say that a forecast and a
+// cell's cores tell the same story.
+pub spec fn aged(start: Site?, grid: Grid, plan: Plan, years: Int) -> Site? {
+  if years <= 0 { return start }
+  a_year_older(aged(start, grid, plan, years - 1), grid, plan)
+}
+
+// A claim can't call a method that edits, so it calls this.
+pub fn a_year_older(place: Site?, grid: Grid, plan: Plan) -> Site? {
+  var site = try place
+  site.pass_year(grid, plan)
+  site
 }
 
 pub fn Site.core(self) -> Core {
