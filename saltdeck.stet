@@ -69,6 +69,11 @@ export fn Deck.forecast(self, plan: Plan, years: Years) -> Forecast {
 
   // **Counted once.**
   claim every year in result.years { year.counts_spaces_once() }
+  claim every year in result.years {
+    every repair in year.repairs {
+      repair.closes_just_what_it_disturbs(@survey, @conditions.repairs)
+    }
+  }
 
   estimator = Estimator.new(@survey, @conditions.repairs)
   var slab = Slab.new(@survey, @conditions, @water), year_ends = List<YearEnd>()

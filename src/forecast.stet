@@ -115,6 +115,9 @@ pub fn Slab.cells_where(self, passes: fn(Site) -> Bool) -> List<Size> {
 
 pub fn Slab.year_end(self, year: Years, estimator: Estimator) -> YearEnd {
   claim result.has_one_repair_per_cell() and result.counts_spaces_once()
+  claim every repair in result.repairs {
+    repair.closes_just_what_it_disturbs(estimator.survey, estimator.rules)
+  }
 
   // No damage goes unreported, and no whole surface is sent for repair.
   claim result.year == year and result.reports_on(@sites, @grid)

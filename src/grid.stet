@@ -20,9 +20,21 @@ pub fn Grid.row_of(self, cell: Size) -> Size { cell / @columns }
 
 pub fn Grid.cell_area_mm2(self) -> Int { @cell_mm * @cell_mm }
 
+// How many columns or rows apart two cells are, whichever is more.
+pub spec fn Grid.distance(self, a: Int, b: Int) -> Int {
+  max((a % @columns - b % @columns).abs(), (a / @columns - b / @columns).abs())
+}
+
+// The gap between two cells' edges. It's 0 if they touch, and negative if they're the same cell.
+pub spec fn Grid.gap_mm(self, a: Int, b: Int) -> Int { (@distance(a, b) - 1) * @cell_mm }
+
 // Returns the part of the grid that's at most `reach` columns and `reach` rows from a cell.
 pub fn Grid.around(self, cell: Size, reach: Size) -> Zone {
   require cell < @cell_count()
+  claim @fits(result)
+  claim every other: Size {
+    @is_in(other, result) == (other < @cell_count() and @distance(cell, other) <= reach)
+  }
 
   (column, row) = (@column_of(cell), @row_of(cell))
   Zone {

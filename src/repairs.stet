@@ -15,14 +15,53 @@ pub data Repair {
   closed_spaces: List<Size>,
 }
 
-pub type Estimator { grid: Grid, join_reach: Size, closures: Closures }
+// True if work on a cell is in a space, or less than the clearance from some cell of it.
+spec fn disturbs(survey: Survey, rules: RepairRules, cell: Size, space: Size) -> Bool {
+  opaque
+
+  any other in 0..survey.cells.size {
+    survey.cells[other].space == space and survey.grid.gap_mm(other, cell) < rules.clearance_mm
+  }
+}
+
+pub spec fn Repair.closes_just_what_it_disturbs(self, survey: Survey, rules: RepairRules) -> Bool {
+  every space: Size {
+    @closed_spaces.has(space) == any cell in @cells { disturbs(survey, rules, cell, space) }
+  }
+}
+
+pub type Estimator {
+  grid: Grid,
+  join_reach: Size,
+  closures: Closures,
+  pub readonly survey: ProofOnly<Survey>,
+  pub readonly rules: ProofOnly<RepairRules>,
+}
+  claim every cell in 0..@closures.by_cell.size {
+    every space: Size {
+      @closures.closes(cell, space) == disturbs(@survey, @rules, cell, space)
+    }
+  }
 
 // Cells that are n rows or columns apart have a gap of n - 1 cells between them.
 pub fn Estimator.new(survey: Survey, rules: RepairRules) -> Estimator {
+  proved require survey.cells.size == survey.grid.cell_count()
+  claim identical(result.survey, survey) and result.rules == rules
+
+  closing_reach = rules.clearance_mm.ceil_div(survey.grid.cell_mm)
+  prove every a: Size {
+    every b: Size {
+      (survey.grid.distance(a, b) <= closing_reach)
+        == (survey.grid.gap_mm(a, b) < rules.clearance_mm)
+    }
+  }
+
   Estimator {
     grid: survey.grid,
     join_reach: rules.join_gap_mm / survey.grid.cell_mm + 1,
-    closures: Closures.new(survey, rules.clearance_mm.ceil_div(survey.grid.cell_mm)),
+    closures: Closures.new(survey, closing_reach),
+    survey: proof_only(survey),
+    rules: proof_only(rules),
   }
 }
 
@@ -40,6 +79,8 @@ pub fn Estimator.propose(self, damaged: [Size]) -> List<Repair> {
   claim every repair in result {
     every space: Size { repair.closed_spaces.count_of(space) <= 1 }
   }
+
+  claim every repair in result { repair.closes_just_what_it_disturbs(@survey, @rules) }
 
   grouping.group(@grid, damaged, @join_reach).map(cells => Repair {
     cells,

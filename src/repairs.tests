@@ -28,3 +28,16 @@ test "two jobs each list a space that they share, and together they close it onc
   expect jobs.map(job => job.closed_spaces) == [[0, 1], [1, 2]]
   expect closed_by_any(jobs) == [0, 1, 2]
 }
+
+test "gaps are measured in millimetres, and straight through walls" {
+  var survey = bare_floor(each(1, 4), [0, 0, 0, 0])
+  survey.grid.cell_mm = 300
+  for cell in [1, 2] { survey.cells[cell].kind = :wall }
+  park(edit survey, [3], 1.0)
+  mm = each(599, 600)
+  jobs = Estimator.new(survey, RepairRules { join_gap_mm: mm, clearance_mm: 600 }).propose([0, 3])
+  expect jobs.size == if mm == 600 { 1 } else { 2 }
+  expect jobs.all(job => job.closed_spaces.has(0) == job.cells.has(3))
+  wider = Estimator.new(survey, RepairRules { clearance_mm: 601 })
+  expect wider.propose([0])[0].closed_spaces == [0]
+}
