@@ -66,6 +66,11 @@ export fn Deck.forecast(self, plan: Plan, years: Years) -> Forecast {
 
   // **One repair.**
   claim every year in result.years { year.has_one_repair_per_cell() }
+  claim every year in result.years {
+    every repair in year.repairs {
+      repair.joins_just_what_is_near(year.damaged_cells, @survey.grid, @conditions.repairs)
+    }
+  }
 
   // **Counted once.**
   claim every year in result.years { year.counts_spaces_once() }

@@ -117,6 +117,9 @@ pub fn Slab.year_end(self, year: Years, estimator: Estimator) -> YearEnd {
   claim result.has_one_repair_per_cell() and result.counts_spaces_once()
   claim every repair in result.repairs {
     repair.closes_just_what_it_disturbs(estimator.survey, estimator.rules)
+      and repair.joins_just_what_is_near(
+        result.damaged_cells, estimator.survey.grid, estimator.rules,
+      )
   }
 
   // No damage goes unreported, and no whole surface is sent for repair.

@@ -3,7 +3,7 @@
 import ./closures { Closures }
 import ./conditions { RepairRules }
 import ./grid { Grid, Zone }
-import ./grouping
+import ./grouping { splits }
 import ./survey { Survey }
 
 // One job. Its lists are in rising order.
@@ -13,6 +13,29 @@ pub data Repair {
   area_m2: F64,
   // Every space that this job would close, even one that another job closes too.
   closed_spaces: List<Size>,
+}
+
+// True if more than the joining gap lies between the damage that's in `part` and all the rest.
+spec fn is_isolated(part: [Size], damaged: [Size], grid: Grid, rules: RepairRules) -> Bool {
+  every a in damaged {
+    every b in damaged {
+      grid.gap_mm(a, b) > rules.join_gap_mm or part.has(a) == part.has(b)
+    }
+  }
+}
+
+// True if the job is isolated from the other damage, and no smaller part of it is.
+pub spec fn Repair.joins_just_what_is_near(
+  self,
+  damaged: [Size],
+  grid: Grid,
+  rules: RepairRules,
+) -> Bool {
+  opaque
+
+  is_isolated(@cells, damaged, grid, rules) and every part: List<Size> {
+    not (splits(part, @cells) and is_isolated(part, damaged, grid, rules))
+  }
 }
 
 // True if work on a cell is in a space, or less than the clearance from some cell of it.
@@ -37,6 +60,8 @@ pub type Estimator {
   pub readonly survey: ProofOnly<Survey>,
   pub readonly rules: ProofOnly<RepairRules>,
 }
+  claim @grid == @survey.grid
+  claim (@join_reach - 1) * @grid.cell_mm <= @rules.join_gap_mm < @join_reach * @grid.cell_mm
   claim every cell in 0..@closures.by_cell.size {
     every space: Size {
       @closures.closes(cell, space) == disturbs(@survey, @rules, cell, space)
@@ -74,6 +99,9 @@ pub spec fn times_listed(repairs: [Repair], cell: Size) -> Int {
 pub fn Estimator.propose(self, damaged: [Size]) -> List<Repair> {
   // **One repair.**
   claim every cell: Size { times_listed(result, cell) == damaged.count_of(cell) }
+  claim every repair in result {
+    repair.joins_just_what_is_near(damaged, @survey.grid, @rules)
+  }
 
   // **Counted once.**
   claim every repair in result {
@@ -81,6 +109,17 @@ pub fn Estimator.propose(self, damaged: [Size]) -> List<Repair> {
   }
 
   claim every repair in result { repair.closes_just_what_it_disturbs(@survey, @rules) }
+
+  prove every a in damaged {
+    every b in damaged {
+      (@grid.distance(a, b) > @join_reach) == (@grid.gap_mm(a, b) > @rules.join_gap_mm)
+    }
+  }
+
+  prove every part: List<Size> {
+    is_isolated(part, damaged, @grid, @rules)
+      == grouping.stands_apart(part, @grid, damaged, @join_reach)
+  }
 
   grouping.group(@grid, damaged, @join_reach).map(cells => Repair {
     cells,
