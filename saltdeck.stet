@@ -69,6 +69,7 @@ export fn Deck.forecast(self, plan: Plan, years: Years) -> Forecast {
   claim every year in result.years {
     every repair in year.repairs {
       repair.joins_just_what_is_near(year.damaged_cells, @survey.grid, @conditions.repairs)
+        and repair.measures_its_cells(@survey.grid)
     }
   }
 

@@ -117,6 +117,7 @@ pub fn Slab.year_end(self, year: Years, estimator: Estimator) -> YearEnd {
   claim result.has_one_repair_per_cell() and result.counts_spaces_once()
   claim every repair in result.repairs {
     repair.closes_just_what_it_disturbs(estimator.survey, estimator.rules)
+      and repair.measures_its_cells(estimator.survey.grid)
       and repair.joins_just_what_is_near(
         result.damaged_cells, estimator.survey.grid, estimator.rules,
       )

@@ -62,12 +62,25 @@ pub fn Grid.area_m2(self, cells: Size) -> F64 {
   F64(cells) * F64(@cell_area_mm2()) / 1e6
 }
 
+// True if the zone holds all of the cells, and has one of them on each of its sides.
+pub spec fn Grid.is_bounds_of(self, zone: Zone, cells: [Size]) -> Bool {
+  cells.all(cell => zone.first_column <= cell % @columns <= zone.last_column)
+    and cells.all(cell => zone.first_row <= cell / @columns <= zone.last_row)
+    and cells.any(cell => cell % @columns == zone.first_column)
+    and cells.any(cell => cell % @columns == zone.last_column)
+    and cells.any(cell => cell / @columns == zone.first_row)
+    and cells.any(cell => cell / @columns == zone.last_row)
+}
+
 // Returns the smallest zone that holds the cells.
 pub fn Grid.bounds(self, cells: [Size]) -> Zone {
   require not cells.is_empty()
+  claim @is_bounds_of(result, cells)
 
   var zone = @around(cells[0], 0)
-  for cell in cells {
+  for index, cell in cells {
+    invariant @is_bounds_of(zone, cells[..max(index, 1)])
+
     zone.first_column = min(zone.first_column, @column_of(cell))
     zone.first_row = min(zone.first_row, @row_of(cell))
     zone.last_column = max(zone.last_column, @column_of(cell))

@@ -53,6 +53,10 @@ pub spec fn Repair.closes_just_what_it_disturbs(self, survey: Survey, rules: Rep
   }
 }
 
+pub spec fn Repair.measures_its_cells(self, grid: Grid) -> Bool {
+  grid.is_bounds_of(@bounds, @cells) and grid.is_area_of(@area_m2, @cells.size)
+}
+
 pub type Estimator {
   grid: Grid,
   join_reach: Size,
@@ -97,6 +101,8 @@ pub spec fn times_listed(repairs: [Repair], cell: Size) -> Int {
 
 // `damaged` has to be in rising order.
 pub fn Estimator.propose(self, damaged: [Size]) -> List<Repair> {
+  claim every repair in result { repair.measures_its_cells(@survey.grid) }
+
   // **One repair.**
   claim every cell: Size { times_listed(result, cell) == damaged.count_of(cell) }
   claim every repair in result {
