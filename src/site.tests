@@ -1,0 +1,173 @@
+// Compares a Site with a plain model of the rules in NOTES.md, on random materials and schedules.
+// The two share only `Salt`, which salt.tests checks against Fick's law.
+
+import random { Rng }
+import ./conditions { Concrete, Steel, Winter }
+import ./grid { Zone }
+import ./plan { Patch, Treatment, Work }
+import ./salt { Salt }
+import ./samples { bare_floor }
+import ./spot { Sealer }
+
+// The first cell of a floor that has two, with all that decides how it ages.
+data Trial { survey: Survey, conditions: Conditions, dried_ul: Int, plan: Plan }
+
+const trial_years = 20
+
+fn random_treatment(edit rng: Rng) -> Treatment {
+  work: Work = match rng.below(4) {
+    0 => :wash(rng.below(101))
+    1 => :seal(Sealer { blocks_percent: rng.below(101), life_years: 1 + rng.below(12) })
+    2 => :patch(Patch { behind_steel_mm: rng.below(40) })
+    else => :patch(Patch { behind_steel_mm: rng.below(40), also_over_ppm: rng.below(2000) })
+  }
+
+  (first_year, column) = (1 + rng.below(10), rng.below(2))
+  zone = Zone { first_column: column, first_row: 0, last_column: column, last_row: 0 }
+  Treatment {
+    work,
+    first_year,
+    last_year: first_year + rng.below(20),
+    every_years: 1 + rng.below(4),
+    zone: if rng.below(2) == 0 { zone } else { none },
+  }
+}
+
+fn random_trial(seed: u32) -> Trial {
+  var rng = random.new(seed), survey = bare_floor(2, [0, 0])
+  survey.grid.cell_mm = 100 * (1 + rng.below(20))
+  survey.thickness_mm = 50 + rng.below(50)
+  survey.cells[0].cover_mm = 1 + rng.below(49)
+  survey.cells[0].crack_um = 300 * rng.below(5)
+  conditions = Conditions {
+    winter: Winter {
+      months: rng.below(13),
+      salt_mg_per_l: rng.below(3000),
+      drying_um_per_day: 1 + rng.below(2000),
+    },
+    concrete: Concrete {
+      diffusion_mm2_per_year: rng.below(100),
+      crack_diffusion_mm2_per_year: rng.below(300),
+      tracked_off_percent: rng.below(101),
+    },
+    steel: Steel {
+      threshold_ppm: rng.below(1000),
+      rust_um_per_year: 1 + rng.below(200),
+      breaking_rust_um_per_mm: 1 + rng.below(5),
+    },
+  }
+
+  dried_ul = rng.below(1 + soaked_ul(survey, conditions.winter))
+  treatments = List.filled_by(rng.below(8), _ => random_treatment(edit rng))
+  Trial { survey, conditions, dried_ul, plan: Plan { treatments } }
+}
+
+// A square millimetre of water that's a micrometre deep is a nanolitre.
+fn soaked_ul(survey: Survey, winter: Winter) -> Int {
+  survey.grid.cell_mm.pow(2) * winter.drying_um_per_day / 1000
+}
+
+fn work_in(plan: Plan, year: Int) -> List<Work> {
+  plan.treatments.filter_map(treatment => {
+    var next: Int = treatment.first_year
+    while next < year { next += treatment.every_years }
+    is_here = (treatment.zone?.first_column else 0) == 0
+    if is_here and next == year and year <= treatment.last_year { treatment.work } else { none }
+  })
+}
+
+data PlainCell {
+  salt: Salt,
+  crack_um: Int,
+  condition: Condition = :sound,
+  rust_nm: Int = 0,
+  peak_ppb: Int = 0,
+  // The latest sealer, and the month when it went on.
+  coat: (Sealer, Int)? = none,
+}
+
+fn PlainCell.do_autumn_work(edit self, works: [Work], cover_mm: Int, month: Int) {
+  for work in works {
+    :patch(patch) = work else continue
+    is_salty = patch.also_over_ppm is some(ppm) and @salt.at_depth(cover_mm) > 1000 * ppm
+    if @condition == :damaged or is_salty {
+      @salt.cut_out(cover_mm + patch.behind_steel_mm)
+      self = PlainCell { salt: @salt, crack_um: 0 }
+    }
+  }
+
+  if works.last_where(work => work is :seal(_)) is some(:seal(sealer)) { @coat = (sealer, month) }
+}
+
+// Months are counted from 0 here.
+fn PlainCell.weather(edit self, trial: Trial, month: Int) {
+  Conditions { winter, concrete, steel, .. } = trial.conditions
+  cover_mm = trial.survey.cells[0].cover_mm
+  var blocked = 0
+  if @coat is some((sealer, since)) and @condition != :damaged {
+    worn = sealer.blocks_percent * (month - since) / (12 * sealer.life_years)
+    blocked = max(sealer.blocks_percent - worn, 0)
+  }
+
+  // A square millimetre of one layer weighs 12 mg.
+  salt_ng = 30 * trial.dried_ul * winter.salt_mg_per_l
+  layer_mg = 12 * trial.survey.grid.cell_mm.pow(2)
+  if month % 12 < winter.months { @salt.deposit(1000 * salt_ng / layer_mg) }
+  by_crack = concrete.crack_diffusion_mm2_per_year * min(@crack_um, 1000) / 1000
+  @salt.soak(concrete.diffusion_mm2_per_year + by_crack, blocked)
+  @salt.sweep(concrete.tracked_off_percent)
+
+  steel_ppb = @salt.at_depth(cover_mm)
+  @peak_ppb = max(@peak_ppb, steel_ppb)
+  if @condition == :sound and steel_ppb <= 1000 * steel.threshold_ppm { return }
+
+  wetness = 100 * trial.dried_ul / soaked_ul(trial.survey, winter) * (100 - blocked) / 100
+  @rust_nm += (10 * steel.rust_um_per_year * (25 + 3 * wetness / 4)).ceil_div(12)
+  is_broken = @rust_nm / 1000 >= steel.breaking_rust_um_per_mm * cover_mm
+  @condition = if is_broken { :damaged } else { :rusting }
+}
+
+fn plain_cores(trial: Trial) -> List<Core> {
+  surveyed = trial.survey.cells[0]
+  var cell = PlainCell { salt: Salt.new(trial.survey.thickness_mm), crack_um: surveyed.crack_um }
+  List.filled_by(trial_years, done => {
+    works = work_in(trial.plan, done + 1)
+    cell.do_autumn_work(works, surveyed.cover_mm, 12 * done)
+    for month in 0..12 {
+      cell.weather(trial, 12 * done + month)
+      if month + 1 != trial.conditions.winter.months { continue }
+      for work in works {
+        if work is :wash(share) { cell.salt.sweep(share) }
+      }
+    }
+
+    Core {
+      condition: cell.condition,
+      steel_ppb: cell.salt.at_depth(surveyed.cover_mm),
+      peak_steel_ppb: cell.peak_ppb,
+      layers_ppb: cell.salt.layers,
+    }
+  })
+}
+
+test "a cell ages as the plain model does" (seed: u32) {
+  trial = random_trial(seed)
+  var site = Site.new(trial.survey, trial.conditions, 0, trial.dried_ul)
+  for expected in plain_cores(trial) {
+    site.pass_year(trial.survey.grid, trial.plan)
+    expect site.core() == expected
+  }
+}
+
+test "the trials often stay sound, rust, break and get mended" {
+  stories = List.filled_by(100, seed => {
+    var stages = plain_cores(random_trial(u32(seed))).map(core => core.condition)
+    stages.dedup()
+    stages
+  })
+
+  expect stories.count(stages => stages == [:sound]) >= 5
+  expect stories.count(stages => stages.has(:rusting)) >= 20
+  expect stories.count(stages => stages.last() == :damaged) >= 10
+  expect stories.count(stages => stages[..stages.size - 1].has(:damaged)) >= 10
+}
