@@ -1,3 +1,4 @@
+import ./src/conditions { RepairRules, Winter }
 import ./src/grid { Zone }
 import ./src/plan { Patch, Treatment, Work }
 import ./src/samples { bare_floor, park, rough_floor }
@@ -20,6 +21,8 @@ fn bay(conditions: Conditions = typical_conditions()) -> Deck {
 
 const ridge = 0
 const low_spot = 3
+
+fn low_cores(works: [Work]) -> List<Core> { bay().cores(low_spot, yearly(works), 40) }
 
 test "a bad survey is refused, with its reason" {
   var survey = bare_floor(2, [0, 0])
@@ -83,6 +86,16 @@ test "a patch is sealed in the same year, whichever the plan lists first" {
   cores = bay().cores(low_spot, yearly([sealing, patching]), 60)
   expect cores.any(core => core.condition == :damaged)
   expect cores == bay().cores(low_spot, yearly([patching, sealing]), 60)
+}
+
+test "of two coats in one year the last stays, and of two patches the first is cut" {
+  (first, last) = each((membrane, sealing), (sealing, membrane))
+  expect low_cores([first, last]) == low_cores([last]) and low_cores([first]) != low_cores([last])
+
+  deep = Work.patch(Patch { behind_steel_mm: 500 })
+  expect low_cores([patching, deep]) == low_cores([patching])
+  expect low_cores([deep, patching]) == low_cores([deep])
+  expect low_cores([patching]) != low_cores([deep])
 }
 
 test "a neglected bay ends as one repair that closes its space" {
@@ -152,6 +165,31 @@ test "any conditions in range can be forecast" (seed: u32, conditions: Condition
   survey.grid.cell_mm = [10, 333, 10_000][seed % 3]
   ahead = Deck.new(survey, conditions).forecast(yearly(works), 2)
   for cell in ahead.years[1].damaged_cells { expect ahead.cells[cell].first_rust_month is not none }
+}
+
+// The claims say nothing of a call that panics, so this tries the ends of the survey's ranges.
+test "the harshest winter can be forecast on the most extreme decks" {
+  var survey = bare_floor(2, [-10_000_000, 10_000_000])
+  survey.grid.cell_mm = each(10, 10_000)
+  survey.thickness_mm = each(2, 5, 6, 2000)
+  (survey.cells[0].cover_mm, survey.cells[1].cover_mm) = (1, survey.thickness_mm - 1)
+  survey.cells[1].crack_um = Int.max_value()
+  park(edit survey, [1], 1440.0)
+
+  var conditions = typical_conditions()
+  conditions.winter = Winter {
+    months: 12,
+    slush_ml_per_car: 100_000,
+    salt_mg_per_l: 400_000,
+    run_mm: 10_000_000,
+    drying_um_per_day: 50_000,
+  }
+
+  conditions.repairs = RepairRules { join_gap_mm: 10_000_000, clearance_mm: 10_000_000 }
+  deck = Deck.new(survey, conditions)
+  expect deck.meltwater().dripped_ul == 144_000_000_000
+  expect deck.compare([Plan {}], 2)[0].first_rust_month == 1
+  expect deck.forecast(yearly([patching]), 2).years[1].closed_spaces == [0]
 }
 
 test "washing and sealing delay the first rust, and patching only limits what follows" {

@@ -21,6 +21,14 @@ test "a trickle wets the floor on its way to the drain, and nothing uphill or be
   expect (water.drained_ul, water.standing_ul) == (125_000, 0)
 }
 
+test "a sloping cell holds back its side's share of that side and the run" {
+  (cell_mm, run_mm, ml) = each((500, 1500, 250), (2000, 38_000, 50), (1000, 0, 1000))
+  var survey = bare_floor(2, [10, 0])
+  survey.grid.cell_mm = cell_mm
+  park(edit survey, [0], 1.0)
+  expect dried_ml(run(survey, Winter { ..winter, run_mm, drying_um_per_day: 9000 }))[0] == ml
+}
+
 test "a low spot gathers water from both sides" {
   var survey = bare_floor(3, [10, 0, 20])
   park(edit survey, [0, 2], 1.0)
