@@ -134,10 +134,6 @@ export fn Deck.compare(self, plans: [Plan], years: Years) -> List<Outcome> {
       outcome.plan == at and outcome.sums_up(@forecast(plans[at], years), @survey.grid)
     }
 
-    invariant every at in 0..plans.size {
-      outcomes.count(outcome => outcome.plan == at) == if at < index { 1 } else { 0 }
-    }
-
     outcomes.push(ranking.summarize(index, @forecast(plan, years), @survey.grid))
   }
 

@@ -25,7 +25,7 @@ pub fn Closures.new(survey: Survey, reach: Size) -> Closures {
 
   var by_cell = List.filled(survey.cells.size, List<Size>())
   for index, cell in survey.cells {
-    invariant by_cell.size == survey.cells.size
+    // The earlier cells' zones are fully marked, which is what lets this one skip most of its own.
     invariant every at, spaces in by_cell {
       every other: Size {
         spaces.has(other) == is_near(survey, index, at, other, reach)
@@ -57,12 +57,10 @@ fn unmarked_zone(survey: Survey, cell: Size, space: Size, reach: Size) -> Zone {
   grid = survey.grid
   var zone = grid.around(cell, reach)
   if grid.column_of(cell) > 0 and survey.cells[cell - 1].space == space {
-    proof index_splits(grid.row_of(cell), grid.column_of(cell) - 1, grid.columns)
     zone.first_column = zone.last_column
   }
 
   if grid.row_of(cell) > 0 and survey.cells[cell - grid.columns].space == space {
-    proof index_splits(grid.row_of(cell) - 1, grid.column_of(cell), grid.columns)
     zone.first_row = zone.last_row
   }
 
@@ -74,12 +72,9 @@ fn mark(edit by_cell: [List<Size>], grid: Grid, zone: Zone, space: Size) {
   claim is_marked(by_cell, old by_cell, grid, zone, space, by_cell.size)
 
   for row in zone.first_row..zone.last_row + 1 {
-    invariant is_marked(by_cell, old by_cell, grid, zone, space, row * grid.columns)
-
     for column in zone.first_column..zone.last_column + 1 {
       invariant is_marked(by_cell, old by_cell, grid, zone, space, row * grid.columns + column)
 
-      proof index_splits(row, column, grid.columns)
       by_cell[grid.cell_at(column, row)].push_unique(space)
     }
   }

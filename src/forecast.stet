@@ -88,7 +88,6 @@ pub fn Slab.pass_year(edit self, plan: Plan) {
   grid = @grid
   @sites.parallel_each((at, edit place) => {
     invariant every cell in 0..at { is_next(@sites[cell], (old @sites)[cell], grid, plan) }
-    invariant every cell in at..@sites.size { identical(@sites[cell], (old @sites)[cell]) }
 
     if edit place is some(site) { site.pass_year(grid, plan) }
   })

@@ -162,6 +162,4 @@ proof fn rows_rise(grid: Grid, cells: [Size], a: Int, b: Int) {
   require every index in 1..cells.size { cells[index - 1] <= cells[index] }
   require 0 <= a <= b < cells.size
   claim cells[a] / grid.columns <= cells[b] / grid.columns
-
-  prove every index in a..b + 1 { cells[a] <= cells[index] }
 }

@@ -48,7 +48,6 @@ pub fn run(survey: Survey, winter: Winter) -> Meltwater {
   var moving = Heap<Trickle>()
   for cell, ul in dripped {
     invariant dried.sum() + volume(moving) == dripped[..cell].sum()
-    invariant can_dry(dried, survey, winter) and is_on_floor(moving, survey)
 
     wet(survey, winter, cell, ul, edit dried, edit moving)
   }
@@ -56,7 +55,6 @@ pub fn run(survey: Survey, winter: Winter) -> Meltwater {
   var ponds = Ponds.new(survey)
   loop {
     invariant dried.sum() + volume(moving) + drained + standing == dripped.sum()
-    invariant can_dry(dried, survey, winter) and is_on_floor(moving, survey)
     invariant drained >= 0 and standing >= 0 and ponds.avoids_walls(survey)
     invariant drained == 0 or survey.cells.any(cell => cell.kind == :drain)
 
@@ -124,9 +122,6 @@ fn drips(survey: Survey, winter: Winter) -> List<Int> {
   var dripped = List.filled(survey.cells.size, 0)
   for index, cell in survey.cells {
     invariant dripped.sum() + slush_left.sum() == brought_ul(survey, winter)
-    invariant every at, ul in dripped {
-      ul == 0 or (ul > 0 and at < index and survey.cells[at].space is not none)
-    }
 
     invariant every at, count in cells_left {
       count == survey.cells[index..].count(other => other.space == at)

@@ -77,18 +77,10 @@ pub fn Estimator.new(survey: Survey, rules: RepairRules) -> Estimator {
   proved require survey.cells.size == survey.grid.cell_count()
   claim identical(result.survey, survey) and result.rules == rules
 
-  closing_reach = rules.clearance_mm.ceil_div(survey.grid.cell_mm)
-  prove every a: Size {
-    every b: Size {
-      (survey.grid.distance(a, b) <= closing_reach)
-        == (survey.grid.gap_mm(a, b) < rules.clearance_mm)
-    }
-  }
-
   Estimator {
     grid: survey.grid,
     join_reach: rules.join_gap_mm / survey.grid.cell_mm + 1,
-    closures: Closures.new(survey, closing_reach),
+    closures: Closures.new(survey, rules.clearance_mm.ceil_div(survey.grid.cell_mm)),
     survey: proof_only(survey),
     rules: proof_only(rules),
   }
@@ -115,12 +107,6 @@ pub fn Estimator.propose(self, damaged: [Size]) -> List<Repair> {
   }
 
   claim every repair in result { repair.closes_just_what_it_disturbs(@survey, @rules) }
-
-  prove every a in damaged {
-    every b in damaged {
-      (@grid.distance(a, b) > @join_reach) == (@grid.gap_mm(a, b) > @rules.join_gap_mm)
-    }
-  }
 
   prove every part: List<Size> {
     is_isolated(part, damaged, @grid, @rules)

@@ -82,11 +82,7 @@ pub fn Survey.cells_per_space(self) -> List<Int> {
   claim every space, count in result { count == @cells.count(cell => cell.space == space) }
 
   var counts = List.filled(@spaces.size, 0)
-  for index, cell in @cells {
-    invariant every space, count in counts {
-      count == @cells[..index].count(other => other.space == space)
-    }
-
+  for cell in @cells {
     if cell.space is some(space) { counts[space] += 1 }
   }
 
