@@ -47,6 +47,14 @@ test "rust breaks a wet surface four times as soon as a dry one" {
   expect spot.condition() == :damaged
 }
 
+// Rust grows by 10 um a month, from the month that it begins, and 10 mm of cover takes 30 um.
+test "the surface breaks in the month that rust just reaches the breaking depth" {
+  steel = Steel { rust_um_per_year: 120, breaking_rust_um_per_mm: 3 }
+  var spot = new_spot(cover_mm: 10, steel: steel)
+  _ = months_to_worsen(edit spot)
+  expect months_to_worsen(edit spot) == 2 and spot.rust_nm == 30_000
+}
+
 test "a sealer wears away evenly" {
   var spot = new_spot()
   spot.seal(Sealer { blocks_percent: 80, life_years: 2 })
