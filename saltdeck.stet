@@ -195,13 +195,14 @@ spec fn Deck.site_after(self, cell: Size, plan: Plan, years: Int) -> Site? {
   aged(@opening_site(cell), @survey.grid, plan, years)
 }
 
+// Only a wall is let off. That's spelled out, so that a slip in `has_floor` can't hide a cell.
 spec fn Deck.is_outlook_of(self, outlook: Outlook, cell: Size, plan: Plan, years: Int) -> Bool {
-  if not @survey.has_floor(cell) { return outlook == Outlook {} }
+  surveyed = @survey.cells.get(cell) else return false
+  if surveyed.kind == :wall { return outlook == Outlook {} }
 
   site = @site_after(cell, plan, years) else return false
-  cover_mm = @survey.cells[cell].cover_mm
   site.history.size == 12 * years
-    and site.history.all(month => is_salt_at(month.steel_ppb, month.layers_ppb, cover_mm))
+    and site.history.all(month => is_salt_at(month.steel_ppb, month.layers_ppb, surveyed.cover_mm))
     and outlook.sums_up(site.history, @conditions.steel.threshold_ppm)
 }
 
