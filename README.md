@@ -59,14 +59,27 @@ A Deck is one floor. Results free themselves, and bad input throws `saltdeck::Er
 The typical conditions are plausible round numbers, and haven't been fitted to a real garage. Calibrate them against your own cores before you budget by the dates. [NOTES.md](NOTES.md) has the finer rules.
 
 ## What's proved
-These hold for every call that returns.
-- **Threshold.** Sound steel begins to rust in exactly the month that salt at its depth passes the supplied threshold, and a cell with no rust is never damaged. Reading the salt at a depth from the layers is only tested.
-- **Sealing.** Sealing or washing leaves every layer's salt as it was. Under a plan with no patches, the total salt inside a cell never falls.
-- **One repair.** A year lists just the cells that are damaged. Each of them is in exactly one repair, and no other cell is in any. Which cells are near enough to share one is only tested.
-- **Counted once.** No repair lists a space twice, and a year lists once each space that any of its repairs closes, and no other. Which spaces a repair closes is only tested.
-- **Water.** What dries, drains and stands adds up to what dripped on the cells. How much drips, and where it goes, are only tested.
+These hold for every call that returns. That a call does return is only tested.
+- **Threshold.** A cell first rusts in exactly the first month that ends with more than the supplied threshold of salt at its steel. That salt is read at the cell's surveyed depth, to within 1 ppb of the line between the nearest layers' middles. No cell is damaged in a year before its first rust. How much salt reaches each layer, how fast rust grows and how much of it breaks the surface are only tested.
+- **Sealing.** Sealing or washing leaves every layer's salt as it was. Under any plan, the total salt inside a cell falls only in a year when a patch is due on that cell, and finds it damaged or over the patch's limit for salt. How deep a patch cuts, and how much a sealer or a wash helps, are only tested.
+- **One repair.** A year lists just the cells whose cores show damage. Each of them is in exactly one repair, and no other cell is in any. Damaged cells within the joining gap share a repair, and no repair could be split without parting two such cells. A repair's area and bounds are those of its cells.
+- **Counted once.** A repair closes just the spaces that it's in or that are less than the clearance away, and lists each once. A year lists once each space that any of its repairs closes, and no other.
+- **Ranking.** `compare` returns each plan once, with the first rust and the totals of its own forecast. No rust comes before late rust, and late before early. A tie goes to less rust over the years, counted in whole cells, and then to the caller's order.
+- **Water.** What drips is what the cars bring, rounded to a microlitre for each space, and all of it dries, drains or stands. No amount is negative, none dries on a wall, no cell dries more than a day's depth (rounded up to a microlitre), and none drains from a deck without drains. Which way it runs, and so how it's shared among those, is only tested.
+- **Surveys.** A survey is accepted exactly if it has a cell for each place in its grid, each floor cell's steel is inside the slab, and each space is listed, has a cell and has no wall.
 
 ## What's only tested
-Diffusion is compared with the exact solution of Fick's law, and grouping and closed spaces with brute-force versions on random decks. Ponds, the speed of rust, wear on sealers, schedules, areas, ranking and the C++ header have example tests, and some have random ones. The ranges of inputs, and indexes and overflow, are checked at run time.
+| Part | Checked against |
+|-|-|
+| Diffusion | The exact solution of Fick's law |
+| Salt from meltwater, cracks, rust, sealers, washes, patches and their order in a year | A plain model of one cell, on random materials and schedules, and worked examples. The model uses the library's own diffusion |
+| Slopes and ponds | Worked examples. On random floors, water crosses no wall, climbs only from soaked floor, and stands only where it can neither dry nor drain |
+| The order of cells, repairs and spaces in their lists | Brute-force versions on random decks, and examples |
+| Calls return | Random conditions, the ends of the ranges, and decks of 100,000 cells |
+| The C++ header, and threads that share a Deck | The C++ tests |
 
-On four cores, a 50-year forecast takes under 2 s for 100,000 cells. A million take about 15 s and 900 MB.
+## What's checked at run time
+The ranges of inputs, that a plan's zones are on the deck, that a core is taken from floor, and indexes and overflow. A call that breaks one of those throws.
+
+## Speed
+On four cores, a 50-year forecast takes under 2 s for 100,000 cells. A million take about 15 s and 1 GB.
