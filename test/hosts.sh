@@ -19,3 +19,6 @@ diff hosts/cpp/planner.txt dist/planner.txt
 
 compile large
 dist/large 40 250 40
+
+compile pace
+dist/pace

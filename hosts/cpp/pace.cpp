@@ -1,0 +1,66 @@
+// Checks that a detailed plan doesn't make a forecast much slower than a simple one.
+#include <ctime>
+#include <random>
+
+#include "check.hpp"
+#include "garage.hpp"
+
+using namespace saltdeck;
+
+namespace {
+
+const int years = 40;
+
+// A forecast's processor time, which other programs disturb less than they do the clock's.
+double seconds_for(const Deck &deck, const Plan &plan) {
+  const std::clock_t started = std::clock();
+  const auto forecast = deck.forecast(plan, years);
+  return double(std::clock() - started) / CLOCKS_PER_SEC;
+}
+
+// The deck and plan may take four times as long as the plain deck does when it's left alone.
+// Noise only ever adds time, so a slow run gets two more tries.
+void check_pace(const char *name, const Deck &plain, const Deck &deck, const Plan &plan) {
+  for (int attempt = 0; attempt < 3; ++attempt) {
+    const double ratio = seconds_for(deck, plan) / seconds_for(plain, {});
+    std::printf("%-44s %.1f times as long\n", name, ratio);
+    if (ratio <= 4) return;
+  }
+
+  fail(__LINE__, name);
+}
+
+// Real floors and their steel aren't even, so damage comes in many small spots.
+Survey uneven_garage() {
+  Survey survey = sample_garage(12, 250);
+  std::mt19937 random(1);
+  for (saltdeck_Cell &cell : survey.cells) {
+    cell.cover_mm += int(random() % 17) - 8;
+    cell.height_mm += random() % 300 / 100.0;
+  }
+
+  return survey;
+}
+
+// A planner books each proposed repair for the next year, as a patch with a zone of its own.
+void booking_each_repair() {
+  const Deck deck(uneven_garage(), saltdeck_typical_conditions());
+  const Plan yearly{every(1, patch(20))};
+  const auto proposed = deck.forecast(yearly, years);
+  Plan booked;
+  for (const saltdeck_YearEnd &end : items(proposed->years)) {
+    for (const saltdeck_Repair &repair : items(end.repairs)) {
+      booked.push_back(within(repair.bounds, in_year(end.year + 1, patch(20))));
+    }
+  }
+
+  CHECK(booked.size() > 2000);
+  check_pace("booking each repair", deck, deck, booked);
+  const auto ranked = deck.compare({yearly, booked}, years);
+  CHECK(ranked[0].rusted_cell_years == ranked[1].rusted_cell_years);
+  CHECK(ranked[0].patched_m2 == ranked[1].patched_m2);
+}
+
+}  // namespace
+
+int main() { booking_each_repair(); }
