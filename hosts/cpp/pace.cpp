@@ -61,6 +61,41 @@ void booking_each_repair() {
   CHECK(ranked[0].patched_m2 == ranked[1].patched_m2);
 }
 
+// A plan's cost should be that of the work that it does, however that's cut up. Each of these has
+// thousands of random treatments, which between them cover the deck a few times a year at most.
+void scattered_work() {
+  const Survey survey = uneven_garage();
+  const Deck deck(survey, saltdeck_typical_conditions());
+  const int64_t columns = survey.grid.columns, rows = survey.grid.rows;
+  const struct {
+    const char *name;
+    int64_t width, height, every_years;
+  } shapes[] = {{"single cells, every year", 1, 1, 1},
+                {"small blocks, every few years", 10, 20, 8},
+                {"strips across the deck, every few years", 1, rows, 4},
+                {"strips along the deck, once each", columns, 1, years}};
+
+  std::mt19937_64 random(2);
+  const auto below = [&](int64_t limit) { return int64_t(random() % limit); };
+  for (const auto &shape : shapes) {
+    Plan plan;
+    while (plan.size() < 5000) {
+      const int64_t column = below(columns - shape.width + 1), row = below(rows - shape.height + 1);
+      const saltdeck_Zone zone{.first_column = column, .first_row = row,
+                               .last_column = column + shape.width - 1,
+                               .last_row = row + shape.height - 1};
+      const saltdeck_Work works[] = {wash(80), seal(90, 10), patch(20), patch(40, some(400))};
+      const saltdeck_Work work = works[below(4)];
+      plan.push_back(within(zone, every(shape.every_years, work, 1 + below(shape.every_years))));
+    }
+
+    check_pace(shape.name, deck, deck, plan);
+  }
+}
+
 }  // namespace
 
-int main() { booking_each_repair(); }
+int main() {
+  scattered_work();
+  booking_each_repair();
+}
