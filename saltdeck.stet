@@ -105,7 +105,7 @@ export fn Deck.forecast(self, plan: Plan, years: Years) -> Forecast {
       }
     }
 
-    slab.pass_year(plan)
+    slab.pass_year(plan, done + 1)
     prove identical(slab.sites, @sites_after(plan, done + 1))
     year_ends.push(slab.year_end(done + 1, estimator))
   }
@@ -168,7 +168,7 @@ export fn Deck.cores(self, cell: Size, plan: Plan, years: Years) -> List<Core> {
 
   var site = @site(cell), cores = List<Core>()
   for passed in 0..years {
-    invariant cores.size == passed and site.months_passed == 12 * passed and site.cell == cell
+    invariant cores.size == passed and site.months_passed == 12 * passed
     invariant identical(@site_after(cell, plan, passed), some(site))
     invariant every index, core in cores {
       @site_after(cell, plan, index + 1) is some(then) and core == then.core()
@@ -179,7 +179,7 @@ export fn Deck.cores(self, cell: Size, plan: Plan, years: Years) -> List<Core> {
       cores[done].keeps_salt_of(cores[done - 1], plan, @survey.grid, cell, done + 1)
     }
 
-    site.pass_year(@survey.grid, plan)
+    site.pass_year(plan.work_on(@survey.grid, cell, passed + 1))
     cores.push(site.core())
   }
 
@@ -192,7 +192,7 @@ fn Deck.site(self, cell: Size) -> Site {
 
 // A cell as it is after some years of a plan. A wall has no site.
 spec fn Deck.site_after(self, cell: Size, plan: Plan, years: Int) -> Site? {
-  aged(@opening_site(cell), @survey.grid, plan, years)
+  aged(@opening_site(cell), @survey.grid, cell, plan, years)
 }
 
 // Only a wall is let off. That's spelled out, so that a slip in `has_floor` can't hide a cell.

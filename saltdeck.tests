@@ -40,7 +40,7 @@ test "if none is tracked off, the salt that cars bring is all on or in the concr
   var ug = 0
   for cell in 0..4 {
     var site = deck.site(cell)
-    site.pass_year(deck.survey.grid, Plan {})
+    site.pass_year([])
     ug += 12 * (site.spot.salt.loose + site.core().layers_ppb.sum())
   }
 

@@ -3,7 +3,7 @@
 import ./conditions { Conditions, Steel }
 import ./grid { Grid }
 import ./meltwater { Meltwater }
-import ./plan { Plan }
+import ./plan { Plan, Work }
 import ./repairs { Estimator, Repair, closed_by_any, times_listed }
 import ./site { Outlook, Site, a_year_older }
 import ./spot { Years }
@@ -63,33 +63,41 @@ pub type Slab {
   pub readonly grid: Grid,
   pub readonly steel: Steel,
   pub readonly sites: List<Site?>,
+  // Each cell's work in the latest year. It's only kept so that the next year can reuse its memory.
+  works: List<List<Work>>,
 }
+  claim @sites.size == @grid.cell_count() and @works.size == @sites.size
   claim every place in @sites {
     if place is some(site) { site.spot.steel == @steel }
   }
 
 pub fn Slab.new(survey: Survey, conditions: Conditions, water: Meltwater) -> Slab {
+  proved require survey.cells.size == survey.grid.cell_count()
+
   sites = List<Site?>.filled_by(survey.cells.size, cell => {
     if not survey.has_floor(cell) { return none }
     Site.new(survey, conditions, cell, water.dried_ul[cell])
   })
 
-  Slab { grid: survey.grid, steel: conditions.steel, sites }
+  Slab { grid: survey.grid, steel: conditions.steel, sites, works: List.filled(sites.size, []) }
 }
 
-pub spec fn is_next(place: Site?, before: Site?, grid: Grid, plan: Plan) -> Bool {
-  identical(place, a_year_older(before, grid, plan)) and (place is none) == (before is none)
+pub spec fn is_next(place: Site?, before: Site?, works: [Work]) -> Bool {
+  identical(place, a_year_older(before, works)) and (place is none) == (before is none)
 }
 
-pub fn Slab.pass_year(edit self, plan: Plan) {
+pub fn Slab.pass_year(edit self, plan: Plan, year: Years) {
+  proved require plan.keeps_zones_inside(@grid)
   claim @grid == old @grid and @steel == old @steel and @sites.size == old @sites.size
-  claim every cell, place in @sites { is_next(place, (old @sites)[cell], @grid, plan) }
+  claim every cell, place in @sites {
+    is_next(place, (old @sites)[cell], plan.work_due(@grid, cell, year))
+  }
 
-  grid = @grid
+  plan.share_out(@grid, year, edit @works)
   @sites.parallel_each((at, edit place) => {
-    invariant every cell in 0..at { is_next(@sites[cell], (old @sites)[cell], grid, plan) }
+    invariant every cell in 0..at { is_next(@sites[cell], (old @sites)[cell], @works[cell]) }
 
-    if edit place is some(site) { site.pass_year(grid, plan) }
+    if edit place is some(site) { site.pass_year(@works[at]) }
   })
 }
 

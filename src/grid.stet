@@ -45,6 +45,10 @@ pub fn Grid.around(self, cell: Size, reach: Size) -> Zone {
   }
 }
 
+pub fn Grid.whole(self) -> Zone {
+  Zone { first_column: 0, first_row: 0, last_column: @columns - 1, last_row: @rows - 1 }
+}
+
 pub fn Grid.fits(self, zone: Zone) -> Bool { zone.last_column < @columns and zone.last_row < @rows }
 
 pub fn Grid.is_in(self, cell: Size, zone: Zone) -> Bool {

@@ -29,16 +29,8 @@ pub data Treatment {
 pub data Plan { treatments: List<Treatment> = [] }
 
 // True if this patches a cell that begins the year in this state.
-pub spec fn Treatment.patches(
-  self,
-  grid: Grid,
-  cell: Size,
-  year: Int,
-  condition: Condition,
-  steel_ppb: Int,
-) -> Bool {
-  @work is :patch(patch)
-    and @covers(grid, cell, year)
+pub spec fn Work.patches(self, condition: Condition, steel_ppb: Int) -> Bool {
+  self is :patch(patch)
     and (condition == :damaged or (patch.also_over_ppm is some(ppm) and steel_ppb > 1000 * ppm))
 }
 
@@ -53,15 +45,78 @@ pub spec fn Treatment.covers(self, grid: Grid, cell: Size, year: Int) -> Bool {
     }
 }
 
+// The work that's due on a cell in a year, in the order that it's listed.
+pub spec fn Plan.work_due(self, grid: Grid, cell: Size, year: Int) -> List<Work> {
+  @treatments.filter(treatment => treatment.covers(grid, cell, year)).map(due => due.work)
+}
+
 pub fn Plan.keeps_zones_inside(self, grid: Grid) -> Bool {
   @treatments.all(treatment => treatment.zone.map(zone => grid.fits(zone)) else true)
 }
 
-pub fn Treatment.is_due(self, grid: Grid, cell: Size, year: Years) -> Bool {
+fn Treatment.is_due_in(self, year: Years) -> Bool {
+  @first_year <= year <= @last_year and (year - @first_year) % @every_years == 0
+}
+
+fn Treatment.is_due(self, grid: Grid, cell: Size, year: Years) -> Bool {
   claim result == @covers(grid, cell, year)
 
   if @zone is some(zone) and not grid.is_in(cell, zone) { return false }
-  @first_year <= year <= @last_year and (year - @first_year) % @every_years == 0
+  @is_due_in(year)
+}
+
+pub fn Plan.work_on(self, grid: Grid, cell: Size, year: Years) -> List<Work> {
+  claim result == @work_due(grid, cell, year)
+
+  @treatments.filter(treatment => treatment.is_due(grid, cell, year)).map(due => due.work)
+}
+
+// Replaces each cell's list with its work for a year. A plan may have thousands of small zones, so
+// each treatment visits its own cells, and no cell searches the plan.
+pub fn Plan.share_out(self, grid: Grid, year: Years, edit by_cell: [List<Work>]) {
+  proved require @keeps_zones_inside(grid) and by_cell.size == grid.cell_count()
+  claim every cell, works in by_cell { works == @work_due(grid, cell, year) }
+
+  for edit works in by_cell { works.clear() }
+  for index, treatment in @treatments {
+    invariant every cell, works in by_cell {
+      works == Plan { treatments: @treatments[..index] }.work_due(grid, cell, year)
+    }
+
+    if treatment.is_due_in(year) {
+      book(edit by_cell, grid, treatment.zone else grid.whole(), treatment.work)
+    }
+  }
+}
+
+fn book(edit by_cell: [List<Work>], grid: Grid, zone: Zone, work: Work) {
+  proved require grid.fits(zone) and by_cell.size == grid.cell_count()
+  claim is_booked(by_cell, old by_cell, grid, zone, work, by_cell.size)
+
+  for row in zone.first_row..zone.last_row + 1 {
+    for column in zone.first_column..zone.last_column + 1 {
+      invariant is_booked(by_cell, old by_cell, grid, zone, work, row * grid.columns + column)
+
+      by_cell[grid.cell_at(column, row)].push(work)
+    }
+  }
+}
+
+// True if the only change is that the zone's cells before `end` have gained the work.
+spec fn is_booked(
+  now: [List<Work>],
+  was: [List<Work>],
+  grid: Grid,
+  zone: Zone,
+  work: Work,
+  end: Int,
+) -> Bool {
+  now.size == was.size and every cell: Size {
+    if cell < now.size {
+      now[cell]
+        == if cell < end and grid.is_in(cell, zone) { was[cell] + [work] } else { was[cell] }
+    }
+  }
 }
 
 pub fn Patch.applies_to(self, spot: Spot) -> Bool {

@@ -22,3 +22,20 @@ test "a plan fits a deck that holds all of its zones" {
   expect not plan.keeps_zones_inside(Grid { ..square, columns: 2 })
     and not plan.keeps_zones_inside(Grid { ..square, rows: 2 })
 }
+
+test "work is shared out in the plan's order, and replaces the year before's" {
+  plan = Plan {
+    treatments: [
+      Treatment { work: :wash(1), zone: middle },
+      Treatment { work: :wash(2), last_year: 1 },
+      Treatment { work: :wash(3), zone: Zone { ..middle, first_column: 2, last_column: 3 } },
+    ],
+  }
+
+  var by_cell = List.filled(16, List<Work>())
+  plan.share_out(square, 1, edit by_cell)
+  expect by_cell[6] == [:wash(1), :wash(2), :wash(3)] and by_cell[15] == [:wash(2)]
+  plan.share_out(square, 2, edit by_cell)
+  expect by_cell[4..8] == [[], [:wash(1)], [:wash(1), :wash(3)], [:wash(3)]]
+  for cell, works in by_cell { expect works == plan.work_on(square, cell, 2) }
+}

@@ -4,7 +4,7 @@
 import ./conditions { Conditions, WinterMonths }
 import ./grid { Grid }
 import ./meltwater
-import ./plan { Plan }
+import ./plan { Plan, Work }
 import ./salt { Percent, Ppb, is_salt_at, ug_per_m2_in_ppb }
 import ./spot { Condition, Spot, Years }
 import ./survey { Survey }
@@ -45,7 +45,6 @@ pub type Site {
   pub readonly spot: Spot,
   pub readonly outlook: Outlook = Outlook {},
   pub readonly was_patched_this_year: Bool = false,
-  pub readonly cell: Size,
   pub readonly months_passed: Size = 0,
   winter_months: WinterMonths,
   salt_per_winter_month: Size,
@@ -81,7 +80,7 @@ pub spec fn Core.keeps_salt_of(
   year: Int,
 ) -> Bool {
   @layers_ppb.sum() >= last.layers_ppb.sum() or any treatment in plan.treatments {
-    treatment.patches(grid, cell, year, last.condition, last.steel_ppb)
+    treatment.covers(grid, cell, year) and treatment.work.patches(last.condition, last.steel_ppb)
   }
 }
 
@@ -91,7 +90,6 @@ pub fn Site.new(survey: Survey, conditions: Conditions, cell: Size, dried_ul: In
   monthly_ng = i128(dried_ul) * winter.salt_mg_per_l * days_per_month
   ug_per_m2 = Int(1000 * monthly_ng / survey.grid.cell_area_mm2())
   Site {
-    cell,
     spot: Spot.new(survey.cells[cell], survey.thickness_mm, conditions.concrete, conditions.steel),
     winter_months: winter.months,
     salt_per_winter_month: ug_per_m2 / ug_per_m2_in_ppb,
@@ -108,43 +106,38 @@ pub spec fn Site.is_at_month_end(self) -> Bool {
 }
 
 // A year begins in the autumn, with patching and then sealing. Washing follows the winter.
-pub fn Site.pass_year(edit self, grid: Grid, plan: Plan) {
+pub fn Site.pass_year(edit self, works: [Work]) {
   spec condition = old @spot.condition()
   spec steel_ppb = old @spot.salt.at_depth(@spot.cover_mm)
 
   // **Sealing.**
   claim @was_patched_this_year or @spot.salt.layers.sum() >= old @spot.salt.layers.sum()
-  claim @was_patched_this_year == any treatment in plan.treatments {
-    treatment.patches(grid, @cell, old @months_passed / 12 + 1, condition, steel_ppb)
-  }
+  claim @was_patched_this_year == works.any(work => work.patches(condition, steel_ppb))
 
-  claim @cell == old @cell and @months_passed == old @months_passed + 12
+  claim @months_passed == old @months_passed + 12
   claim @spot.cover_mm == old @spot.cover_mm
   claim if old @outlook.first_rust_month is some(month) { @outlook.first_rust_month == month }
   claim @is_at_month_end() and (old @history).is_prefix_of(@history)
 
-  (cell, year) = (@cell, @months_passed / 12 + 1)
   @was_patched_this_year = false
-  for index, treatment in plan.treatments {
+  for index, work in works {
     invariant @was_patched_this_year or @spot == old @spot
-    invariant @was_patched_this_year == any earlier in plan.treatments[..index] {
-      earlier.patches(grid, cell, year, condition, steel_ppb)
-    }
+    invariant @was_patched_this_year
+      == works[..index].any(done => done.patches(condition, steel_ppb))
 
-    :patch(patch) = treatment.work else continue
-    if treatment.is_due(grid, cell, year) and patch.applies_to(@spot) {
+    if work is :patch(patch) and patch.applies_to(@spot) {
       @spot.patch(patch.behind_steel_mm)
       @was_patched_this_year = true
     }
   }
 
-  for treatment in plan.treatments {
-    if treatment.work is :seal(sealer) and treatment.is_due(grid, cell, year) { @spot.seal(sealer) }
+  for work in works {
+    if work is :seal(sealer) { @spot.seal(sealer) }
   }
 
   @pass_months(@winter_months, @salt_per_winter_month)
-  for treatment in plan.treatments {
-    if treatment.work is :wash(share) and treatment.is_due(grid, cell, year) { @spot.wash(share) }
+  for work in works {
+    if work is :wash(share) { @spot.wash(share) }
   }
 
   @pass_months(12 - @winter_months, 0)
@@ -154,7 +147,7 @@ fn Site.pass_months(edit self, count: Size, monthly_salt: Size) {
   claim @spot.salt.layers.sum() >= old @spot.salt.layers.sum()
   claim @outlook.peak_steel_ppb == max(old @outlook.peak_steel_ppb, @spot.peak_ppb)
   claim @spot.cover_mm == old @spot.cover_mm
-  claim @cell == old @cell and @months_passed == old @months_passed + count
+  claim @months_passed == old @months_passed + count
   claim if old @outlook.first_rust_month is some(month) { @outlook.first_rust_month == month }
   claim if count == 0 { identical(self, old self) } else { @is_at_month_end() }
   claim (old @history).is_prefix_of(@history)
@@ -178,17 +171,17 @@ fn Site.pass_month(edit self, new_salt: Size) {
   @history = proof_only(@history + [MonthEnd { layers_ppb: @spot.salt.layers, steel_ppb }])
 }
 
-// Returns a site as it is after some more years. Claims use this to say that a forecast and a
+// Returns a new site as it is after some years. Claims use this to say that a forecast and a
 // cell's cores tell the same story.
-pub spec fn aged(start: Site?, grid: Grid, plan: Plan, years: Int) -> Site? {
+pub spec fn aged(start: Site?, grid: Grid, cell: Size, plan: Plan, years: Int) -> Site? {
   if years <= 0 { return start }
-  a_year_older(aged(start, grid, plan, years - 1), grid, plan)
+  a_year_older(aged(start, grid, cell, plan, years - 1), plan.work_due(grid, cell, years))
 }
 
 // A claim can't call a method that edits, so it calls this.
-pub fn a_year_older(place: Site?, grid: Grid, plan: Plan) -> Site? {
+pub fn a_year_older(place: Site?, works: [Work]) -> Site? {
   var site = try place
-  site.pass_year(grid, plan)
+  site.pass_year(works)
   site
 }
 

@@ -153,8 +153,8 @@ fn plain_cores(trial: Trial) -> List<Core> {
 test "a cell ages as the plain model does" (seed: u32) {
   trial = random_trial(seed)
   var site = Site.new(trial.survey, trial.conditions, 0, trial.dried_ul)
-  for expected in plain_cores(trial) {
-    site.pass_year(trial.survey.grid, trial.plan)
+  for done, expected in plain_cores(trial) {
+    site.pass_year(trial.plan.work_on(trial.survey.grid, 0, done + 1))
     expect site.core() == expected
   }
 }
