@@ -1,4 +1,4 @@
-// Checks that a detailed plan doesn't make a forecast much slower than a simple one.
+// Checks that neither a detailed plan nor wide repair rules make a forecast much slower.
 #include <ctime>
 #include <random>
 
@@ -93,9 +93,22 @@ void scattered_work() {
   }
 }
 
+// An operator who shuts the whole floor for any repair says so with a clearance that spans it.
+void closing_the_floor() {
+  const Survey survey = sample_garage(150, 500);
+  saltdeck_Conditions conditions = saltdeck_typical_conditions();
+  const Deck plain(survey, conditions);
+  conditions.repairs.clearance_mm = 1'000'000;
+  const Deck deck(survey, conditions);
+  check_pace("closing the whole floor", plain, deck, {});
+  const auto forecast = deck.forecast({}, years);
+  CHECK(items(forecast->years).back().closed_spaces.size == survey.spaces.size());
+}
+
 }  // namespace
 
 int main() {
+  closing_the_floor();
   scattered_work();
   booking_each_repair();
 }
