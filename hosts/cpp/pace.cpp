@@ -105,9 +105,39 @@ void closing_the_floor() {
   CHECK(items(forecast->years).back().closed_spaces.size == survey.spaces.size());
 }
 
+// The repair rules only decide how damage is reported, so no distances should cost much. The slab is
+// thin, so that it's soon damaged and ageing it is cheap, and the spaces are square or angled.
+void any_repair_rules() {
+  for (const bool is_angled : {false, true}) {
+    Survey survey = is_angled ? sample_garage(1, 50) : sample_garage(60, 500);
+    survey.thickness_mm = 30;
+    const int64_t columns = survey.grid.columns;
+    for (int64_t index = 0; index < std::ssize(survey.cells); ++index) {
+      saltdeck_Cell &cell = survey.cells[index];
+      cell.cover_mm /= 2;
+      if (is_angled && cell.space.is_some) {
+        cell.space.value = cell.space.value / 4 * 4 + (index % columns + index / columns) / 50 % 4;
+      }
+    }
+
+    const Deck plain(survey, saltdeck_typical_conditions());
+    for (const int64_t join_gap_mm : {0, 20'000, 10'000'000}) {
+      for (const int64_t clearance_mm : {0, 20'000, 10'000'000}) {
+        saltdeck_Conditions conditions = saltdeck_typical_conditions();
+        conditions.repairs = {.join_gap_mm = join_gap_mm, .clearance_mm = clearance_mm};
+        const std::string name = std::string(is_angled ? "angled" : "square") + ", gap " +
+                                 std::to_string(join_gap_mm) + ", clearance " +
+                                 std::to_string(clearance_mm);
+        check_pace(name.c_str(), plain, Deck(survey, conditions), {});
+      }
+    }
+  }
+}
+
 }  // namespace
 
 int main() {
+  any_repair_rules();
   closing_the_floor();
   scattered_work();
   booking_each_repair();
