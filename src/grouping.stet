@@ -82,8 +82,15 @@ fn link(grid: Grid, cells: [Size], reach: Size) -> UnionFind {
     invariant links_only_chains(links, grid, cells, reach)
     invariant are_latest(latest, grid, cells, index)
 
+    // A near cell to the left has already been linked to all that's in its own reach.
     zone = grid.around(cell, reach)
-    for column in zone.first_column..zone.last_column + 1 {
+    var first_new = zone.first_column
+    if index > 0 and cells[index - 1] >= grid.cell_at(zone.first_column, grid.row_of(cell)) {
+      _ = links.union(index, index - 1)
+      first_new = grid.around(cells[index - 1], reach).last_column + 1
+    }
+
+    for column in first_new..zone.last_column + 1 {
       invariant links_all_near(links, grid, cells, reach, index)
       invariant links_only_chains(links, grid, cells, reach)
       invariant every done in 0..index {
