@@ -10,6 +10,33 @@ pub data Grid { columns: Extent, rows: Extent, cell_mm: CellSize }
 pub data Zone { first_column: Size, first_row: Size, last_column: Size, last_row: Size }
   where first_column <= last_column and first_row <= last_row
 
+pub spec fn Zone.has(self, column: Int, row: Int) -> Bool {
+  @first_column <= column <= @last_column and @first_row <= row <= @last_row
+}
+
+pub spec fn Zone.holds(self, other: Zone) -> Bool {
+  @has(other.first_column, other.first_row) and @has(other.last_column, other.last_row)
+}
+
+// Returns the smallest zone that holds both.
+pub fn Zone.spanning(self, other: Zone) -> Zone {
+  Zone {
+    first_column: min(@first_column, other.first_column),
+    first_row: min(@first_row, other.first_row),
+    last_column: max(@last_column, other.last_column),
+    last_row: max(@last_row, other.last_row),
+  }
+}
+
+// Returns the cells that are in both, if there are any.
+pub fn Zone.overlap(self, other: Zone) -> Zone? {
+  first_column = max(@first_column, other.first_column)
+  last_column = min(@last_column, other.last_column)
+  (first_row, last_row) = (max(@first_row, other.first_row), min(@last_row, other.last_row))
+  if first_column > last_column or first_row > last_row { return none }
+  Zone { first_column, first_row, last_column, last_row }
+}
+
 pub fn Grid.cell_count(self) -> Int { @columns * @rows }
 
 pub fn Grid.cell_at(self, column: Size, row: Size) -> Size { row * @columns + column }
