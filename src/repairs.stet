@@ -64,11 +64,13 @@ pub type Estimator {
   pub readonly survey: ProofOnly<Survey>,
   pub readonly rules: ProofOnly<RepairRules>,
 }
-  claim @grid == @survey.grid
+  claim @grid == @survey.grid and @closures.grid == @grid
   claim (@join_reach - 1) * @grid.cell_mm <= @rules.join_gap_mm < @join_reach * @grid.cell_mm
-  claim every cell in 0..@closures.by_cell.size {
+  claim every cell: Size {
     every space: Size {
-      @closures.closes(cell, space) == disturbs(@survey, @rules, cell, space)
+      if cell < @grid.cell_count() {
+        @closures.closes(cell, space) == disturbs(@survey, @rules, cell, space)
+      }
     }
   }
 
