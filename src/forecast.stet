@@ -46,7 +46,7 @@ pub spec fn YearEnd.counts_spaces_once(self) -> Bool {
 
 // True if the year lists and counts the cells that it should, when they're in these states.
 pub spec fn YearEnd.reports_on(self, sites: [Site?], grid: Grid) -> Bool {
-  (every cell in @damaged_cells { cell < sites.size })
+  (every cell in @damaged_cells { cell < sites.size and @damaged_cells.count_of(cell) == 1 })
     and (every cell, place in sites {
       @damaged_cells.has(cell) == (place is some(site) and site.spot.condition() == :damaged)
     })
