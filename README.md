@@ -49,7 +49,7 @@ int main() {
 | `cores(cell, plan, years)` | One cell's salt by depth in each year, to set beside real cores |
 | `meltwater()` | Where a winter day's water dries, drains or stands |
 
-A Deck is one floor. Results free themselves, and bad input throws `saltdeck::Error`. The generated dist/c/saltdeck.h gives each field's meaning, unit and range.
+A Deck is one floor. Give it heights that aren't rounded, since a slope that's rounded into level steps holds puddles and can rust years too soon. Results free themselves, and bad input throws `saltdeck::Error`. The generated dist/c/saltdeck.h gives each field's meaning, unit and range.
 
 ## The model
 - **Water** drips evenly over each space, and takes the steepest way down. Some dries as it goes and leaves its salt. A pond grows until it dries as fast as it's fed, or spills.
@@ -62,11 +62,11 @@ The typical conditions are plausible round numbers, and haven't been fitted to a
 These hold for every call that returns. That a call does return is only tested.
 - **Threshold.** A cell first rusts in exactly the first month that ends with more than the supplied threshold of salt at its steel. That salt is read at the cell's surveyed depth, to within 1 ppb of the line between the nearest layers' middles. No cell is damaged in a year before its first rust. How much salt reaches each layer, how fast rust grows and how much of it breaks the surface are only tested.
 - **Sealing.** Sealing or washing leaves every layer's salt as it was. Under any plan, the total salt inside a cell falls only in a year when a patch is due on that cell, and finds it damaged or over the patch's limit for salt. How deep a patch cuts, and how much a sealer or a wash helps, are only tested.
-- **One repair.** A year lists just the cells whose cores show damage. Each of them is in exactly one repair, and no other cell is in any. Damaged cells within the joining gap share a repair, and no repair could be split without parting two such cells. A repair's area and bounds are those of its cells.
+- **One repair.** A year lists just the cells whose cores show damage, once each. Each of them is in exactly one repair, and no other cell is in any. Damaged cells within the joining gap share a repair, and no repair could be split without parting two such cells. A repair's area and bounds are those of its cells.
 - **Counted once.** A repair closes just the spaces that it's in or that are less than the clearance away, and lists each once. A year lists once each space that any of its repairs closes, and no other.
 - **Ranking.** `compare` returns each plan once, with the first rust and the totals of its own forecast. No rust comes before late rust, and late before early. A tie goes to less rust over the years, counted in whole cells, and then to the caller's order.
-- **Water.** What drips is what the cars bring, rounded to a microlitre for each space, and all of it dries, drains or stands. No amount is negative, none dries on a wall, no cell dries more than a day's depth (rounded up to a microlitre), and none drains from a deck without drains. Which way it runs, and so how it's shared among those, is only tested.
-- **Surveys.** A survey is accepted exactly if it has a cell for each place in its grid, each floor cell's steel is inside the slab, and each space is listed, has a cell and has no wall.
+- **Water.** The total that drips is what the cars bring, rounded to a microlitre for each space, and all of it dries, drains or stands. No amount is negative, none dries on a wall, no cell dries more than a day's depth (rounded up to a microlitre), and none drains from a deck without drains. Where it lands and which way it runs, and so how it's shared among those, are only tested.
+- **Surveys.** Every number has to be in its range, even a wall's unused height and cover. Such a survey is accepted exactly if it has a cell for each place in its grid, each floor cell's steel is inside the slab, and each space is listed, has a cell and has no wall.
 
 ## What's only tested
 | Part | Checked against |
@@ -76,10 +76,11 @@ These hold for every call that returns. That a call does return is only tested.
 | Slopes and ponds | Worked examples. On random floors, water crosses no wall, climbs only from soaked floor, and stands only where it can neither dry nor drain |
 | The order of cells, repairs and spaces in their lists | Brute-force versions on random decks, and examples |
 | Calls return | Random conditions, the ends of the ranges, and decks of 100,000 cells |
+| Plans with many zones, and wide repair rules, stay quick | The time for the same deck with no plan and the typical rules |
 | The C++ header, and threads that share a Deck | The C++ tests |
 
 ## What's checked at run time
 The ranges of inputs, that a plan's zones are on the deck, that a core is taken from floor, and indexes and overflow. A call that breaks one of those throws.
 
 ## Speed
-On four cores, a 50-year forecast takes under 2 s for 100,000 cells. A million take about 15 s and 1 GB.
+On four cores, a 50-year forecast takes about 2 s for 100,000 cells, even with thousands of small zones in the plan or repair rules that span the floor. A million take 15 to 20 s and about 1 GB.
