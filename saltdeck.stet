@@ -170,9 +170,6 @@ export fn Deck.cores(self, cell: Size, plan: Plan, years: Years) -> List<Core> {
   for passed in 0..years {
     invariant cores.size == passed and site.months_passed == 12 * passed
     invariant identical(@site_after(cell, plan, passed), some(site))
-    invariant every index, core in cores {
-      @site_after(cell, plan, index + 1) is some(then) and core == then.core()
-    }
 
     invariant if cores.last() is some(last) { last == site.core() }
     invariant every done in 1..passed {

@@ -26,7 +26,6 @@ pub fn Closures.new(survey: Survey, reach: Size) -> Closures {
 
   var closures = Closures { grid: survey.grid, by_space: List.filled(survey.spaces.size, Region()) }
   for index, cell in survey.cells {
-    invariant closures.grid == survey.grid
     invariant every at in 0..survey.cells.size {
       every other: Size {
         closures.closes(at, other) == is_near(survey, index, at, other, reach)

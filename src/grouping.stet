@@ -100,13 +100,8 @@ fn link(grid: Grid, cells: [Size], reach: Size) -> UnionFind {
       }
 
       other = latest[column] else continue
-      proof quotient_bound(cells[other], grid.columns, zone.first_row)
       proof rows_rise(grid, cells, other, index)
-      prove every done in 0..other + 1 {
-        cells[done] / grid.columns <= cells[other] / grid.columns
-      } by {
-        rows_rise(grid, cells, done, other)
-      }
+      prove every done in 0..other + 1 { cells[done] / grid.columns <= cells[other] / grid.columns }
 
       prove (cells[other] >= zone.first_row * grid.columns)
         == (grid.distance(cells[other], cell) <= reach)

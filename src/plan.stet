@@ -91,30 +91,15 @@ pub fn Plan.share_out(self, grid: Grid, year: Years, edit by_cell: [List<Work>])
 
 fn book(edit by_cell: [List<Work>], grid: Grid, zone: Zone, work: Work) {
   proved require grid.fits(zone) and by_cell.size == grid.cell_count()
-  claim is_booked(by_cell, old by_cell, grid, zone, work, by_cell.size)
+  claim every cell: Size {
+    if cell < by_cell.size {
+      by_cell[cell] == (old by_cell)[cell] + if grid.is_in(cell, zone) { [work] } else { [] }
+    }
+  }
 
   for row in zone.first_row..zone.last_row + 1 {
     for column in zone.first_column..zone.last_column + 1 {
-      invariant is_booked(by_cell, old by_cell, grid, zone, work, row * grid.columns + column)
-
       by_cell[grid.cell_at(column, row)].push(work)
-    }
-  }
-}
-
-// True if the only change is that the zone's cells before `end` have gained the work.
-spec fn is_booked(
-  now: [List<Work>],
-  was: [List<Work>],
-  grid: Grid,
-  zone: Zone,
-  work: Work,
-  end: Int,
-) -> Bool {
-  now.size == was.size and every cell: Size {
-    if cell < now.size {
-      now[cell]
-        == if cell < end and grid.is_in(cell, zone) { was[cell] + [work] } else { was[cell] }
     }
   }
 }

@@ -120,10 +120,8 @@ pub fn Site.pass_year(edit self, works: [Work]) {
   claim @is_at_month_end() and (old @history).is_prefix_of(@history)
 
   @was_patched_this_year = false
-  for index, work in works {
+  for work in works {
     invariant @was_patched_this_year or @spot == old @spot
-    invariant @was_patched_this_year
-      == works[..index].any(done => done.patches(condition, steel_ppb))
 
     if work is :patch(patch) and patch.applies_to(@spot) {
       @spot.patch(patch.behind_steel_mm)
