@@ -9,6 +9,8 @@ stet build saltdeck.stet --lib c -o dist/c
 c++ -std=c++20 -O2 -Idist/c -Ihosts/cpp hosts/cpp/planner.cpp dist/c/libsaltdeck.a -pthread -o dist/planner
 dist/planner
 ```
+To ship it, write `release` in place of `build`. That proves the claims first, and only then does the header call them proved.
+
 The planner is a small caller that compares five plans for a sample floor, and prints [this report](hosts/cpp/planner.txt). `test/hosts.sh` runs the C++ tests.
 
 ## Calling it
