@@ -2,12 +2,7 @@
 
 ## Open questions
 - **Are surveyed heights rounded?** Here they're taken as exact, and a cell with no lower neighbor holds a puddle. So rounding a gentle slope into level steps makes puddles that aren't there. On two bays of the sample floor, with 50 mm cells, rounding to whole millimetres moves the first rust from month 111 to month 47. The library could take the survey's precision, and smooth by it.
-- **Is a sealer's percentage meant as a data sheet's?** Here it's of the rate at which salt enters, and not of the total, since blocked salt stays on the surface and keeps soaking. On a lightly used cell, a 90% sealer that's renewed yearly keeps out 61% over ten years. It could be a share of the total, which would favor sealing.
 - **Should the better of two overlapping treatments win?** Here a new coat replaces the old one, even if it's weaker, and of two that are due in one year the last listed stays. Patches that are due in one year go in the order listed, and each sees the cell as the one before left it, so a damaged cell is cut to the first one's depth. The stronger coat and the deeper cut could win instead.
-- **Should a thin diagonal curb stop water?** Here water can move diagonally, except between two walls that meet at a corner, so it crosses a raised line that's one cell thick. Survey such a curb as walls, or two cells thick. Stopping it would also dam a diagonal gutter.
-- **Does floor dry out in summer?** Here a cell rusts all year at the rate that its winter wetness sets. It could rust as dry floor does outside the winter, which would delay damage but not the first rust.
-- **Does a space that two repairs would close belong to one of them?** Here each repair lists every space that it would close, since it may be done alone. The year has its own list, with that space once. So count from the year's list, and don't add up the repairs'.
-- **Does a repair in an aisle close the spaces beyond it?** The operator supplies no driving routes, so here it closes only the spaces within the work's clearance.
 - **Can a deck begin with salt in it?** The spec lists no such input, so a forecast begins on opening day. For an older garage, put its past work at the start of each plan. If it has already rusted, all plans then tie on first rust.
 
 ## Rules that must always hold
@@ -22,9 +17,14 @@
 - A year is twelve 30-day months. It begins with patching and then sealing, then comes the winter, then any wash. Damage is reported at its end, so a patch mends what the year before proposed.
 - Patching damage can't delay the first rust. So plans that tie are ranked by rusted area summed over the years, counted in whole cells so that rounding has no say, and then in the caller's order. A patch can also be told to cut out salty concrete before it rusts.
 - Salt that only equals the threshold starts no rust. Once begun, rust goes on until it's patched, even if the salt falls again.
+- Steel rusts all year at the rate that its cell's winter wetness sets.
 - Salt moves only up and down within a cell, and leaves by neither the top nor the underside. A wash takes only loose salt.
+- A sealer's percentage is of the rate at which salt enters, and not of the total, since blocked salt stays on the surface and keeps soaking.
 - A sealer also slows rust by keeping water out. It does nothing on a damaged cell.
 - A patch cleans the steel, closes the crack, and removes the sealer and the loose salt. Salt below the cut stays, and can soak back up.
+- Water can move diagonally, except between two walls that meet at a corner. So it crosses a diagonal curb that's one cell thick.
 - The deck's edges are curbed, so water leaves only by drains. Water that can neither dry nor drain is reported as standing, and adds no salt to floor that's already always wet.
 - Cracks, damage and repairs change neither where water runs nor how spaces are used. No water leaks to the floor below.
+- A space that two repairs close is in both of their lists, and once in the year's. So count from the year's list, and don't add up the repairs'.
+- A repair in an aisle closes only the spaces within its clearance, and not those that cars would reach by passing it.
 - The gaps for joining repairs and closing spaces are measured straight through walls.

@@ -51,7 +51,12 @@ int main() {
 | `cores(cell, plan, years)` | One cell's salt by depth in each year, to set beside real cores |
 | `meltwater()` | Where a winter day's water dries, drains or stands |
 
-A Deck is one floor. Give it heights that aren't rounded, since a slope that's rounded into level steps holds puddles and can rust years too soon. Results free themselves, and bad input throws `saltdeck::Error`. The generated dist/c/saltdeck.h gives each field's meaning, unit and range.
+A Deck is one floor. Results free themselves, and bad input throws `saltdeck::Error`. The generated dist/c/saltdeck.h gives each field's meaning, unit and range.
+
+Take care with these inputs:
+- **Heights.** Give heights that aren't rounded, since a slope that's rounded into level steps holds puddles and can rust years too soon.
+- **Diagonal curbs.** Water crosses a raised diagonal line that's one cell thick. Survey such a curb as walls, or two cells thick.
+- **Sealers.** A sealer's percentage is of the rate at which salt enters. A data sheet's percentage can mean more, such as a share of all the salt over years. On a lightly used cell, a 90% sealer that's renewed yearly keeps out 61% over ten years.
 
 ## The model
 - **Water** drips evenly over each space, and takes the steepest way down. Some dries as it goes and leaves its salt. A pond grows until it dries as fast as it's fed, or spills.
