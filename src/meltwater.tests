@@ -66,6 +66,36 @@ test "two full ponds join, and rise together until they reach a drain" {
   expect (water.drained_ul, water.standing_ul) == (3_000_000, 0)
 }
 
+// A litre that drips on one cell in a typical winter.
+fn one_litre(columns: Int, heights_mm: [Int], drains: [Int], space: Int) -> Meltwater {
+  var survey = bare_floor(columns, heights_mm)
+  for cell in drains { survey.cells[cell].kind = :drain }
+  park(edit survey, [space], 0.2)
+  run(survey, Winter {})
+}
+
+test "level floor that leads to a drop drains just as a slope does" {
+  water = one_litre(5, each([10, 10, 10, 10, 0], [40, 30, 20, 10, 0]), [4], 0)
+  expect water.dried_ul == [90_909, 82_644, 75_131, 68_301, 62_092] and water.drained_ul == 620_923
+}
+
+test "level floor drains to its nearest way down, and a tie goes to the lower cell" {
+  heights_mm = [0, 10, 10, 10, 10, 10, 0]
+  tied = one_litre(7, heights_mm, [0, 6], 3)
+  expect tied.dried_ul == [68_301, 75_131, 82_644, 90_909, 0, 0, 0] and tied.drained_ul == 683_015
+  nearer = one_litre(7, heights_mm, [0, 6], 4)
+  expect nearer.dried_ul == [0, 0, 0, 0, 90_909, 82_644, 75_131] and nearer.drained_ul == 751_316
+}
+
+test "on level floor a diagonal step counts as one, but a straight step goes first" {
+  water = one_litre(3, [0; 6], [5], 0)
+  expect water.dried_ul == [90_909, 82_644, 0, 0, 0, 75_131] and water.drained_ul == 751_316
+}
+
+test "level floor with no way down holds a puddle" {
+  expect one_litre(5, [10, 0, 0, 0, 10], [0], 2).dried_ul == [0, 0, 1_000_000, 0, 0]
+}
+
 test "a puddle on a level floor spreads to every side" {
   var survey = bare_floor(5, List.filled(25, 0))
   park(edit survey, [12], 9.0)

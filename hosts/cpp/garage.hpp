@@ -45,3 +45,11 @@ inline saltdeck::Survey sample_garage(int bays, int cell_mm) {
 
   return survey;
 }
+
+inline saltdeck::Survey with_rounded_heights(saltdeck::Survey survey, double step_mm) {
+  for (saltdeck_Cell &cell : survey.cells) {
+    cell.height_mm = step_mm * std::round(cell.height_mm / step_mm);
+  }
+
+  return survey;
+}

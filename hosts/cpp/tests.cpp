@@ -5,7 +5,7 @@
 #include <string_view>
 
 #include "check.hpp"
-#include "saltdeck.hpp"
+#include "garage.hpp"
 
 using namespace saltdeck;
 
@@ -74,6 +74,15 @@ void the_supplied_threshold_decides() {
   }
 }
 
+// With exact heights, this floor first rusts in month 111.
+void rounded_heights_barely_move_the_first_rust() {
+  for (const auto &[cell_mm, step_mm] : {std::pair{50, 1}, {100, 5}}) {
+    const Deck deck = open(with_rounded_heights(sample_garage(2, cell_mm), step_mm));
+    const saltdeck_IntOrNone month = deck.compare({Plan{}}, 25)[0].first_rust_month;
+    CHECK(month.is_some && std::abs(month.value - 111) <= 6);
+  }
+}
+
 void bad_surveys_throw() {
   Survey survey = bay();
   survey.cells[2].cover_mm = 120;
@@ -120,6 +129,7 @@ int main() {
   plans_are_ranked();
   a_zone_limits_a_patch();
   the_supplied_threshold_decides();
+  rounded_heights_barely_move_the_first_rust();
   bad_surveys_throw();
   a_deck_survives_bad_calls();
   threads_share_a_deck();
