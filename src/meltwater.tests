@@ -114,12 +114,93 @@ test "water that's walled off from the drain stands" {
   expect (water.drained_ul, water.standing_ul) == (0, 3_000_000)
 }
 
+fn neighbors_of(survey: Survey, cell: Size) -> List<Size> {
+  var neighbors = List<Size>()
+  slopes.each_neighbor(survey, cell, other => neighbors.push(other))
+  neighbors
+}
+
+fn level_with(survey: Survey, cell: Size) -> List<Size> {
+  height_mm = survey.cells[cell].height_mm
+  neighbors_of(survey, cell).filter(other => survey.cells[other].height_mm == height_mm)
+}
+
+fn is_way_down(survey: Survey, cell: Size) -> Bool {
+  height_mm = survey.cells[cell].height_mm
+  survey.cells[cell].kind == :drain
+    or neighbors_of(survey, cell).any(other => survey.cells[other].height_mm < height_mm)
+}
+
+// Widens a circle of level floor around the cell until it takes in a way down.
+fn steps_to_way_down(survey: Survey, cell: Size) -> Int? {
+  var reached = Set.of([cell]), steps = 0
+  while not reached.any(other => is_way_down(survey, other)) {
+    before = reached.size
+    reached.extend(reached.keys().flat_map(other => level_with(survey, other)))
+    if reached.size == before { return none }
+    steps += 1
+  }
+
+  steps
+}
+
+// A plain model of where a cell sends its water, which is nowhere from a drain or a low spot.
+fn plain_next(survey: Survey, cell: Size) -> Size? {
+  if survey.cells[cell].kind == :drain { return none }
+  steps = try steps_to_way_down(survey, cell)
+  if steps == 0 { return slopes.downhill(survey, cell) }
+
+  columns = survey.grid.columns
+  nearer = level_with(survey, cell).filter(other => steps_to_way_down(survey, other) == steps - 1)
+  straight = nearer.filter(at => at / columns == cell / columns or at % columns == cell % columns)
+  straight.min() else nearer.min()
+}
+
+// One litre never overflows a low spot, and a hundred soak the floor on their way to a drain.
+test "from any cell, water follows the plain model and puddles only at its end" (seed: u32) {
+  var bare = rough_floor(seed)
+  bare.spaces = []
+  for edit cell in bare.cells { cell.space = none }
+  next = List<Size?>.filled_by(bare.cells.size, cell => plain_next(bare, cell))
+  litres = each(1, 100)
+  for source in 0..bare.cells.size {
+    if bare.cells[source].kind == :wall { continue }
+
+    var dried = List.filled(bare.cells.size, 0), left = litres * 1_000_000, cell: Size = source
+    loop {
+      is_low_spot = next[cell] is none and bare.cells[cell].kind != :drain
+      dried[cell] = min(if is_low_spot { left } else { left / 2 }, 1_000_000)
+      left -= dried[cell]
+      cell = next[cell] else break
+    }
+
+    if left > 0 and bare.cells[cell].kind != :drain { continue }
+
+    var survey = copy bare
+    park(edit survey, [source], F64(litres))
+    water = run(survey, winter)
+    expect water.dried_ul == dried and water.drained_ul == left
+  }
+}
+
+// Little of a thin trickle dries, so the streams have to join just as they do on a slope.
+test "a level row of parked cars wets the floor as a sloping one does" {
+  falls_east = each(true, false)
+  waters = [0, 1].map(fall_mm => {
+    heights_mm = List.filled_by(30, cell => fall_mm * if falls_east { -cell } else { cell })
+    var survey = bare_floor(30, heights_mm)
+    survey.cells[if falls_east { 29 } else { 0 }].kind = :drain
+    park(edit survey, List.filled_by(30, cell => cell), 0.0001)
+    run(survey, Winter {})
+  })
+
+  expect waters[0] == waters[1]
+}
+
 // True if a wet neighbor above, or a soaked one, could have sent the cell water. A lone microlitre
 // wets nothing as it runs, since half of it rounds to 0, so those are followed back over dry floor.
 fn is_fed(survey: Survey, water: Meltwater, cell: Size, by_lone_drops: Bool) -> Bool {
-  var neighbors = List<Size>()
-  slopes.each_neighbor(survey, cell, other => neighbors.push(other))
-  neighbors.any(other => {
+  neighbors_of(survey, cell).any(other => {
     if survey.cells[other].kind != :floor { return false }
     is_above = survey.cells[other].height_mm > survey.cells[cell].height_mm
     if not is_above { return water.dried_ul[other] == 1_000_000 }
