@@ -1,7 +1,6 @@
 # Notes
 
 ## Open questions
-- **Are surveyed heights rounded?** Here they're taken as exact, and a cell with no lower neighbor holds a puddle. So rounding a gentle slope into level steps makes puddles that aren't there. On two bays of the sample floor, with 50 mm cells, rounding to whole millimetres moves the first rust from month 111 to month 47. The library could take the survey's precision, and smooth by it.
 - **Should the better of two overlapping treatments win?** Here a new coat replaces the old one, even if it's weaker, and of two that are due in one year the last listed stays. Patches that are due in one year go in the order listed, and each sees the cell as the one before left it, so a damaged cell is cut to the first one's depth. The stronger coat and the deeper cut could win instead.
 - **Can a deck begin with salt in it?** The spec lists no such input, so a forecast begins on opening day. For an older garage, put its past work at the start of each plan. If it has already rusted, all plans then tie on first rust.
 
@@ -12,6 +11,7 @@
 4. **Counted once.** A closed space is counted only once, in a repair and in a year.
 5. **Water.** No meltwater is lost or made up on its way from the cars to the low spots. No amount is negative, and none is on a wall.
 6. **Ranking.** Each plan that's compared comes back once, with its own forecast's figures, and the latest first rust comes first.
+7. **Level floor.** Level floor with a way down never starts a puddle. A *way down* is a drain, or a cell with a lower neighbor.
 
 ## Other rules
 - A year is twelve 30-day months. It begins with patching and then sealing, then comes the winter, then any wash. Damage is reported at its end, so a patch mends what the year before proposed.
@@ -22,6 +22,8 @@
 - A sealer's percentage is of the rate at which salt enters, and not of the total, since blocked salt stays on the surface and keeps soaking.
 - A sealer also slows rust by keeping water out. It does nothing on a damaged cell.
 - A patch cleans the steel, closes the crack, and removes the sealer and the loose salt. Salt below the cut stays, and can soak back up.
+- A cell that isn't a way down, but reaches one through neighbors of exactly its own height, the way down included, counts as sloping. It holds back a slope's share, and passes the rest to a neighbor of that height that's one step nearer to the nearest way down. A diagonal step counts as one. Among equally near neighbors, a straight step goes before a diagonal one, and then the lower cell number.
+- Level floor with no way down holds a puddle. A pond may cover any level floor as it grows.
 - Water can move diagonally, except between two walls that meet at a corner. So it crosses a diagonal curb that's one cell thick.
 - The deck's edges are curbed, so water leaves only by drains. Water that can neither dry nor drain is reported as standing, and adds no salt to floor that's already always wet.
 - Cracks, damage and repairs change neither where water runs nor how spaces are used. No water leaks to the floor below.

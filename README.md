@@ -54,12 +54,12 @@ int main() {
 A Deck is one floor. Results free themselves, and bad input throws `saltdeck::Error`. The generated dist/c/saltdeck.h gives each field's meaning, unit and range.
 
 Take care with these inputs:
-- **Heights.** Give heights that aren't rounded, since a slope that's rounded into level steps holds puddles and can rust years too soon.
+- **Heights.** They may be rounded, since level floor that leads to a drain or a drop counts as sloping. They aren't smoothed, and that has two limits: floor that's truly dead level is taken to drain, and a hollow that rounding erased is lost.
 - **Diagonal curbs.** Water crosses a raised diagonal line that's one cell thick. Survey such a curb as walls, or two cells thick.
 - **Sealers.** A sealer's percentage is of the rate at which salt enters. A data sheet's percentage can mean more, such as a share of all the salt over years. On a lightly used cell, a 90% sealer that's renewed yearly keeps out 61% over ten years.
 
 ## The model
-- **Water** drips evenly over each space, and takes the steepest way down. Some dries as it goes and leaves its salt. A pond grows until it dries as fast as it's fed, or spills.
+- **Water** drips evenly over each space, and takes the steepest way down, or crosses level floor to the nearest one. Some dries as it goes and leaves its salt. A pond grows until it dries as fast as it's fed, or spills.
 - **Salt** lies loose on the surface until it soaks in, is tracked off or is washed away. Inside, it diffuses through 5 mm layers by Fick's law, faster under a crack.
 - **Rust** begins when salt at the steel passes the threshold, and grows faster under wetter floor. Deeper cover takes more rust to break.
 
@@ -80,7 +80,7 @@ These hold for every call that returns. That a call does return is only tested.
 |-|-|
 | Diffusion | The exact solution of Fick's law |
 | Salt from meltwater, cracks, rust, sealers, washes, patches and their order in a year | A plain model of one cell, on random materials and schedules, and worked examples. The model uses the library's own diffusion |
-| Slopes and ponds | Worked examples. On random floors, water crosses no wall, climbs only from soaked floor, and stands only where it can neither dry nor drain |
+| Slopes and ponds | Worked examples, and a sample floor with rounded heights. On random floors, water takes the path that a plain model gives, crosses no wall, climbs only from soaked floor, and stands only where it can neither dry nor drain |
 | The order of cells, repairs and spaces in their lists | Brute-force versions on random decks, and examples |
 | Calls return | Random conditions, the ends of the ranges, and decks of 100,000 cells |
 | Plans with many zones, and wide repair rules, stay quick | The time for the same deck with no plan and the typical rules |

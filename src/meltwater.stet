@@ -2,7 +2,7 @@
 
 import ./conditions { Winter }
 import ./ponds { Ponds }
-import ./slopes
+import ./slopes { Slopes }
 import ./survey { Space, Survey }
 
 // Where a winter day's meltwater ends up, in microlitres.
@@ -15,8 +15,8 @@ pub data Meltwater {
   standing_ul: Int = 0,
 }
 
-// Water that has wetted a cell, and has yet to leave it.
-type Trickle { cell: Size, height_mm: F64, ul: Int }
+// Water that has wetted a cell, and has yet to leave it. `steps` is how far it is from a way down.
+type Trickle { cell: Size, height_mm: F64, steps: Int, ul: Int }
 
 // What the cars bring all dries, drains or stands, and each part is one that could really happen.
 pub spec fn Meltwater.is_accounted_for(self, survey: Survey, winter: Winter) -> Bool {
@@ -44,12 +44,13 @@ pub fn run(survey: Survey, winter: Winter) -> Meltwater {
   claim result.is_accounted_for(survey, winter)
 
   dripped = drips(survey, winter)
+  floor = Slopes.new(survey)
   var dried = List.filled(survey.cells.size, 0), drained = 0, standing = 0
   var moving = Heap<Trickle>()
   for cell, ul in dripped {
     invariant dried.sum() + volume(moving) == dripped[..cell].sum()
 
-    wet(survey, winter, cell, ul, edit dried, edit moving)
+    wet(survey, floor, winter, cell, ul, edit dried, edit moving)
   }
 
   var ponds = Ponds.new(survey)
@@ -64,10 +65,10 @@ pub fn run(survey: Survey, winter: Winter) -> Meltwater {
       continue
     }
 
-    match ponds.outlet(survey, trickle.cell) {
-      :runs_to(next) => wet(survey, winter, next, trickle.ul, edit dried, edit moving)
+    match ponds.outlet(survey, floor, trickle.cell) {
+      :runs_to(next) => wet(survey, floor, winter, next, trickle.ul, edit dried, edit moving)
       :floods(next) => {
-        wet(survey, winter, next, trickle.ul, edit dried, edit moving, is_pond: true)
+        wet(survey, floor, winter, next, trickle.ul, edit dried, edit moving, is_pond: true)
         if dried[next] == drying_limit_ul(survey, winter) {
           ponds.cover(survey, trickle.cell, next)
         }
@@ -141,6 +142,7 @@ fn drips(survey: Survey, winter: Winter) -> List<Int> {
 // Brings water to a cell, where some dries. The rest keeps moving.
 fn wet(
   survey: Survey,
+  floor: Slopes,
   winter: Winter,
   cell: Size,
   ul: Int,
@@ -153,7 +155,7 @@ fn wet(
   claim can_dry(dried, survey, winter) and is_on_floor(moving, survey)
   claim dried.sum() + volume(moving) == old (dried.sum() + volume(moving)) + ul
 
-  is_sloping = survey.cells[cell].kind == :drain or slopes.downhill(survey, cell) is not none
+  is_sloping = floor.steps[cell] is not none
   side = survey.grid.cell_mm
   lingering = if is_sloping and not is_pond {
     Int(i128(ul) * side / (side + winter.run_mm))
@@ -164,10 +166,8 @@ fn wet(
   drying = min(lingering, drying_limit_ul(survey, winter) - dried[cell])
   dried[cell] += drying
   if drying != ul {
-    moving.push(
-      Trickle { cell, height_mm: survey.cells[cell].height_mm, ul: ul - drying },
-      is_higher,
-    )
+    (height_mm, steps) = (survey.cells[cell].height_mm, floor.steps[cell] else 0)
+    moving.push(Trickle { cell, height_mm, steps, ul: ul - drying }, is_higher)
   }
 }
 
@@ -194,6 +194,8 @@ fn take_highest(edit moving: Heap<Trickle>, survey: ProofOnly<Survey>) -> Trickl
   joined
 }
 
+// Level floor counts as higher where it's farther from its way down.
 fn is_higher(a: Trickle, b: Trickle) -> Bool {
-  if a.height_mm == b.height_mm { a.cell < b.cell } else { a.height_mm > b.height_mm }
+  if a.height_mm != b.height_mm { return a.height_mm > b.height_mm }
+  if a.steps != b.steps { a.steps > b.steps } else { a.cell < b.cell }
 }

@@ -197,12 +197,14 @@ test "a level row of parked cars wets the floor as a sloping one does" {
   expect waters[0] == waters[1]
 }
 
-// True if a wet neighbor above, or a soaked one, could have sent the cell water. A lone microlitre
-// wets nothing as it runs, since half of it rounds to 0, so those are followed back over dry floor.
+// True if a wet neighbor above, or a soaked one, could have sent the cell water. A level neighbor
+// counts as above only if it drains to this very cell. A lone microlitre wets nothing as it runs,
+// since half of it rounds to 0, so those are followed back over dry floor.
 fn is_fed(survey: Survey, water: Meltwater, cell: Size, by_lone_drops: Bool) -> Bool {
   neighbors_of(survey, cell).any(other => {
     if survey.cells[other].kind != :floor { return false }
     is_above = survey.cells[other].height_mm > survey.cells[cell].height_mm
+      or plain_next(survey, other) == cell
     if not is_above { return water.dried_ul[other] == 1_000_000 }
     water.dried_ul[other] > 0 or (by_lone_drops and is_fed(survey, water, other, true))
   })
@@ -225,10 +227,25 @@ test "on a rough floor, water climbs only out of a cell that's soaked" (seed: u3
 }
 
 test "a pond that spills one microlitre sends it over dry floor to the next low spot" {
-  survey = rough_floor(2_604_367_658)
-  dried = run(survey, winter).dried_ul
-  expect (dried[23], dried[29], dried[35]) == (1_000_000, 0, 1)
-  expect_no_climbing(survey)
+  var survey = bare_floor(4, [0, 10, 5, 0])
+  park(edit survey, [0], 2.000001)
+  expect run(survey, winter).dried_ul == [1_000_000, 1_000_000, 0, 1]
+  expect_no_climbing(each(survey, rough_floor(2_604_367_658)))
+}
+
+test "a pond that rises to level floor covers it, until it reaches a drain" {
+  var survey = bare_floor(6, [10, 10, 0, 10, 10, 10])
+  survey.cells[5].kind = :drain
+  park(edit survey, [2], 7.0)
+  water = run(survey, winter)
+  expect dried_ml(water) == [1000; 6] and water.drained_ul == 1_000_000
+}
+
+test "a pond that spills onto lower level floor starts no puddle there" {
+  var survey = bare_floor(6, [0, 20, 10, 10, 10, 10])
+  survey.cells[5].kind = :drain
+  park(edit survey, [0], 3.0)
+  expect run(survey, winter).dried_ul == [1_000_000, 1_000_000, 500_000, 250_000, 125_000, 62_500]
 }
 
 test "no water stands on an open floor with a drain, however high that is" (seed: u32) {

@@ -3,7 +3,7 @@
 // Otherwise the pond rises to cover it, and joins any other pond that's there.
 
 import graph { UnionFind }
-import ./slopes
+import ./slopes { Slopes, each_neighbor }
 import ./survey { Survey }
 
 pub type Ponds {
@@ -38,7 +38,7 @@ pub fn Ponds.new(survey: Survey) -> Ponds {
 }
 
 // Returns where water that a cell can't dry goes next. At a low spot, this starts a pond.
-pub fn Ponds.outlet(edit self, survey: Survey, cell: Size) -> Outlet {
+pub fn Ponds.outlet(edit self, survey: Survey, floor: Slopes, cell: Size) -> Outlet {
   proved require @avoids_walls(survey)
   claim @avoids_walls(survey)
   claim match result {
@@ -47,7 +47,7 @@ pub fn Ponds.outlet(edit self, survey: Survey, cell: Size) -> Outlet {
   }
 
   if not @is_flooded[cell] {
-    if slopes.downhill(survey, cell) is some(next) { return :runs_to(next) }
+    if floor.next(survey, cell) is some(next) { return :runs_to(next) }
     @start(survey, cell)
   }
 
@@ -82,7 +82,7 @@ fn Ponds.start(edit self, survey: Survey, cell: Size) {
   claim @avoids_walls(survey)
 
   var shore = Heap<Shore>()
-  slopes.each_neighbor(survey, cell, other => {
+  each_neighbor(survey, cell, other => {
     invariant has_no_wall(shore, survey)
 
     height_mm = survey.cells[other].height_mm

@@ -1,6 +1,6 @@
 Plan                 First rust   Rust (m2 x years)  Patched (m2)
 All three            20.6 years                 196             4
-Seal every 4 years   12.6 years                1435             0
+Seal every 4 years   12.6 years                1434             0
 Wash each spring      7.2 years                4922             0
 Patch every 5 years   6.3 years                3667           227
 Do nothing            6.3 years                5885             0
@@ -26,8 +26,8 @@ With nothing done, the decade in which rust begins (O is a drain, # a column):
 
 Year  Rusting (m2)  Damaged (m2)  Repairs  Spaces closed
    5           0.0           0.0        0              0
-  10           9.4           1.9        1              2
-  15          48.7          12.4        4              3
+  10           9.3           1.9        1              2
+  15          48.8          12.3        4              3
   20         121.1          30.3        5             12
   25         128.4          90.0        5             15
   30         104.6         156.9        4             19
@@ -38,4 +38,4 @@ Repairs proposed in year 15:
   6.06 m2, 22.25 to 26.5 m east and 3.25 to 8.75 m south, closing #8 #9 #10
   2.81 m2, 0.5 to 6.25 m east and 8.25 to 8.75 m south, closing no spaces
   2.88 m2, 11 to 16.75 m east and 8.25 to 8.75 m south, closing no spaces
-  0.62 m2, 34 to 35.25 m east and 8.25 to 8.75 m south, closing no spaces
+  0.56 m2, 34 to 35.25 m east and 8.25 to 8.75 m south, closing no spaces
