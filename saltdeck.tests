@@ -98,6 +98,23 @@ test "of two coats in one year the last stays, and of two patches the first is c
   expect low_cores([patching]) != low_cores([deep])
 }
 
+// A space of two cells that slopes to a low spot, over 60 years.
+fn short_bay(treatments: [Treatment]) -> Outcome {
+  var survey = bare_floor(3, [20, 10, 0])
+  survey.thickness_mm = 180
+  park(edit survey, [0, 1], 0.2)
+  deck = Deck.new(survey, typical_conditions()) catch e { panic("{e}") }
+  deck.compare([Plan { treatments }], 60)[0]
+}
+
+test "a shallow patch doesn't hide a deep one" {
+  shallow = Treatment { work: :patch(Patch { behind_steel_mm: 0 }) }
+  deep = Treatment { work: :patch(Patch { behind_steel_mm: 100 }) }
+  for outcome in [short_bay([deep]), short_bay([deep, shallow]), short_bay([shallow, deep])] {
+    expect (outcome.rusted_m2_years, outcome.patched_m2) == (37.0, 5.0)
+  }
+}
+
 test "a neglected bay ends as one repair that closes its space" {
   ahead = bay().forecast(Plan {}, 60)
   expect ahead.years[0].repairs.is_empty() and ahead.years[0].closed_spaces.is_empty()
