@@ -5,7 +5,7 @@ import ./conditions { Conditions, WinterMonths }
 import ./grid { Grid }
 import ./meltwater
 import ./plan { Plan, Work }
-import ./salt { Percent, Ppb, is_salt_at, ug_per_m2_in_ppb }
+import ./salt { Percent, Ppb, is_salt_at, layer_mm, ug_per_m2_in_ppb }
 import ./spot { Condition, Spot, Years }
 import ./survey { Survey }
 
@@ -119,16 +119,7 @@ pub fn Site.pass_year(edit self, works: [Work]) {
   claim if old @outlook.first_rust_month is some(month) { @outlook.first_rust_month == month }
   claim @is_at_month_end() and (old @history).is_prefix_of(@history)
 
-  @was_patched_this_year = false
-  for work in works {
-    invariant @was_patched_this_year or @spot == old @spot
-
-    if work is :patch(patch) and patch.applies_to(@spot) {
-      @spot.patch(patch.behind_steel_mm)
-      @was_patched_this_year = true
-    }
-  }
-
+  @patch(works)
   for work in works {
     if work is :seal(sealer) { @spot.seal(sealer) }
   }
@@ -139,6 +130,35 @@ pub fn Site.pass_year(edit self, works: [Work]) {
   }
 
   @pass_months(12 - @winter_months, 0)
+}
+
+fn Site.patch(edit self, works: [Work]) {
+  spec condition = old @spot.condition()
+  spec steel_ppb = old @spot.salt.at_depth(@spot.cover_mm)
+
+  claim @was_patched_this_year == works.any(work => work.patches(condition, steel_ppb))
+
+  // **Patches.** A layer loses its salt just if some patch that applies reaches it.
+  claim @spot.salt.layers.size == old @spot.salt.layers.size
+  claim every index, ppb in @spot.salt.layers {
+    is_cut = any work in works {
+      work.patches(condition, steel_ppb)
+        and work is :patch(patch)
+        and index * layer_mm < @spot.cover_mm + patch.behind_steel_mm
+    }
+
+    ppb == if is_cut { 0 } else { (old @spot.salt.layers)[index] }
+  }
+
+  @was_patched_this_year = false
+  for work in works {
+    invariant @was_patched_this_year or @spot == old @spot
+
+    if work is :patch(patch) and patch.applies_to(@spot) {
+      @spot.patch(patch.behind_steel_mm)
+      @was_patched_this_year = true
+    }
+  }
 }
 
 fn Site.pass_months(edit self, count: Size, monthly_salt: Size) {

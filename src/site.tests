@@ -87,10 +87,10 @@ data PlainCell {
 }
 
 fn PlainCell.do_autumn_work(edit self, works: [Work], cover_mm: Int, month: Int) {
+  (was_damaged, steel_ppb) = (@condition == :damaged, @salt.at_depth(cover_mm))
   for work in works {
     :patch(patch) = work else continue
-    is_salty = patch.also_over_ppm is some(ppm) and @salt.at_depth(cover_mm) > 1000 * ppm
-    if @condition == :damaged or is_salty {
+    if was_damaged or (patch.also_over_ppm is some(ppm) and steel_ppb > 1000 * ppm) {
       @salt.cut_out(cover_mm + patch.behind_steel_mm)
       self = PlainCell { salt: @salt, crack_um: 0 }
     }
@@ -150,13 +150,27 @@ fn plain_cores(trial: Trial) -> List<Core> {
   })
 }
 
+fn real_cores(trial: Trial) -> List<Core> {
+  var site = Site.new(trial.survey, trial.conditions, 0, trial.dried_ul)
+  List.filled_by(trial_years, done => {
+    site.pass_year(trial.plan.work_on(trial.survey.grid, 0, done + 1))
+    site.core()
+  })
+}
+
 test "a cell ages as the plain model does" (seed: u32) {
   trial = random_trial(seed)
-  var site = Site.new(trial.survey, trial.conditions, 0, trial.dried_ul)
-  for done, expected in plain_cores(trial) {
-    site.pass_year(trial.plan.work_on(trial.survey.grid, 0, done + 1))
-    expect site.core() == expected
-  }
+  expect real_cores(trial) == plain_cores(trial)
+}
+
+test "the order of a plan's patches changes nothing" (seed: u32) {
+  trial = random_trial(seed)
+  var moved = trial.plan.treatments.filter(treatment => treatment.work is :patch(_))
+  kept = trial.plan.treatments.filter(treatment => treatment.work is not :patch(_))
+  var rng = random.new(seed)
+  rng.shuffle(edit moved)
+  plan = Plan { treatments: each(moved + kept, kept + moved.reversed()) }
+  expect real_cores(Trial { ..trial, plan }) == real_cores(trial)
 }
 
 test "the trials often stay sound, rust, break and get mended" {
