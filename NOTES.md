@@ -1,7 +1,7 @@
 # Notes
 
 ## Open questions
-- **Should the better of two overlapping treatments win?** Here a new coat replaces the old one, even if it's weaker, and of two that are due in one year the last listed stays. Patches that are due in one year go in the order listed, and each sees the cell as the one before left it, so a damaged cell is cut to the first one's depth. The stronger coat and the deeper cut could win instead.
+- **Should the better of two overlapping coats win?** Here a new coat replaces the old one, even if it's weaker, and of two that are due in one year the last listed stays. The stronger coat could win instead.
 - **Can a deck begin with salt in it?** The spec lists no such input, so a forecast begins on opening day. For an older garage, put its past work at the start of each plan. If it has already rusted, all plans then tie on first rust.
 
 ## Rules that must always hold
@@ -21,6 +21,7 @@
 - Salt moves only up and down within a cell, and leaves by neither the top nor the underside. A wash takes only loose salt.
 - A sealer's percentage is of the rate at which salt enters, and not of the total, since blocked salt stays on the surface and keeps soaking.
 - A sealer also slows rust by keeping water out. It does nothing on a damaged cell.
+- Each patch that's due is judged by the cell as the year began. Of those that apply, the deepest is cut, and the cell counts once in the patched area.
 - A patch cleans the steel, closes the crack, and removes the sealer and the loose salt. Salt below the cut stays, and can soak back up.
 - A cell that isn't a way down, but reaches one through neighbors of exactly its own height, the way down included, counts as sloping. It holds back a slope's share, and passes the rest to a neighbor of that height that's one step nearer to the nearest way down. A diagonal step counts as one. Among equally near neighbors, a straight step goes before a diagonal one, and then the lower cell number.
 - Level floor with no way down holds a puddle. A pond may cover any level floor as it grows.

@@ -88,14 +88,20 @@ test "a patch is sealed in the same year, whichever the plan lists first" {
   expect cores == bay().cores(low_spot, yearly([patching, sealing]), 60)
 }
 
-test "of two coats in one year the last stays, and of two patches the first is cut" {
+test "of two coats in one year the last stays" {
   (first, last) = each((membrane, sealing), (sealing, membrane))
   expect low_cores([first, last]) == low_cores([last]) and low_cores([first]) != low_cores([last])
+}
 
+test "of two patches in one year the deeper is cut, if it applies" {
   deep = Work.patch(Patch { behind_steel_mm: 500 })
-  expect low_cores([patching, deep]) == low_cores([patching])
+  expect low_cores([patching, deep]) == low_cores([deep])
   expect low_cores([deep, patching]) == low_cores([deep])
   expect low_cores([patching]) != low_cores([deep])
+
+  // This one keeps the cell from ever being damaged, so the deep one never applies.
+  early = Work.patch(Patch { also_over_ppm: 250 })
+  expect low_cores(each([early, deep], [deep, early])) == low_cores([early])
 }
 
 // A space of two cells that slopes to a low spot, over 60 years.

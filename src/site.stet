@@ -132,6 +132,7 @@ pub fn Site.pass_year(edit self, works: [Work]) {
   @pass_months(12 - @winter_months, 0)
 }
 
+// Cuts the deepest of the patches that apply to the cell as the year begins.
 fn Site.patch(edit self, works: [Work]) {
   spec condition = old @spot.condition()
   spec steel_ppb = old @spot.salt.at_depth(@spot.cover_mm)
@@ -150,15 +151,27 @@ fn Site.patch(edit self, works: [Work]) {
     ppb == if is_cut { 0 } else { (old @spot.salt.layers)[index] }
   }
 
-  @was_patched_this_year = false
-  for work in works {
-    invariant @was_patched_this_year or @spot == old @spot
+  var deepest_mm: Size? = none
+  for done, work in works {
+    invariant every seen in works[..done] {
+      if seen.patches(condition, steel_ppb) and seen is :patch(patch) {
+        deepest_mm is some(mm) and patch.behind_steel_mm <= mm
+      }
+    }
+
+    invariant if deepest_mm is some(mm) {
+      any seen in works {
+        seen.patches(condition, steel_ppb) and seen is :patch(patch) and patch.behind_steel_mm == mm
+      }
+    }
 
     if work is :patch(patch) and patch.applies_to(@spot) {
-      @spot.patch(patch.behind_steel_mm)
-      @was_patched_this_year = true
+      deepest_mm = max(deepest_mm else 0, patch.behind_steel_mm)
     }
   }
+
+  @was_patched_this_year = deepest_mm is not none
+  if deepest_mm is some(behind_steel_mm) { @spot.patch(behind_steel_mm) }
 }
 
 fn Site.pass_months(edit self, count: Size, monthly_salt: Size) {
