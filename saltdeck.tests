@@ -121,6 +121,22 @@ test "a shallow patch doesn't hide a deep one" {
   }
 }
 
+fn coat(blocks_percent: Int, life_years: Int, every_years: Int) -> Treatment {
+  Treatment { work: :seal(Sealer { blocks_percent, life_years }), every_years }
+}
+
+test "a weak sealer doesn't wipe out a strong one" {
+  (strong, weak) = (coat(95, 15, every_years: 5), coat(30, 2, every_years: 1))
+  expect short_bay(each([strong], [strong, weak], [weak, strong])).first_rust_month == 134
+}
+
+test "a lasting coat takes over from a stronger one, but coats never add up" {
+  (strong, lasting) = (coat(100, 10, every_years: 1000), coat(90, 30, every_years: 1000))
+  expect short_bay([strong]).first_rust_month == 123
+  expect short_bay(each([lasting], [lasting, lasting])).first_rust_month == 130
+  expect short_bay(each([strong, lasting], [lasting, strong])).first_rust_month == 135
+}
+
 test "a neglected bay ends as one repair that closes its space" {
   ahead = bay().forecast(Plan {}, 60)
   expect ahead.years[0].repairs.is_empty() and ahead.years[0].closed_spaces.is_empty()
