@@ -82,8 +82,8 @@ data PlainCell {
   condition: Condition = :sound,
   rust_nm: Int = 0,
   peak_ppb: Int = 0,
-  // The latest sealer, and the month when it went on.
-  coat: (Sealer, Int)? = none,
+  // Each sealer since the last patch, and the month when it went on.
+  coats: List<(Sealer, Int)> = [],
 }
 
 fn PlainCell.do_autumn_work(edit self, works: [Work], cover_mm: Int, month: Int) {
@@ -96,7 +96,9 @@ fn PlainCell.do_autumn_work(edit self, works: [Work], cover_mm: Int, month: Int)
     }
   }
 
-  if works.last_where(work => work is :seal(_)) is some(:seal(sealer)) { @coat = (sealer, month) }
+  for work in works {
+    if work is :seal(sealer) { @coats.push((sealer, month)) }
+  }
 }
 
 // Months are counted from 0 here.
@@ -104,9 +106,9 @@ fn PlainCell.weather(edit self, trial: Trial, month: Int) {
   Conditions { winter, concrete, steel, .. } = trial.conditions
   cover_mm = trial.survey.cells[0].cover_mm
   var blocked = 0
-  if @coat is some((sealer, since)) and @condition != :damaged {
+  for (sealer, since) in @coats {
     worn = sealer.blocks_percent * (month - since) / (12 * sealer.life_years)
-    blocked = max(sealer.blocks_percent - worn, 0)
+    if @condition != :damaged { blocked = max(blocked, sealer.blocks_percent - worn) }
   }
 
   // A square millimetre of one layer weighs 12 mg.
@@ -163,10 +165,10 @@ test "a cell ages as the plain model does" (seed: u32) {
   expect real_cores(trial) == plain_cores(trial)
 }
 
-test "the order of a plan's patches changes nothing" (seed: u32) {
+test "the order of a plan's patches and sealers changes nothing" (seed: u32) {
   trial = random_trial(seed)
-  var moved = trial.plan.treatments.filter(treatment => treatment.work is :patch(_))
-  kept = trial.plan.treatments.filter(treatment => treatment.work is not :patch(_))
+  var moved = trial.plan.treatments.filter(treatment => treatment.work is not :wash(_))
+  kept = trial.plan.treatments.filter(treatment => treatment.work is :wash(_))
   var rng = random.new(seed)
   rng.shuffle(edit moved)
   plan = Plan { treatments: each(moved + kept, kept + moved.reversed()) }

@@ -64,6 +64,25 @@ test "a sealer wears away evenly" {
   }
 }
 
+// A coat, and how many months pass before the next one.
+data Coating { sealer: Sealer, months: u8 }
+type Coatings = List<Coating> where it.size <= 8
+
+test "in each month, a spot is protected as well as by its best coat alone" (coatings: Coatings) {
+  var spot = new_spot(), alone = List<Spot>()
+  for coating in coatings {
+    var single = new_spot()
+    single.seal(coating.sealer)
+    alone.push(single)
+    spot.seal(coating.sealer)
+    for _ in 0..coating.months {
+      expect spot.blocked_percent() == alone.map(other => other.blocked_percent()).max()
+      spot.pass_month(0, 0)
+      for edit other in alone { other.pass_month(0, 0) }
+    }
+  }
+}
+
 test "a sealer that comes too late doesn't stop the salt that's inside from starting rust" {
   var spot = new_spot()
   for _ in 0..30 { spot.pass_month(pond_salt, 100) }
