@@ -1,7 +1,6 @@
 # Notes
 
 ## Open questions
-- **Should the better of two overlapping coats win?** Here a new coat replaces the old one, even if it's weaker, and of two that are due in one year the last listed stays. The stronger coat could win instead.
 - **Can a deck begin with salt in it?** The spec lists no such input, so a forecast begins on opening day. For an older garage, put its past work at the start of each plan. If it has already rusted, all plans then tie on first rust.
 
 ## Rules that must always hold
@@ -12,17 +11,19 @@
 5. **Water.** No meltwater is lost or made up on its way from the cars to the low spots. No amount is negative, and none is on a wall.
 6. **Ranking.** Each plan that's compared comes back once, with its own forecast's figures, and the latest first rust comes first.
 7. **Level floor.** Level floor with a way down never starts a puddle. A *way down* is a drain, or a cell with a lower neighbor.
+8. **Order.** The order in which a plan lists its patches and sealers changes no answer.
 
 ## Other rules
 - A year is twelve 30-day months. It begins with patching and then sealing, then comes the winter, then any wash. Damage is reported at its end, so a patch mends what the year before proposed.
 - Patching damage can't delay the first rust. So plans that tie are ranked by rusted area summed over the years, counted in whole cells so that rounding has no say, and then in the caller's order. A patch can also be told to cut out salty concrete before it rusts.
 - Salt that only equals the threshold starts no rust. Once begun, rust goes on until it's patched, even if the salt falls again.
 - Steel rusts all year at the rate that its cell's winter wetness sets.
-- Salt moves only up and down within a cell, and leaves by neither the top nor the underside. A wash takes only loose salt.
+- Salt moves only up and down within a cell, and leaves by neither the top nor the underside. A wash takes only loose salt. Two washes in one year go in the order listed, which matters only to their rounding.
 - A sealer's percentage is of the rate at which salt enters, and not of the total, since blocked salt stays on the surface and keeps soaking.
-- A sealer also slows rust by keeping water out. It does nothing on a damaged cell.
+- Each coat wears on its own, from the year that it's put on. In each month, a cell is protected by whichever of its coats then blocks most. Coats never add up.
+- A sealer also slows rust by keeping water out. No coat works on a damaged cell.
 - Each patch that's due is judged by the cell as the year began. Of those that apply, the deepest is cut, and the cell counts once in the patched area.
-- A patch cleans the steel, closes the crack, and removes the sealer and the loose salt. Salt below the cut stays, and can soak back up.
+- A patch cleans the steel, closes the crack, and removes all the coats and the loose salt. Salt below the cut stays, and can soak back up.
 - A cell that isn't a way down, but reaches one through neighbors of exactly its own height, the way down included, counts as sloping. It holds back a slope's share, and passes the rest to a neighbor of that height that's one step nearer to the nearest way down. A diagonal step counts as one. Among equally near neighbors, a straight step goes before a diagonal one, and then the lower cell number.
 - Level floor with no way down holds a puddle. A pond may cover any level floor as it grows.
 - Water can move diagonally, except between two walls that meet at a corner. So it crosses a diagonal curb that's one cell thick.

@@ -62,6 +62,7 @@ Take care with these inputs:
 - **Water** drips evenly over each space, and takes the steepest way down, or crosses level floor to the nearest one. Some dries as it goes and leaves its salt. A pond grows until it dries as fast as it's fed, or spills.
 - **Salt** lies loose on the surface until it soaks in, is tracked off or is washed away. Inside, it diffuses through 5 mm layers by Fick's law, faster under a crack.
 - **Rust** begins when salt at the steel passes the threshold, and grows faster under wetter floor. Deeper cover takes more rust to break.
+- **Work** may overlap. Each coat of sealer wears on its own, and the one that then blocks most protects the cell. Of the patches that apply to a cell in a year, the deepest is cut.
 
 The typical conditions are plausible round numbers, and haven't been fitted to a real garage. Calibrate them against your own cores before you budget by the dates. [NOTES.md](NOTES.md) has the finer rules.
 

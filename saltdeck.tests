@@ -88,9 +88,9 @@ test "a patch is sealed in the same year, whichever the plan lists first" {
   expect cores == bay().cores(low_spot, yearly([patching, sealing]), 60)
 }
 
-test "of two coats in one year the last stays" {
-  (first, last) = each((membrane, sealing), (sealing, membrane))
-  expect low_cores([first, last]) == low_cores([last]) and low_cores([first]) != low_cores([last])
+test "of two coats in one year the stronger protects" {
+  expect low_cores(each([membrane, sealing], [sealing, membrane])) == low_cores([membrane])
+  expect low_cores([sealing]) != low_cores([membrane])
 }
 
 test "of two patches in one year the deeper is cut, if it applies" {

@@ -1,5 +1,6 @@
 // One cell of the slab as it ages: its salt, its steel's rust and the work that's done on it.
 
+import ./coats { Coat, Coats }
 import ./conditions { Concrete, Steel }
 import ./salt { Percent, Ppb, Salt }
 import ./survey { Cell, CrackWidth, Depth }
@@ -14,8 +15,6 @@ pub type Years = Int where 1 <= it <= max_years
 // When it's new, a sealer blocks this share of the salt that would enter. It wears evenly to
 // nothing over its life.
 pub data Sealer { blocks_percent: Percent, life_years: Years }
-
-type Coat { sealer: Sealer, months_left: Size }
 
 // A crack that's this wide is fully open to salt.
 const open_crack_um = 1000
@@ -32,7 +31,7 @@ pub type Spot {
   pub readonly rust_nm: Size = 0,
   concrete: Concrete,
   crack_um: CrackWidth,
-  coat: Coat? = none,
+  coats: Coats = Coats.new(),
 }
   // **Threshold.** There's rust exactly if salt has passed it, and only salt moves the peak up.
   claim (@rust_nm > 0) == (@peak_ppb > 1000 * @steel.threshold_ppm)
@@ -43,6 +42,8 @@ pub type Spot {
   // **Sealing.** Only a patch takes salt out of the concrete, or undoes rust.
   claim every method except [patch] { @salt.layers.sum() >= old @salt.layers.sum() }
   claim every method except [patch] { @rust_nm >= old @rust_nm }
+  // **Coats.** Only a patch removes a coat.
+  claim every method except [patch] { (old @coats.applied).is_prefix_of(@coats.applied) }
 
 pub fn Spot.new(cell: Cell, thickness_mm: Depth, concrete: Concrete, steel: Steel) -> Spot {
   salt = Salt.new(thickness_mm)
@@ -75,7 +76,7 @@ pub fn Spot.pass_month(edit self, new_salt: Size, wetness: Percent) {
     @rust_nm += monthly_rust_nm(@steel, wetness * (100 - blocked) / 100)
   }
 
-  if edit @coat is some(coat) and coat.months_left > 0 { coat.months_left -= 1 }
+  @coats.pass_month()
 }
 
 fn monthly_rust_nm(steel: Steel, wetness: Percent) -> Size {
@@ -91,9 +92,7 @@ fn Spot.diffusion(self) -> Size {
 
 // A surface that has broken away holds no sealer.
 fn Spot.blocked_percent(self) -> Percent {
-  coat = @coat else return 0
-  if @condition() == :damaged { return 0 }
-  (coat.sealer.blocks_percent * coat.months_left).ceil_div(12 * coat.sealer.life_years)
+  if @condition() == :damaged { 0 } else { @coats.blocked_percent() }
 }
 
 pub fn Spot.wash(edit self, removes: Percent) {
@@ -102,19 +101,20 @@ pub fn Spot.wash(edit self, removes: Percent) {
   @salt.sweep(removes)
 }
 
-// Puts on a new coat, in place of any old one.
+// Puts on a new coat, over any old ones.
 pub fn Spot.seal(edit self, sealer: Sealer) {
   // **Sealing.**
   claim @salt.layers == old @salt.layers and @rust_nm == old @rust_nm
+  claim @coats.applied == old @coats.applied + [Coat { sealer, since: @coats.month }]
 
-  @coat = Coat { sealer, months_left: 12 * sealer.life_years }
+  @coats.add(sealer)
 }
 
 // Cleans the steel, and replaces the concrete around it with some that's uncracked and unsealed.
 pub fn Spot.patch(edit self, behind_steel_mm: Size) {
-  claim @rust_nm == 0
+  claim @rust_nm == 0 and @coats.applied.is_empty()
 
   @salt.cut_out(@cover_mm + behind_steel_mm)
   (@peak_ppb, @rust_nm, @crack_um) = (0, 0, 0)
-  @coat = none
+  @coats = Coats.new()
 }
