@@ -84,7 +84,7 @@ These hold for every call that returns. That a call does return is only tested.
 | Slopes and ponds | Worked examples, and a sample floor with rounded heights. On random floors, water takes the path that a plain model gives, crosses no wall, climbs only from soaked floor, and stands only where it can neither dry nor drain |
 | The order of cells, repairs and spaces in their lists | Brute-force versions on random decks, and examples |
 | Calls return | Random conditions, the ends of the ranges, and decks of 100,000 cells |
-| Plans with many zones, and wide repair rules, stay quick | The time for the same deck with no plan and the typical rules |
+| Plans with many zones or coats, wide repair rules and level floors stay quick | The time for the same deck with no plan, the typical rules and its slopes |
 | The C++ header, and threads that share a Deck | The C++ tests |
 
 ## What's checked at run time

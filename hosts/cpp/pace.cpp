@@ -1,4 +1,4 @@
-// Checks that neither a detailed plan nor wide repair rules make a forecast much slower.
+// Checks that no detailed plan, wide repair rules or level floor makes a forecast much slower.
 #include <ctime>
 #include <random>
 
@@ -11,23 +11,28 @@ namespace {
 
 const int years = 40;
 
-// A forecast's processor time, which other programs disturb less than they do the clock's.
-double seconds_for(const Deck &deck, const Plan &plan) {
+// This is processor time, which other programs disturb less than they do the clock's.
+double seconds_for(auto job) {
   const std::clock_t started = std::clock();
-  const auto forecast = deck.forecast(plan, years);
+  job();
   return double(std::clock() - started) / CLOCKS_PER_SEC;
 }
 
-// The deck and plan may take four times as long as the plain deck does when it's left alone.
-// Noise only ever adds time, so a slow run gets two more tries.
-void check_pace(const char *name, const Deck &plain, const Deck &deck, const Plan &plan) {
+// A job may take four times as long as the plain one. Noise only ever adds time, so a slow run gets
+// two more tries.
+void check_pace(const char *name, auto plain, auto job) {
   for (int attempt = 0; attempt < 3; ++attempt) {
-    const double ratio = seconds_for(deck, plan) / seconds_for(plain, {});
+    const double ratio = seconds_for(job) / seconds_for(plain);
     std::printf("%-44s %.1f times as long\n", name, ratio);
     if (ratio <= 4) return;
   }
 
   fail(__LINE__, name);
+}
+
+// Times a forecast against that of a plain deck that's left alone.
+void check_pace(const char *name, const Deck &plain, const Deck &deck, const Plan &plan) {
+  check_pace(name, [&] { plain.forecast({}, years); }, [&] { deck.forecast(plan, years); });
 }
 
 // Real floors and their steel aren't even, so damage comes in many small spots.
@@ -134,6 +139,41 @@ void any_repair_rules() {
   }
 }
 
+// Each of these sealers is weaker than the last and outlives it, so none makes another useless.
+void many_coats() {
+  const Deck deck(sample_garage(4, 250), saltdeck_typical_conditions());
+  Plan at_once, yearly;
+  for (int i = 0; i < 100; ++i) at_once.push_back(in_year(1, seal(100 - i, 10 + 10 * i)));
+  for (int i = 0; i < 20; ++i) yearly.push_back(every(1, seal(100 - i, 10 + 50 * i)));
+  check_pace("a hundred coats at once", deck, deck, at_once);
+  check_pace("twenty coats every year", deck, deck, yearly);
+}
+
+// Water runs when a deck is opened. Here it may cross 3,000 cells to the only drain.
+void level_floors() {
+  const Survey sloping = sample_garage(150, 500);
+  const int64_t columns = sloping.grid.columns;
+  const auto open = [](const Survey &survey) { Deck(survey, saltdeck_typical_conditions()); };
+  const auto check = [&](const char *name, const Survey &survey) {
+    check_pace(name, [&] { open(sloping); }, [&] { open(survey); });
+  };
+
+  check("rounded heights", with_rounded_heights(sloping, 20));
+  for (const int64_t drain_column : {int64_t{1}, columns - 1}) {
+    for (const int64_t terrace_columns : {int64_t{50}, columns}) {
+      Survey survey = sloping;
+      for (int64_t index = 0; index < std::ssize(survey.cells); ++index) {
+        saltdeck_Cell &cell = survey.cells[index];
+        cell.height_mm = std::abs(index % columns - drain_column) / terrace_columns;
+        if (cell.kind == saltdeck_CellKind_drain) cell.kind = saltdeck_CellKind_floor;
+      }
+
+      survey.cells[drain_column].kind = saltdeck_CellKind_drain;
+      check(terrace_columns == columns ? "dead level" : "level terraces", survey);
+    }
+  }
+}
+
 }  // namespace
 
 int main() {
@@ -141,4 +181,6 @@ int main() {
   closing_the_floor();
   scattered_work();
   booking_each_repair();
+  many_coats();
+  level_floors();
 }
