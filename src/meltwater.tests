@@ -114,21 +114,15 @@ test "water that's walled off from the drain stands" {
   expect (water.drained_ul, water.standing_ul) == (0, 3_000_000)
 }
 
-fn neighbors_of(survey: Survey, cell: Size) -> List<Size> {
-  var neighbors = List<Size>()
-  slopes.each_neighbor(survey, cell, other => neighbors.push(other))
-  neighbors
-}
-
 fn level_with(survey: Survey, cell: Size) -> List<Size> {
   height_mm = survey.cells[cell].height_mm
-  neighbors_of(survey, cell).filter(other => survey.cells[other].height_mm == height_mm)
+  slopes.neighbors(survey, cell).filter(other => survey.cells[other].height_mm == height_mm)
 }
 
 fn is_way_down(survey: Survey, cell: Size) -> Bool {
   height_mm = survey.cells[cell].height_mm
   survey.cells[cell].kind == :drain
-    or neighbors_of(survey, cell).any(other => survey.cells[other].height_mm < height_mm)
+    or slopes.neighbors(survey, cell).any(other => survey.cells[other].height_mm < height_mm)
 }
 
 // Widens a circle of level floor around the cell until it takes in a way down.
@@ -201,7 +195,7 @@ test "a level row of parked cars wets the floor as a sloping one does" {
 // counts as above only if it drains to this very cell. A lone microlitre wets nothing as it runs,
 // since half of it rounds to 0, so those are followed back over dry floor.
 fn is_fed(survey: Survey, water: Meltwater, cell: Size, by_lone_drops: Bool) -> Bool {
-  neighbors_of(survey, cell).any(other => {
+  slopes.neighbors(survey, cell).any(other => {
     if survey.cells[other].kind != :floor { return false }
     is_above = survey.cells[other].height_mm > survey.cells[cell].height_mm
       or plain_next(survey, other) == cell

@@ -3,7 +3,7 @@
 // Otherwise the pond rises to cover it, and joins any other pond that's there.
 
 import graph { UnionFind }
-import ./slopes { Slopes, each_neighbor }
+import ./slopes { Slopes, neighbors }
 import ./survey { Survey }
 
 pub type Ponds {
@@ -39,11 +39,18 @@ pub fn Ponds.new(survey: Survey) -> Ponds {
 
 // Returns where water that a cell can't dry goes next. At a low spot, this starts a pond.
 pub fn Ponds.outlet(edit self, survey: Survey, floor: Slopes, cell: Size) -> Outlet {
-  proved require @avoids_walls(survey)
+  proved require @avoids_walls(survey) and floor.drains_level_floor(survey)
+  proved require cell < survey.cells.size and survey.cells[cell].kind != :drain
   claim @avoids_walls(survey)
   claim match result {
     :runs_to(next) | :floods(next) => survey.has_floor(next)
     :nowhere => true
+  }
+
+  // **Level floor.** Water runs on from any floor that has a way down, unless a pond has covered
+  // it.
+  claim if floor.steps[cell] is not none and not old @is_flooded[cell] {
+    result is :runs_to(_) and @is_flooded == old @is_flooded
   }
 
   if not @is_flooded[cell] {
@@ -82,12 +89,12 @@ fn Ponds.start(edit self, survey: Survey, cell: Size) {
   claim @avoids_walls(survey)
 
   var shore = Heap<Shore>()
-  each_neighbor(survey, cell, other => {
+  for other in neighbors(survey, cell) {
     invariant has_no_wall(shore, survey)
 
     height_mm = survey.cells[other].height_mm
     shore.push(Shore { cell: other, height_mm, reached: @flooded_count }, is_lower)
-  })
+  }
 
   @is_flooded[cell] = true
   @flooded_count += 1
