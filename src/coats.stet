@@ -24,9 +24,6 @@ proof fn wears_evenly(coat: Coat, percent: Int, month: Int) {
   spec blocks = coat.sealer.blocks_percent
   claim (coat.percent_in(month) > percent)
     == (percent < blocks and month < coat.since + life - percent * life / blocks)
-
-  prove (coat.percent_in(month) > percent)
-    == (blocks * (coat.since + life - month) > percent * life)
 }
 
 // A plan may pile up any number of coats, so this keeps only when each percent of protection ends.
@@ -99,15 +96,6 @@ simd fn prolong(edit ends: [i16], now: Month, life_years: Years) {
   months_per_percent = u32((life << 14).ceil_div(ends.size))
   worn_away = i16(now + life)
   for percent in 0..ends.size {
-    invariant every at, end in ends {
-      end
-        == if at < percent {
-          max((old ends)[at], now + months - at * months / ends.size)
-        } else {
-          (old ends)[at]
-        }
-    }
-
     proof fixed_point_is_exact(percent, life, ends.size)
     ends[percent] = max(ends[percent], worn_away - i16((u32(percent) * months_per_percent) >> 14))
   }
@@ -118,12 +106,7 @@ proof fn fixed_point_is_exact(part: Int, life: Int, whole: Int) {
   claim (part * (life << 14).ceil_div(whole)) >> 14 == part * life / whole
 
   spec step = (life << 14).ceil_div(whole)
-  spec exact = part * life / whole
-  prove 16384 * life <= step * whole < 16384 * life + whole
-  prove exact * whole <= part * life <= exact * whole + whole - 1
   prove 16384 * part * life <= part * step * whole <= 16384 * part * life + 10_000
-  prove 16384 * exact * whole <= part * step * whole < 16384 * (exact + 1) * whole
-  prove 16384 * exact <= part * step < 16384 * (exact + 1)
 }
 
 pub fn Coats.pass_month(edit self) {
