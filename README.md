@@ -69,11 +69,14 @@ The typical conditions are plausible round numbers, and haven't been fitted to a
 ## What's proved
 These hold for every call that returns. That a call does return is only tested.
 - **Threshold.** A cell first rusts in exactly the first month that ends with more than the supplied threshold of salt at its steel. That salt is read at the cell's surveyed depth, to within 1 ppb of the line between the nearest layers' middles. No cell is damaged in a year before its first rust. How much salt reaches each layer, how fast rust grows and how much of it breaks the surface are only tested.
-- **Sealing.** Sealing or washing leaves every layer's salt as it was. Under any plan, the total salt inside a cell falls only in a year when a patch is due on that cell, and finds it damaged or over the patch's limit for salt. How deep a patch cuts, and how much a sealer or a wash helps, are only tested.
+- **Sealing.** Sealing or washing leaves every layer's salt as it was. Under any plan, the total salt inside a cell falls only in a year when a patch is due on that cell, and finds it damaged or over the patch's limit for salt. How much a sealer or a wash helps is only tested.
+- **Patches.** In a cell's yearly patching, a layer loses its salt just if it's reached by some patch that applies to the cell as the year began.
+- **Coats.** A cell's coats together block just the percentage that the best of them does in that month, as each wears evenly. Sealing adds a coat, a patch removes them all, and nothing else removes any. That each coat that's due goes on, that none works on a damaged cell, and that a whole forecast ignores the order of patches and sealers are only tested.
 - **One repair.** A year lists just the cells whose cores show damage, once each. Each of them is in exactly one repair, and no other cell is in any. Damaged cells within the joining gap share a repair, and no repair could be split without parting two such cells. A repair's area and bounds are those of its cells.
 - **Counted once.** A repair closes just the spaces that it's in or that are less than the clearance away, and lists each once. A year lists once each space that any of its repairs closes, and no other.
 - **Ranking.** `compare` returns each plan once, with the first rust and the totals of its own forecast. No rust comes before late rust, and late before early. A tie goes to less rust over the years, counted in whole cells, and then to the caller's order.
 - **Water.** The total that drips is what the cars bring, rounded to a microlitre for each space, and all of it dries, drains or stands. No amount is negative, none dries on a wall, no cell dries more than a day's depth (rounded up to a microlitre), and none drains from a deck without drains. Where it lands and which way it runs, and so how it's shared among those, are only tested.
+- **Level floor.** No pond starts on a cell that reaches a drain or a drop over level floor. Water runs on from it, unless a pond from elsewhere has covered it. How much it holds back, which way the rest goes, and that other level floor does hold a puddle are only tested.
 - **Surveys.** Every number has to be in its range, even a wall's unused height and cover. Such a survey is accepted exactly if it has a cell for each place in its grid, each floor cell's steel is inside the slab, and each space is listed, has a cell and has no wall.
 
 ## What's only tested
@@ -81,6 +84,7 @@ These hold for every call that returns. That a call does return is only tested.
 |-|-|
 | Diffusion | The exact solution of Fick's law |
 | Salt from meltwater, cracks, rust, sealers, washes, patches and their order in a year | A plain model of one cell, on random materials and schedules, and worked examples. The model uses the library's own diffusion |
+| The order of a plan's patches and sealers | The same cell under the shuffled plan, on random schedules |
 | Slopes and ponds | Worked examples, and a sample floor with rounded heights. On random floors, water takes the path that a plain model gives, crosses no wall, climbs only from soaked floor, and stands only where it can neither dry nor drain |
 | The order of cells, repairs and spaces in their lists | Brute-force versions on random decks, and examples |
 | Calls return | Random conditions, the ends of the ranges, and decks of 100,000 cells |
@@ -91,4 +95,4 @@ These hold for every call that returns. That a call does return is only tested.
 The ranges of inputs, that a plan's zones are on the deck, that a core is taken from floor, and indexes and overflow. A call that breaks one of those throws.
 
 ## Speed
-On four cores, a 50-year forecast takes about 2 s for 100,000 cells, even with thousands of small zones in the plan or repair rules that span the floor. A million take 15 to 20 s and about 1 GB.
+On four cores, a 50-year forecast takes about 2 s for 100,000 cells, even with thousands of small zones in the plan or repair rules that span the floor. A million take 15 to 20 s and about 1 GB, or 200 MB more if they're all sealed. Each treatment that's due on a cell adds a little, so twenty coats or washes on every cell in every year take about twice as long as none.

@@ -5,7 +5,7 @@ import ./grid { Grid, Zone }
 import ./salt { Percent }
 import ./spot { Condition, Sealer, Spot, Years, max_years }
 
-// Patches the damaged cells.
+// Patches the damaged cells. If several patches apply to a cell in one year, the deepest is cut.
 pub data Patch {
   behind_steel_mm: Distance = 20,
   // If given, any other cell with more salt than this at its steel is patched too.

@@ -13,7 +13,7 @@ export const max_years = 1000
 pub type Years = Int where 1 <= it <= max_years
 
 // When it's new, a sealer blocks this share of the salt that would enter. It wears evenly to
-// nothing over its life.
+// nothing over its life. Of a cell's coats, only the one that then blocks most counts.
 pub data Sealer { blocks_percent: Percent, life_years: Years }
 
 // A crack that's this wide is fully open to salt.
