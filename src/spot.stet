@@ -65,6 +65,7 @@ pub fn Spot.pass_month(edit self, new_salt: Size, wetness: Percent) {
   }
 
   claim @peak_ppb == max(old @peak_ppb, @salt.at_depth(@cover_mm))
+  claim @coats.month == old @coats.month + 1
 
   blocked = @blocked_percent()
   @salt.deposit(new_salt)
