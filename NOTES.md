@@ -1,22 +1,23 @@
 # Notes
 
 ## Open questions
-- **Can a deck begin with salt in it?** The spec lists no such input, so a forecast begins on opening day. For an older garage, put its past work at the start of each plan. If it has already rusted, all plans then tie on first rust.
+None.
 
 ## Rules that must always hold
-1. **Threshold.** Rust begins only where salt at the steel has passed the supplied threshold, and only rust breaks the surface.
-2. **Sealing.** Sealing a surface never removes salt already inside it. Only a patch takes salt out of the concrete.
-3. **One repair.** Every damaged cell belongs to exactly one proposed repair, and no other cell belongs to any.
+1. **Threshold.** Except on a cell that's found damaged, rust begins only where salt at the steel has passed the supplied threshold, and only rust breaks the surface.
+2. **Sealing.** Sealing a surface never removes salt already inside it, measured or not. Only a patch takes salt out of the concrete, though a salt finding corrects how much is there today.
+3. **One repair.** Every damaged cell belongs to exactly one proposed repair, and no other cell belongs to any. So every cell that's found damaged is in exactly one of today's repairs.
 4. **Counted once.** A closed space is counted only once, in a repair and in a year.
 5. **Water.** No meltwater is lost or made up on its way from the cars to the low spots. No amount is negative, and none is on a wall.
 6. **Ranking.** Each plan that's compared comes back once, with its own forecast's figures, and the latest first rust comes first.
 7. **Level floor.** Level floor with a way down never starts a puddle. A *way down* is a drain, or a cell with a lower neighbor.
-8. **Order.** The order in which a plan lists its patches and sealers changes no answer.
+8. **Order.** The order in which a plan lists its patches and sealers changes no answer. Nor does the order of an inspection's findings.
+9. **The past.** Without findings, each year's report and cores go on exactly as from opening day under the same work.
 
 ## Other rules
 - A year is twelve 30-day months. It begins with patching and then sealing, then comes the winter, then any wash. Damage is reported at its end, so a patch mends what the year before proposed.
 - Patching damage can't delay the first rust. So plans that tie are ranked by rusted area summed over the years, counted in whole cells so that rounding has no say, and then in the caller's order. A patch can also be told to cut out salty concrete before it rusts.
-- Salt that only equals the threshold starts no rust. Once begun, rust goes on until it's patched, even if the salt falls again.
+- Salt that only equals the threshold starts no rust. Once begun, rust goes on until it's patched, even if the salt falls again. Only a finding can say otherwise.
 - Steel rusts all year at the rate that its cell's winter wetness sets.
 - Salt moves only up and down within a cell, and leaves by neither the top nor the underside. A wash takes only loose salt. Two washes in one year go in the order listed, which matters only to their rounding.
 - A sealer's percentage is of the rate at which salt enters, and not of the total, since blocked salt stays on the surface and keeps soaking.
@@ -32,3 +33,17 @@
 - A space that two repairs close is in both of their lists, and once in the year's. So count from the year's list, and don't add up the repairs'.
 - A repair in an aisle closes only the spaces within its clearance, and not those that cars would reach by passing it.
 - The gaps for joining repairs and closing spaces are measured straight through walls.
+
+### Inspections
+- *Today* is the deck after its age in years under its past work, corrected by the findings. Salt, rust, closed cracks and worn coats all carry over. Without an inspection, today is opening day.
+- Past work counts its years from opening day. Any that's due after today is ignored, but its zone still has to be on the deck.
+- Plans, forecasts and cores count their years and months from today, beginning at 1. Age plus years is at most 1,000, so a deck of that age can only be asked about today.
+- Findings skip walls. They apply in the order salt, whole, damaged, and change nothing else, so loose salt, cracks and coats stay. *Half gone* means having half the rust that breaks the surface.
+- A salt finding sets each layer to the value at its middle, on the straight line between readings, rounded down to a ppb. Beyond the first or last reading, a layer takes that reading. The last layer counts as a full 5 mm, even if the slab ends inside it. Where salt findings overlap, each layer takes the most.
+- A measured cell's peak restarts from the salt at its steel, read from the layers. If that doesn't pass the threshold, the cell is sound. Otherwise it keeps its rust, or is half gone if it had none.
+- A damaged cell that's found whole becomes half gone, so its coats work again. Any other keeps its rust.
+- A cell that's found damaged stays so until it's patched, whatever its salt. No salt or peak is made up to explain it.
+- Today's report is year 0, with nothing patched. A patch in year 1 judges cells as they are today.
+- A cell that's rusting or damaged today has its first rust in month 0, even if year 1 patches it. Rust that past work or a finding cleared doesn't count. A cell's peak in a forecast starts from its core's today.
+- An outcome's totals leave out the past and year 0. Its newly rusted area is the cells that are sound today and rust during the forecast, each counted once, and has no say in the ranking.
+- A salt finding needs a reading. Depths rise strictly, from 0 to the slab's thickness inclusive, and salt is 0 to 10,000 ppm. A refusal numbers findings and past treatments from 0.
