@@ -2,17 +2,26 @@
 
 import ./src/conditions { Conditions }
 import ./src/forecast { Forecast, Slab, YearEnd }
+import ./src/inspection { Inspection }
 import ./src/meltwater { Meltwater }
 import ./src/plan { Plan }
 import ./src/ranking { Outcome }
 import ./src/repairs { Estimator }
 import ./src/salt { is_salt_at }
 import ./src/site { Core, Outlook, Site, aged }
-import ./src/spot { Years }
+import ./src/spot { Years, max_years }
 import ./src/survey { BadSurvey, Survey }
 
 // One floor of a garage. No call changes it, so several threads may use it at once.
-pub type Deck { survey: Survey, conditions: Conditions, water: Meltwater }
+pub type Deck {
+  survey: Survey,
+  conditions: Conditions,
+  water: Meltwater,
+  inspection: Inspection = Inspection {},
+  // Today's slab, so that no plan pays for the past again. A deck without an inspection keeps none,
+  // since a new slab is as quick to make as to copy.
+  inspected: Slab? = none,
+}
   claim @survey.is_valid()
   claim @water.is_accounted_for(@survey, @conditions.winter)
 
@@ -22,14 +31,37 @@ export fn typical_conditions() -> Conditions { Conditions {} }
 export fn Deck.new(survey: Survey, conditions: Conditions) -> Deck fails BadSurvey {
   claim succeeds == survey.is_valid()
   claim if succeeds {
-    identical(result.survey, survey) and result.conditions == conditions
+    identical(result.survey, survey)
+      and result.conditions == conditions
+      and result.inspection == Inspection {}
   }
 
   survey.validate()
   Deck { survey, conditions, water: meltwater.run(survey, conditions.winter) }
 }
 
-// Says in English why a survey was refused.
+// Returns a deck whose plans, forecasts and cores begin from the day of its inspection.
+export fn Deck.with_inspection(
+  survey: Survey,
+  conditions: Conditions,
+  inspection: Inspection,
+) -> Deck fails BadSurvey {
+  claim succeeds == (survey.is_valid() and inspection.is_valid(survey))
+  claim if succeeds {
+    identical(result.survey, survey)
+      and result.conditions == conditions
+      and result.inspection == inspection
+  }
+
+  survey.validate()
+  inspection.validate(survey)
+  water = meltwater.run(survey, conditions.winter)
+  var slab = Slab.new(survey, conditions, water)
+  slab.catch_up(inspection)
+  Deck { survey, conditions, water, inspection, inspected: slab }
+}
+
+// Says in English why a survey or its inspection was refused.
 export fn explain(problem: BadSurvey) -> Text { "{problem}" }
 
 // Returns where each winter day's meltwater goes, which is the same under every plan.
@@ -40,16 +72,18 @@ export fn Deck.meltwater(self) -> Meltwater {
   @water
 }
 
-// Ages the deck from its opening day under a plan, and returns each year's damage and repairs.
+// Ages the deck from today under a plan, and returns each year's damage and repairs.
 export fn Deck.forecast(self, plan: Plan, years: Years) -> Forecast {
   require plan.keeps_zones_inside(@survey.grid)
+  require @inspection.age_years + years <= max_years
 
   claim result.years.size == years and result.cells.size == @survey.cells.size
 
   // **Threshold.**
   claim every cell in result.cells { cell.agrees_with(@conditions.steel.threshold_ppm) }
 
-  // A cell's first rust and peak are those of the salt at its steel, over every month of the plan.
+  // A cell's first rust and peak are those of today's core, and then of the salt at its steel over
+  // every month of the plan.
   claim every cell, outlook in result.cells { @is_outlook_of(outlook, cell, plan, years) }
 
   // No cell is damaged before its steel has begun to rust.
@@ -82,7 +116,7 @@ export fn Deck.forecast(self, plan: Plan, years: Years) -> Forecast {
   }
 
   estimator = Estimator.new(@survey, @conditions.repairs)
-  var slab = Slab.new(@survey, @conditions, @water), year_ends = List<YearEnd>()
+  var slab = @slab_today(), year_ends = List<YearEnd>()
   for done in 0..years {
     invariant identical(slab.sites, @sites_after(plan, done)) and slab.grid == @survey.grid
     invariant year_ends.size == done
@@ -116,6 +150,7 @@ export fn Deck.forecast(self, plan: Plan, years: Years) -> Forecast {
 // Forecasts each plan, and returns their outcomes with the one that holds off rust longest first.
 export fn Deck.compare(self, plans: [Plan], years: Years) -> List<Outcome> {
   require plans.all(plan => plan.keeps_zones_inside(@survey.grid))
+  require @inspection.age_years + years <= max_years
 
   // **Ranking.** Each plan comes back once, with its own forecast's figures, and in order.
   claim result.size == plans.size
@@ -144,6 +179,7 @@ export fn Deck.compare(self, plans: [Plan], years: Years) -> List<Outcome> {
 export fn Deck.cores(self, cell: Size, plan: Plan, years: Years) -> List<Core> {
   require @survey.has_floor(cell)
   require plan.keeps_zones_inside(@survey.grid)
+  require @inspection.age_years + years <= max_years
 
   claim result.size == years
   claim every index, core in result {
@@ -166,7 +202,7 @@ export fn Deck.cores(self, cell: Size, plan: Plan, years: Years) -> List<Core> {
     result[done].keeps_salt_of(result[done - 1], plan, @survey.grid, cell, done + 1)
   }
 
-  var site = @site(cell), cores = List<Core>()
+  var site = @floor_today(cell), cores = List<Core>()
   for passed in 0..years {
     invariant cores.size == passed and site.months_passed == 12 * passed
     invariant identical(@site_after(cell, plan, passed), some(site))
@@ -183,13 +219,23 @@ export fn Deck.cores(self, cell: Size, plan: Plan, years: Years) -> List<Core> {
   cores
 }
 
+fn Deck.slab_today(self) -> Slab { @inspected else Slab.new(@survey, @conditions, @water) }
+
+fn Deck.site_today(self, cell: Size) -> Site? {
+  if @inspected is some(slab) { try slab.sites.get(cell) } else { @opening_site(cell) }
+}
+
+fn Deck.floor_today(self, cell: Size) -> Site {
+  @site_today(cell) else panic("every floor cell has a site")
+}
+
 fn Deck.site(self, cell: Size) -> Site {
   Site.new(@survey, @conditions, cell, @water.dried_ul[cell])
 }
 
 // A cell as it is after some years of a plan. A wall has no site.
 spec fn Deck.site_after(self, cell: Size, plan: Plan, years: Int) -> Site? {
-  aged(@opening_site(cell), @survey.grid, cell, plan, years)
+  aged(@site_today(cell), @survey.grid, cell, plan, years)
 }
 
 // Only a wall is let off. That's spelled out, so that a slip in `has_floor` can't hide a cell.
@@ -197,10 +243,12 @@ spec fn Deck.is_outlook_of(self, outlook: Outlook, cell: Size, plan: Plan, years
   surveyed = @survey.cells.get(cell) else return false
   if surveyed.kind == :wall { return outlook == Outlook {} }
 
+  today = @site_today(cell) else return false
   site = @site_after(cell, plan, years) else return false
-  site.history.size == 12 * years
+  site.start.starts_from(today.core())
+    and site.history.size == 12 * years
     and site.history.all(month => is_salt_at(month.steel_ppb, month.layers_ppb, surveyed.cover_mm))
-    and outlook.sums_up(site.history, @conditions.steel.threshold_ppm)
+    and outlook.sums_up(site.start, site.history, @conditions.steel.threshold_ppm)
 }
 
 spec fn Deck.sites_after(self, plan: Plan, years: Int) -> List<Site?> {

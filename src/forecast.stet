@@ -2,6 +2,7 @@
 
 import ./conditions { Conditions, Steel }
 import ./grid { Grid }
+import ./inspection { Inspection }
 import ./meltwater { Meltwater }
 import ./plan { Plan, Work }
 import ./repairs { Estimator, Repair, closed_by_any, times_listed }
@@ -99,6 +100,19 @@ pub fn Slab.pass_year(edit self, plan: Plan, year: Years) {
 
     if edit place is some(site) { site.pass_year(@works[at]) }
   })
+}
+
+// Takes a new slab through its past, to today.
+pub fn Slab.catch_up(edit self, inspection: Inspection) {
+  proved require inspection.past_work.keeps_zones_inside(@grid)
+
+  for done in 0..inspection.age_years { @pass_year(inspection.past_work, done + 1) }
+  @sites.parallel_each((_, edit place) => {
+    if edit place is some(site) { site.begin_today() }
+  })
+
+  // Each forecast copies today's slab, and has no use for the past's work.
+  @works = List.filled(@sites.size, [])
 }
 
 // Returns the cells that pass a test, in rising order.

@@ -15,7 +15,7 @@ pub data Patch {
 // A wash holds the percentage of the loose salt that it removes.
 pub type Work = wash(Percent) | seal(Sealer) | patch(Patch)
 
-// Work that's done in `first_year`, and repeated up to `last_year`. The deck opens in year 1.
+// Work that's done in `first_year`, and repeated up to `last_year`. Year 1 begins today.
 pub data Treatment {
   work: Work,
   first_year: Years = 1,

@@ -7,7 +7,7 @@ import ./grid { Grid }
 pub data Outcome {
   // The plan's index among those that were compared.
   plan: Size,
-  // When any steel first begins to rust, if it does. The deck opens in month 1.
+  // When any steel first begins to rust, if it does. It's 0 if some has rust today.
   first_rust_month: Size?,
   // The area that's rusting or damaged at each year's end, added up over the years.
   rusted_m2_years: F64,

@@ -13,9 +13,10 @@ const days_per_month = 30
 
 // The worst that happens to a cell in a whole forecast. A patch doesn't reset it.
 pub data Outlook {
-  // When the steel first begins to rust, if it does. The deck opens in month 1.
+  // When the steel first begins to rust, if it does. Month 1 begins today, and 0 means that the
+  // cell is already rusting or damaged.
   first_rust_month: Size? = none,
-  // The most salt that's ever at the steel, in parts per billion.
+  // The most salt that's ever at the steel, in parts per billion. It starts from today's core's.
   peak_steel_ppb: Ppb = 0,
 }
 
@@ -30,15 +31,34 @@ pub spec fn Outlook.has_rusted_by(self, year: Int) -> Bool {
 // A cell at a month's end. Only proofs keep these.
 pub spec data MonthEnd { layers_ppb: List<Ppb>, steel_ppb: Ppb }
 
-// True if the peak is the most salt of any month, and rust begins in the first month that's over.
-pub spec fn Outlook.sums_up(self, history: [MonthEnd], threshold_ppm: Int) -> Bool {
+// True if this is the outlook of a cell that has this core today, before any month has passed.
+pub spec fn Outlook.starts_from(self, today: Core) -> Bool {
+  @peak_steel_ppb == today.peak_steel_ppb
+    and if today.condition == :sound { @first_rust_month is none } else { @first_rust_month == 0 }
+}
+
+// True if the peak is the most of today's and any month's salt, and rust begins today or else in
+// the first month that's over.
+pub spec fn Outlook.sums_up(self, today: Outlook, history: [MonthEnd], threshold_ppm: Int) -> Bool {
+  begins_right = if today.first_rust_month is none {
+    @rusts_when_first_over(history, threshold_ppm)
+  } else {
+    @first_rust_month == 0
+  }
+
+  begins_right
+    and today.peak_steel_ppb <= @peak_steel_ppb
+    and history.all(end => end.steel_ppb <= @peak_steel_ppb)
+    and (@peak_steel_ppb == today.peak_steel_ppb
+      or history.any(end => end.steel_ppb == @peak_steel_ppb))
+}
+
+spec fn Outlook.rusts_when_first_over(self, history: [MonthEnd], threshold_ppm: Int) -> Bool {
   sound_months = if @first_rust_month is some(first) { first - 1 } else { history.size }
   0 <= sound_months <= history.size
     and (every index in 0..sound_months { history[index].steel_ppb <= 1000 * threshold_ppm })
     and (@first_rust_month is none
       or (history.get(sound_months) is some(month) and month.steel_ppb > 1000 * threshold_ppm))
-    and history.all(end => end.steel_ppb <= @peak_steel_ppb)
-    and (@peak_steel_ppb == 0 or history.any(end => end.steel_ppb == @peak_steel_ppb))
 }
 
 pub type Site {
@@ -49,6 +69,8 @@ pub type Site {
   winter_months: WinterMonths,
   salt_per_winter_month: Size,
   wetness: Percent,
+  // The outlook as it was today, and each month since.
+  pub readonly start: ProofOnly<Outlook> = proof_only(Outlook {}),
   pub readonly history: ProofOnly<List<MonthEnd>> = proof_only([]),
 }
   // **Threshold.**
@@ -58,7 +80,7 @@ pub type Site {
   claim every month in @history {
     is_salt_at(month.steel_ppb, month.layers_ppb, @spot.cover_mm)
   }
-  claim @outlook.sums_up(@history, @spot.steel.threshold_ppm)
+  claim @outlook.sums_up(@start, @history, @spot.steel.threshold_ppm)
 
 // What a core that's drilled from a cell at a year's end would show. Salt is in parts per billion.
 pub data Core {
@@ -97,6 +119,20 @@ pub fn Site.new(survey: Survey, conditions: Conditions, cell: Size, dried_ul: In
   }
 }
 
+// Makes this moment today. The cell stays as it is, and its record begins again.
+pub fn Site.begin_today(edit self) {
+  claim identical(@spot, old @spot) and @is_at_start()
+
+  first_rust_month: Size? = if @spot.condition() == :sound { none } else { 0 }
+  @outlook = Outlook { first_rust_month, peak_steel_ppb: @spot.peak_ppb }
+  (@was_patched_this_year, @months_passed) = (false, 0)
+  (@start, @history) = (proof_only(@outlook), proof_only([]))
+}
+
+pub spec fn Site.is_at_start(self) -> Bool {
+  @months_passed == 0 and not @was_patched_this_year and @start.starts_from(@core())
+}
+
 // True if the peak and the history take in the salt that's there now.
 pub spec fn Site.is_at_month_end(self) -> Bool {
   @history.last() is some(month)
@@ -115,7 +151,7 @@ pub fn Site.pass_year(edit self, works: [Work]) {
   claim @was_patched_this_year == works.any(work => work.patches(condition, steel_ppb))
 
   claim @months_passed == old @months_passed + 12
-  claim @spot.cover_mm == old @spot.cover_mm
+  claim @spot.cover_mm == old @spot.cover_mm and @start == old @start
   claim if old @outlook.first_rust_month is some(month) { @outlook.first_rust_month == month }
   claim @is_at_month_end() and (old @history).is_prefix_of(@history)
 
@@ -177,7 +213,7 @@ fn Site.patch(edit self, works: [Work]) {
 fn Site.pass_months(edit self, count: Size, monthly_salt: Size) {
   claim @spot.salt.layers.sum() >= old @spot.salt.layers.sum()
   claim @outlook.peak_steel_ppb == max(old @outlook.peak_steel_ppb, @spot.peak_ppb)
-  claim @spot.cover_mm == old @spot.cover_mm
+  claim @spot.cover_mm == old @spot.cover_mm and @start == old @start
   claim @months_passed == old @months_passed + count
   claim if old @outlook.first_rust_month is some(month) { @outlook.first_rust_month == month }
   claim if count == 0 { identical(self, old self) } else { @is_at_month_end() }
@@ -202,7 +238,7 @@ fn Site.pass_month(edit self, new_salt: Size) {
   @history = proof_only(@history + [MonthEnd { layers_ppb: @spot.salt.layers, steel_ppb }])
 }
 
-// Returns a new site as it is after some years. Claims use this to say that a forecast and a
+// Returns a site as it is after some years. Claims use this to say that a forecast and a
 // cell's cores tell the same story.
 pub spec fn aged(start: Site?, grid: Grid, cell: Size, plan: Plan, years: Int) -> Site? {
   if years <= 0 { return start }

@@ -11,6 +11,7 @@ pub type Condition = sound | rusting | damaged
 export const max_years = 1000
 
 pub type Years = Int where 1 <= it <= max_years
+pub type Age = Int where 0 <= it <= max_years
 
 // When it's new, a sealer blocks this share of the salt that would enter. It wears evenly to
 // nothing over its life. Of a cell's coats, only the one that then blocks most counts.

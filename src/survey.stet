@@ -28,13 +28,14 @@ pub data Space { cars_per_day: CarsPerDay }
 
 pub data Survey { grid: Grid, thickness_mm: Depth, cells: List<Cell>, spaces: List<Space> }
 
-// Why a survey was refused. A number is the index of the cell or space that's at fault.
+// Why a survey or its inspection was refused. A number is the index of the item that's at fault.
 pub type BadSurvey =
   | wrong_cell_count
   | steel_below_slab(Size)
   | unknown_space(Size)
   | space_in_wall(Size)
   | space_without_cells(Size)
+  | past_work_off_deck(Size)
 
 BadSurvey is Shown {
   fn text(self) -> Text {
@@ -44,6 +45,7 @@ BadSurvey is Shown {
       :unknown_space(cell) => "cell {cell} is part of a space that the survey doesn't list"
       :space_in_wall(cell) => "cell {cell} is both a wall and part of a space"
       :space_without_cells(space) => "space {space} has no cells"
+      :past_work_off_deck(index) => "the zone of past treatment {index} is off the deck"
     }
   }
 }

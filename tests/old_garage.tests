@@ -1,0 +1,150 @@
+// Forecasts that begin from an inspection, as a caller sees them.
+
+import random { Rng }
+import /saltdeck { Deck, explain, typical_conditions }
+import /src/forecast { YearEnd }
+import /src/grid { Grid, Zone }
+import /src/inspection { Inspection }
+import /src/plan { Patch, Plan, Treatment, Work }
+import /src/samples { bare_floor, park, rough_floor }
+import /src/spot { Sealer }
+import /src/survey { Survey }
+
+fn row(heights_mm: [Int]) -> Survey {
+  Survey { ..bare_floor(heights_mm.size, heights_mm), thickness_mm: 180 }
+}
+
+// A space of two cells that slopes to a low spot.
+fn short_bay() -> Survey {
+  var survey = row([20, 10, 0])
+  park(edit survey, [0, 1], 0.2)
+  survey
+}
+
+fn inspect(survey: Survey, inspection: Inspection) -> Deck {
+  Deck.with_inspection(survey, typical_conditions(), inspection) catch e { panic("{e}") }
+}
+
+fn refusal(inspection: Inspection) -> Text? {
+  _ = Deck.with_inspection(short_bay(), typical_conditions(), inspection) catch e {
+    return explain(e)
+  }
+
+  none
+}
+
+fn columns(first_column: Size, last_column: Size) -> Zone {
+  Zone { first_column, first_row: 0, last_column, last_row: 0 }
+}
+
+fn only(treatment: Treatment) -> Plan { Plan { treatments: [treatment] } }
+
+const sealing = Treatment {
+  work: :seal(Sealer { blocks_percent: 95, life_years: 15 }),
+  every_years: 5,
+}
+
+fn first_rust(deck: Deck, plan: Plan, years: Int) -> List<Size?> {
+  deck.forecast(plan, years).cells.map(cell => cell.first_rust_month)
+}
+
+// The first of 30 years of neglect that ends with the cell damaged.
+fn damaged_from(deck: Deck, cell: Size) -> Int? {
+  deck.forecast(Plan {}, 30).years.first_where(year => year.damaged_cells.has(cell))?.year
+}
+
+fn unnumbered(years: [YearEnd]) -> List<YearEnd> { years.map(year => YearEnd { ..year, year: 1 }) }
+
+test "a sealed bay goes on from its tenth year, and past work that's due later is ignored" {
+  deck = inspect(short_bay(), Inspection { age_years: 10, past_work: only(sealing) })
+  expect first_rust(deck, Plan {}, 30) == [none, 351, 14]
+  expect damaged_from(deck, 2) == 7
+
+  new = Deck.new(short_bay(), typical_conditions())
+  twice = only(Treatment { ..sealing, last_year: 6 })
+  expect unnumbered(deck.forecast(Plan {}, 30).years)
+    == unnumbered(new.forecast(twice, 40).years[10..])
+
+  for cell in 0..3 {
+    expect deck.cores(cell, Plan {}, 30) == new.cores(cell, twice, 40)[10..]
+  }
+}
+
+test "rust that's there today is in month 0, unless past work has cleared it" {
+  work = Work.patch(Patch { behind_steel_mm: 500 })
+  neglected = inspect(short_bay(), Inspection { age_years: 15 })
+  expect first_rust(neglected, each(Plan {}, only(Treatment { work })), 1) == [none, none, 0]
+
+  past_work = only(Treatment { work, first_year: 15 })
+  patched = inspect(short_bay(), Inspection { age_years: 15, past_work })
+  low_spot = patched.forecast(Plan {}, 1).cells[2]
+  expect low_spot.first_rust_month is none
+  expect low_spot.peak_steel_ppb == patched.cores(2, Plan {}, 1)[0].peak_steel_ppb
+}
+
+fn random_zone(edit rng: Rng, grid: Grid) -> Zone {
+  (first_column, first_row) = (rng.below(grid.columns), rng.below(grid.rows))
+  last_column = first_column + rng.below(grid.columns - first_column)
+  Zone {
+    first_column,
+    first_row,
+    last_column,
+    last_row: first_row + rng.below(grid.rows - first_row),
+  }
+}
+
+fn random_plan(edit rng: Rng, grid: Grid) -> Plan {
+  treatments = List.filled_by(rng.below(5), _ => {
+    work: Work = match rng.below(4) {
+      0 => :wash(rng.below(101))
+      1 => :seal(Sealer { blocks_percent: rng.below(101), life_years: 1 + rng.below(20) })
+      2 => :patch(Patch { behind_steel_mm: rng.below(40) })
+      else => :patch(Patch { behind_steel_mm: rng.below(40), also_over_ppm: rng.below(2000) })
+    }
+
+    (first_year, every_years) = (1 + rng.below(8), 1 + rng.below(4))
+    Treatment { work, first_year, every_years, zone: random_zone(edit rng, grid) }
+  })
+
+  Plan { treatments }
+}
+
+// The one plan from opening day that does the past's work, and then the plan's.
+fn from_opening_day(inspection: Inspection, plan: Plan) -> Plan {
+  age = inspection.age_years
+  done = inspection.past_work.treatments.filter(past => past.first_year <= age)
+  Plan {
+    treatments: done.map(past => Treatment { ..past, last_year: min(past.last_year, age) })
+      + plan.treatments.map(next => Treatment { ..next, first_year: age + next.first_year }),
+  }
+}
+
+test "without findings, a deck goes on as it would from opening day" (seed: u32) {
+  var rng = random.new(seed)
+  survey = rough_floor(seed)
+  age = rng.below(12)
+  inspection = Inspection { age_years: age, past_work: random_plan(edit rng, survey.grid) }
+  plan = random_plan(edit rng, survey.grid)
+  (deck, new) = (inspect(survey, inspection), Deck.new(survey, typical_conditions()))
+  all_work = from_opening_day(inspection, plan)
+  expect unnumbered(deck.forecast(plan, 6).years)
+    == unnumbered(new.forecast(all_work, age + 6).years[age..])
+
+  for cell in 0..survey.cells.size {
+    if survey.has_floor(cell) {
+      expect deck.cores(cell, plan, 6) == new.cores(cell, all_work, age + 6)[age..]
+    }
+  }
+}
+
+test "past work that's off the deck is refused, even if it isn't due yet" {
+  off_deck = Treatment { ..sealing, zone: columns(0, 3) }
+  past_work = Plan { treatments: [Treatment { ..sealing, zone: columns(0, 2) }, off_deck] }
+  expect refusal(Inspection { age_years: each(0, 10), past_work })
+    == "the zone of past treatment 1 is off the deck"
+}
+
+test "a sealed deck can be forecast up to its thousandth year" {
+  deck = inspect(short_bay(), Inspection { age_years: 40, past_work: only(sealing) })
+  expect deck.forecast(only(sealing), 960).years.size == 960
+}
