@@ -72,6 +72,41 @@ export fn Deck.meltwater(self) -> Meltwater {
   @water
 }
 
+// Reports on the deck as it is today, in the form of a year's end.
+export fn Deck.today(self) -> YearEnd {
+  claim result.year == 0 and result.patched_count == 0
+  claim result.reports_on(@sites_after(Plan {}, 0), @survey.grid)
+
+  // **One repair.**
+  claim result.has_one_repair_per_cell()
+  claim every repair in result.repairs {
+    repair.joins_just_what_is_near(result.damaged_cells, @survey.grid, @conditions.repairs)
+      and repair.measures_its_cells(@survey.grid)
+  }
+
+  // **Counted once.**
+  claim result.counts_spaces_once()
+  claim every repair in result.repairs {
+    repair.closes_just_what_it_disturbs(@survey, @conditions.repairs)
+  }
+
+  @slab_today().year_end(0, Estimator.new(@survey, @conditions.repairs))
+}
+
+// Returns what a core that's drilled from a cell today would show.
+export fn Deck.core_today(self, cell: Size) -> Core {
+  require @survey.has_floor(cell)
+
+  claim @site_today(cell) is some(site) and result == site.core()
+  claim is_salt_at(result.steel_ppb, result.layers_ppb, @survey.cells[cell].cover_mm)
+
+  // **Threshold.**
+  claim (result.condition != :sound)
+    == (result.peak_steel_ppb > 1000 * @conditions.steel.threshold_ppm)
+
+  @floor_today(cell).core()
+}
+
 // Ages the deck from today under a plan, and returns each year's damage and repairs.
 export fn Deck.forecast(self, plan: Plan, years: Years) -> Forecast {
   require plan.keeps_zones_inside(@survey.grid)
@@ -198,6 +233,7 @@ export fn Deck.cores(self, cell: Size, plan: Plan, years: Years) -> List<Core> {
   }
 
   // **Sealing.** The salt inside a cell falls only in a year when the plan patches that very cell.
+  claim result[0].keeps_salt_of(@core_today(cell), plan, @survey.grid, cell, 1)
   claim every done in 1..years {
     result[done].keeps_salt_of(result[done - 1], plan, @survey.grid, cell, done + 1)
   }

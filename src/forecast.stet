@@ -7,12 +7,13 @@ import ./meltwater { Meltwater }
 import ./plan { Plan, Work }
 import ./repairs { Estimator, Repair, closed_by_any, times_listed }
 import ./site { Outlook, Site, a_year_older }
-import ./spot { Years }
+import ./spot { Age, Years }
 import ./survey { Survey }
 
 // The deck at the end of a year. Lists of cells and spaces are in rising order.
 pub data YearEnd {
-  year: Years,
+  // Years count from today, which is year 0.
+  year: Age,
   // The area that the plan patched when this year began.
   patched_m2: F64,
   // The area whose steel is rusting under a surface that's still whole.
@@ -134,7 +135,7 @@ pub fn Slab.cells_where(self, passes: fn(Site) -> Bool) -> List<Size> {
   cells
 }
 
-pub fn Slab.year_end(self, year: Years, estimator: Estimator) -> YearEnd {
+pub fn Slab.year_end(self, year: Age, estimator: Estimator) -> YearEnd {
   claim result.has_one_repair_per_cell() and result.counts_spaces_once()
   claim every repair in result.repairs {
     repair.closes_just_what_it_disturbs(estimator.survey, estimator.rules)

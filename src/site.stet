@@ -82,7 +82,8 @@ pub type Site {
   }
   claim @outlook.sums_up(@start, @history, @spot.steel.threshold_ppm)
 
-// What a core that's drilled from a cell at a year's end would show. Salt is in parts per billion.
+// What a core that's drilled from a cell today or at a year's end would show. Salt is in parts per
+// billion.
 pub data Core {
   condition: Condition,
   steel_ppb: Ppb,

@@ -7,7 +7,7 @@ import /src/grid { Grid, Zone }
 import /src/inspection { Inspection }
 import /src/plan { Patch, Plan, Treatment, Work }
 import /src/samples { bare_floor, park, rough_floor }
-import /src/spot { Sealer }
+import /src/spot { Condition, Sealer }
 import /src/survey { Survey }
 
 fn row(heights_mm: [Int]) -> Survey {
@@ -53,10 +53,15 @@ fn damaged_from(deck: Deck, cell: Size) -> Int? {
   deck.forecast(Plan {}, 30).years.first_where(year => year.damaged_cells.has(cell))?.year
 }
 
+fn conditions_today(deck: Deck) -> List<Condition> {
+  List.filled_by(3, cell => deck.core_today(cell).condition)
+}
+
 fn unnumbered(years: [YearEnd]) -> List<YearEnd> { years.map(year => YearEnd { ..year, year: 1 }) }
 
 test "a sealed bay goes on from its tenth year, and past work that's due later is ignored" {
   deck = inspect(short_bay(), Inspection { age_years: 10, past_work: only(sealing) })
+  expect conditions_today(deck) == [:sound, :sound, :sound]
   expect first_rust(deck, Plan {}, 30) == [none, 351, 14]
   expect damaged_from(deck, 2) == 7
 
@@ -77,9 +82,27 @@ test "rust that's there today is in month 0, unless past work has cleared it" {
 
   past_work = only(Treatment { work, first_year: 15 })
   patched = inspect(short_bay(), Inspection { age_years: 15, past_work })
+  expect patched.today().patched_m2 == 0.0
   low_spot = patched.forecast(Plan {}, 1).cells[2]
   expect low_spot.first_rust_month is none
   expect low_spot.peak_steel_ppb == patched.cores(2, Plan {}, 1)[0].peak_steel_ppb
+}
+
+test "today's report has the usual repairs and closed spaces" {
+  today = inspect(short_bay(), Inspection { age_years: 15 }).today()
+  expect (today.year, today.patched_m2, today.rusting_m2, today.damaged_m2) == (0, 0.0, 0.0, 1.0)
+  expect today.damaged_cells == [2] and today.closed_spaces == [0]
+  expect today.repairs.map(repair => (repair.area_m2, repair.closed_spaces)) == [(1.0, [0])]
+}
+
+test "a deck without an inspection is new today" {
+  new = Deck.new(short_bay(), typical_conditions())
+  expect new.today().damaged_cells.is_empty() and new.today().rusting_count == 0
+  expect new.core_today(2).layers_ppb == List.filled(36, 0)
+
+  unused = inspect(short_bay(), Inspection { past_work: only(sealing) })
+  expect unused.today() == new.today() and unused.core_today(2) == new.core_today(2)
+  expect unused.forecast(Plan {}, 30) == new.forecast(Plan {}, 30)
 }
 
 fn random_zone(edit rng: Rng, grid: Grid) -> Zone {
@@ -130,10 +153,16 @@ test "without findings, a deck goes on as it would from opening day" (seed: u32)
   expect unnumbered(deck.forecast(plan, 6).years)
     == unnumbered(new.forecast(all_work, age + 6).years[age..])
 
+  if age > 0 {
+    last = new.forecast(all_work, age).years[age - 1]
+    expect deck.today() == YearEnd { ..last, year: 0, patched_m2: 0.0, patched_count: 0 }
+  }
+
   for cell in 0..survey.cells.size {
-    if survey.has_floor(cell) {
-      expect deck.cores(cell, plan, 6) == new.cores(cell, all_work, age + 6)[age..]
-    }
+    if not survey.has_floor(cell) { continue }
+
+    cores = [new.core_today(cell)] + new.cores(cell, all_work, age + 6)
+    expect [deck.core_today(cell)] + deck.cores(cell, plan, 6) == cores[age..]
   }
 }
 
