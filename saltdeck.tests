@@ -285,4 +285,5 @@ test "areas are in square metres, on cells of half a metre" {
   // Three cells have rust from year 8 to year 19, and two in year 20.
   outcome = even_row(500).compare([plan], 20)[0]
   expect (outcome.rusted_cell_years, outcome.rusted_m2_years, outcome.patched_m2) == (38, 9.5, 0.25)
+  expect outcome.newly_rusted_m2 == 0.75
 }

@@ -15,15 +15,20 @@ pub data Outcome {
   patched_m2: F64,
   // `rusted_m2_years` in whole cells. Ties are settled by this, so that rounding has no say.
   rusted_cell_years: Size,
+  // The area that's sound today and rusts during the forecast. A cell counts once, and this has no
+  // say in the ranking.
+  newly_rusted_m2: F64,
 }
 
 pub spec fn Outcome.sums_up(self, ahead: Forecast, grid: Grid) -> Bool {
   rusting = ahead.years.sum(year => year.rusting_count)
   damaged = ahead.years.sum(year => year.damaged_cells.size)
+  newly_rusted = ahead.cells.count(cell => cell.first_rust_month is some(month) and month >= 1)
   is_first_rust(@first_rust_month, ahead)
     and @rusted_cell_years == rusting + damaged
     and grid.is_area_of(@rusted_m2_years, rusting + damaged)
     and grid.is_area_of(@patched_m2, ahead.years.sum(year => year.patched_count))
+    and grid.is_area_of(@newly_rusted_m2, newly_rusted)
 }
 
 spec fn is_first_rust(month: Size?, ahead: Forecast) -> Bool {
@@ -53,12 +58,14 @@ pub fn summarize(plan: Size, ahead: Forecast, grid: Grid) -> Outcome {
   claim result.plan == plan and result.sums_up(ahead, grid)
 
   rusted_cell_years = ahead.years.sum(year => year.rusting_count + year.damaged_cells.size)
+  newly_rusted = ahead.cells.count(cell => cell.first_rust_month is some(month) and month > 0)
   Outcome {
     plan,
     first_rust_month: ahead.cells.filter_map(cell => cell.first_rust_month).min(),
     rusted_m2_years: grid.area_m2(rusted_cell_years),
     patched_m2: grid.area_m2(ahead.years.sum(year => year.patched_count)),
     rusted_cell_years,
+    newly_rusted_m2: grid.area_m2(newly_rusted),
   }
 }
 

@@ -95,6 +95,24 @@ test "today's report has the usual repairs and closed spaces" {
   expect today.repairs.map(repair => (repair.area_m2, repair.closed_spaces)) == [(1.0, [0])]
 }
 
+test "on a rusted deck, plans are ranked by their rusted area" {
+  washing = Treatment { work: :wash(80) }
+  patching = Treatment { work: :patch(Patch { behind_steel_mm: 20 }), every_years: 5 }
+  plans = [Plan {}, only(washing), only(sealing), only(patching)]
+  ranked = inspect(short_bay(), Inspection { age_years: 15 }).compare(plans, 20)
+  expect ranked.all(outcome => outcome.first_rust_month == 0)
+  expect ranked.map(outcome => outcome.plan) == [3, 1, 2, 0]
+  expect ranked.map(outcome => outcome.rusted_m2_years) == [11.0, 20.0, 20.0, 23.0]
+  expect ranked.map(outcome => outcome.patched_m2) == [2.0, 0.0, 0.0, 0.0]
+  expect ranked.map(outcome => outcome.newly_rusted_m2) == [1.0, 0.0, 0.0, 1.0]
+}
+
+test "a cell that rusts again after each patch is newly rusted once" {
+  plan = only(Treatment { work: :patch(Patch {}) })
+  outcome = Deck.new(short_bay(), typical_conditions()).compare([plan], 60)[0]
+  expect outcome.patched_m2 > 3.0 and outcome.newly_rusted_m2 == 2.0
+}
+
 test "a deck without an inspection is new today" {
   new = Deck.new(short_bay(), typical_conditions())
   expect new.today().damaged_cells.is_empty() and new.today().rusting_count == 0
