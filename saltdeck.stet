@@ -2,11 +2,11 @@
 
 import ./src/conditions { Conditions }
 import ./src/forecast { Forecast, Slab, YearEnd }
-import ./src/inspection { Inspection }
+import ./src/inspection { Inspection, finds }
 import ./src/meltwater { Meltwater }
 import ./src/plan { Plan }
 import ./src/ranking { Outcome }
-import ./src/repairs { Estimator }
+import ./src/repairs { Estimator, times_listed }
 import ./src/salt { is_salt_at }
 import ./src/site { Core, Outlook, Site, aged }
 import ./src/spot { Years, max_years }
@@ -57,7 +57,7 @@ export fn Deck.with_inspection(
   inspection.validate(survey)
   water = meltwater.run(survey, conditions.winter)
   var slab = Slab.new(survey, conditions, water)
-  slab.catch_up(inspection)
+  slab.catch_up(inspection.past_work, inspection.age_years, inspection.by_cell(survey))
   Deck { survey, conditions, water, inspection, inspected: slab }
 }
 
@@ -79,6 +79,10 @@ export fn Deck.today(self) -> YearEnd {
 
   // **One repair.**
   claim result.has_one_repair_per_cell()
+  claim every cell in 0..@survey.cells.size {
+    if @finds_damage(cell) { times_listed(result.repairs, cell) == 1 }
+  }
+
   claim every repair in result.repairs {
     repair.joins_just_what_is_near(result.damaged_cells, @survey.grid, @conditions.repairs)
       and repair.measures_its_cells(@survey.grid)
@@ -101,8 +105,7 @@ export fn Deck.core_today(self, cell: Size) -> Core {
   claim is_salt_at(result.steel_ppb, result.layers_ppb, @survey.cells[cell].cover_mm)
 
   // **Threshold.**
-  claim (result.condition != :sound)
-    == (result.peak_steel_ppb > 1000 * @conditions.steel.threshold_ppm)
+  claim result.agrees_with(@conditions.steel.threshold_ppm, @finds_damage(cell))
 
   @floor_today(cell).core()
 }
@@ -115,7 +118,13 @@ export fn Deck.forecast(self, plan: Plan, years: Years) -> Forecast {
   claim result.years.size == years and result.cells.size == @survey.cells.size
 
   // **Threshold.**
-  claim every cell in result.cells { cell.agrees_with(@conditions.steel.threshold_ppm) }
+  claim every cell, outlook in result.cells {
+    if @finds_damage(cell) {
+      outlook.first_rust_month == 0
+    } else {
+      outlook.agrees_with(@conditions.steel.threshold_ppm)
+    }
+  }
 
   // A cell's first rust and peak are those of today's core, and then of the salt at its steel over
   // every month of the plan.
@@ -221,9 +230,10 @@ export fn Deck.cores(self, cell: Size, plan: Plan, years: Years) -> List<Core> {
     @site_after(cell, plan, index + 1) is some(site) and core == site.core()
   }
 
-  // **Threshold.**
-  claim every core in result {
-    (core.condition != :sound) == (core.peak_steel_ppb > 1000 * @conditions.steel.threshold_ppm)
+  // **Threshold.** Damage that was found lasts until a patch is due, and then the rule is as usual.
+  claim every index, core in result {
+    is_as_found = @finds_damage(cell) and not plan.patches_by(@survey.grid, cell, index + 1)
+    core.agrees_with(@conditions.steel.threshold_ppm, is_as_found)
   }
 
   // The salt that counts is at the depth that the survey gives for this cell's steel.
@@ -267,6 +277,10 @@ fn Deck.floor_today(self, cell: Size) -> Site {
 
 fn Deck.site(self, cell: Size) -> Site {
   Site.new(@survey, @conditions, cell, @water.dried_ul[cell])
+}
+
+spec fn Deck.finds_damage(self, cell: Size) -> Bool {
+  @survey.has_floor(cell) and finds(@inspection.findings, :damaged, @survey.grid, cell)
 }
 
 // A cell as it is after some years of a plan. A wall has no site.

@@ -2,12 +2,11 @@
 
 import ./conditions { Conditions, Steel }
 import ./grid { Grid }
-import ./inspection { Inspection }
 import ./meltwater { Meltwater }
 import ./plan { Plan, Work }
 import ./repairs { Estimator, Repair, closed_by_any, times_listed }
 import ./site { Outlook, Site, a_year_older }
-import ./spot { Age, Years }
+import ./spot { Age, Found, Years }
 import ./survey { Survey }
 
 // The deck at the end of a year. Lists of cells and spaces are in rising order.
@@ -103,13 +102,13 @@ pub fn Slab.pass_year(edit self, plan: Plan, year: Years) {
   })
 }
 
-// Takes a new slab through its past, to today.
-pub fn Slab.catch_up(edit self, inspection: Inspection) {
-  proved require inspection.past_work.keeps_zones_inside(@grid)
+// Takes a new slab through its past to today, and corrects it by what was found on each cell.
+pub fn Slab.catch_up(edit self, past_work: Plan, age_years: Age, found: [Found]) {
+  proved require past_work.keeps_zones_inside(@grid) and found.size == @sites.size
 
-  for done in 0..inspection.age_years { @pass_year(inspection.past_work, done + 1) }
-  @sites.parallel_each((_, edit place) => {
-    if edit place is some(site) { site.begin_today() }
+  for done in 0..age_years { @pass_year(past_work, done + 1) }
+  @sites.parallel_each((at, edit place) => {
+    if edit place is some(site) { site.begin_today(found[at]) }
   })
 
   // Each forecast copies today's slab, and has no use for the past's work.
@@ -167,7 +166,6 @@ pub fn Slab.year_end(self, year: Age, estimator: Estimator) -> YearEnd {
 
 pub fn Slab.outlooks(self) -> List<Outlook> {
   claim identical(result, @sites.map(site => site?.outlook else Outlook {}))
-  claim every outlook in result { outlook.agrees_with(@steel.threshold_ppm) }
 
   @sites.map(site => site?.outlook else Outlook {})
 }

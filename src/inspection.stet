@@ -1,18 +1,28 @@
 // What the operator knows about a deck that isn't new.
 
+import ./grid { Grid, Zone }
 import ./plan { Plan }
-import ./spot { Age }
+import ./spot { Age, Found }
 import ./survey { BadSurvey, Survey }
 
-// The deck is replayed from its opening day to its age, and the result is *today*.
+// A `whole` surface hasn't broken, and a `damaged` one has. Kinds apply in this order, however
+// they're listed.
+pub type FindingKind = whole | damaged
+
+// A finding skips the walls in its zone.
+pub data Finding { zone: Zone, kind: FindingKind }
+
+// The deck is replayed from opening day to its age. Corrected by the findings, that's *today*.
 pub data Inspection {
   age_years: Age = 0,
   // Its years count from opening day. Work that's due after today is ignored.
   past_work: Plan = Plan {},
+  findings: List<Finding> = [],
 }
 
 pub spec fn Inspection.is_valid(self, survey: Survey) -> Bool {
   @past_work.keeps_zones_inside(survey.grid)
+    and @findings.all(finding => survey.grid.fits(finding.zone))
 }
 
 // Fails unless the inspection fits the deck.
@@ -22,6 +32,41 @@ pub fn Inspection.validate(self, survey: Survey) {
   for index, treatment in @past_work.treatments {
     if treatment.zone is some(zone) and not survey.grid.fits(zone) {
       fail BadSurvey.past_work_off_deck(index)
+    }
+  }
+
+  for index, finding in @findings {
+    if not survey.grid.fits(finding.zone) { fail BadSurvey.finding_off_deck(index) }
+  }
+}
+
+pub spec fn finds(findings: [Finding], kind: FindingKind, grid: Grid, cell: Size) -> Bool {
+  findings.any(finding => finding.kind == kind and grid.is_in(cell, finding.zone))
+}
+
+// Returns what was found on each cell. There may be thousands of small findings, so each visits its
+// own cells, and no cell searches the list.
+pub fn Inspection.by_cell(self, survey: Survey) -> List<Found> {
+  proved require @is_valid(survey)
+
+  grid = survey.grid
+  var by_cell = List.filled(grid.cell_count(), Found {})
+  for finding in @findings {
+    match finding.kind {
+      :whole => mark(edit by_cell, grid, finding.zone, Found { is_whole: true })
+      :damaged => mark(edit by_cell, grid, finding.zone, Found { is_damaged: true })
+    }
+  }
+
+  by_cell
+}
+
+fn mark(edit by_cell: [Found], grid: Grid, zone: Zone, found: Found) {
+  proved require grid.fits(zone) and by_cell.size == grid.cell_count()
+
+  for row in zone.first_row..zone.last_row + 1 {
+    for column in zone.first_column..zone.last_column + 1 {
+      by_cell[grid.cell_at(column, row)].add(found)
     }
   }
 }

@@ -50,6 +50,11 @@ pub spec fn Plan.work_due(self, grid: Grid, cell: Size, year: Int) -> List<Work>
   @treatments.filter(treatment => treatment.covers(grid, cell, year)).map(due => due.work)
 }
 
+// True if some patch is due on a cell in one of the plan's first years.
+pub spec fn Plan.patches_by(self, grid: Grid, cell: Size, years: Int) -> Bool {
+  any year in 1..years + 1 { @work_due(grid, cell, year).any(work => work is :patch(_)) }
+}
+
 pub fn Plan.keeps_zones_inside(self, grid: Grid) -> Bool {
   @treatments.all(treatment => treatment.zone.map(zone => grid.fits(zone)) else true)
 }

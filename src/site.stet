@@ -6,7 +6,7 @@ import ./grid { Grid }
 import ./meltwater
 import ./plan { Plan, Work }
 import ./salt { Percent, Ppb, is_salt_at, layer_mm, ug_per_m2_in_ppb }
-import ./spot { Condition, Spot, Years }
+import ./spot { Condition, Found, Spot, Years }
 import ./survey { Survey }
 
 const days_per_month = 30
@@ -73,8 +73,13 @@ pub type Site {
   pub readonly start: ProofOnly<Outlook> = proof_only(Outlook {}),
   pub readonly history: ProofOnly<List<MonthEnd>> = proof_only([]),
 }
-  // **Threshold.**
-  claim @outlook.agrees_with(@spot.steel.threshold_ppm)
+  // **Threshold.** Only damage that's found today can lack the salt to explain it.
+  claim if @start.agrees_with(@spot.steel.threshold_ppm) {
+    @outlook.agrees_with(@spot.steel.threshold_ppm)
+  } else {
+    @start.first_rust_month == 0
+  }
+  claim if @spot.is_found_damaged { @start.first_rust_month == 0 }
   claim @spot.peak_ppb <= @outlook.peak_steel_ppb
   claim @history.size == @months_passed
   claim every month in @history {
@@ -91,6 +96,12 @@ pub data Core {
   peak_steel_ppb: Ppb,
   // The salt in each `layer_mm` of concrete, from the surface down.
   layers_ppb: List<Ppb>,
+}
+
+// True if a cell that's found damaged is so, and any other has rust just if its peak is over.
+pub spec fn Core.agrees_with(self, threshold_ppm: Int, is_found_damaged: Bool) -> Bool {
+  if is_found_damaged { return @condition == :damaged }
+  (@condition != :sound) == (@peak_steel_ppb > 1000 * threshold_ppm)
 }
 
 // True if this year's core holds as much salt as last year's, or else the plan patched its cell.
@@ -120,10 +131,13 @@ pub fn Site.new(survey: Survey, conditions: Conditions, cell: Size, dried_ul: In
   }
 }
 
-// Makes this moment today. The cell stays as it is, and its record begins again.
-pub fn Site.begin_today(edit self) {
-  claim identical(@spot, old @spot) and @is_at_start()
+// Makes this moment today. The cell is corrected by what was found, and its record begins again.
+pub fn Site.begin_today(edit self, found: Found) {
+  proved require not @spot.is_found_damaged
+  claim if found == Found {} { identical(@spot, old @spot) }
+  claim @is_at_start()
 
+  @spot.correct(found)
   first_rust_month: Size? = if @spot.condition() == :sound { none } else { 0 }
   @outlook = Outlook { first_rust_month, peak_steel_ppb: @spot.peak_ppb }
   (@was_patched_this_year, @months_passed) = (false, 0)

@@ -17,6 +17,14 @@ pub type Age = Int where 0 <= it <= max_years
 // nothing over its life. Of a cell's coats, only the one that then blocks most counts.
 pub data Sealer { blocks_percent: Percent, life_years: Years }
 
+// All that an inspection found on one cell.
+pub data Found { is_whole: Bool = false, is_damaged: Bool = false }
+
+pub fn Found.add(edit self, other: Found) {
+  @is_whole = @is_whole or other.is_whole
+  @is_damaged = @is_damaged or other.is_damaged
+}
+
 // A crack that's this wide is fully open to salt.
 const open_crack_um = 1000
 
@@ -33,16 +41,24 @@ pub type Spot {
   concrete: Concrete,
   crack_um: CrackWidth,
   coats: Coats = Coats.new(),
+  // True from when an inspection finds it damaged until it's patched.
+  pub readonly is_found_damaged: ProofOnly<Bool> = proof_only(false),
 }
-  // **Threshold.** There's rust exactly if salt has passed it, and only salt moves the peak up.
-  claim (@rust_nm > 0) == (@peak_ppb > 1000 * @steel.threshold_ppm)
+  // **Threshold.** There's rust exactly if salt has passed it or damage was found, and only salt
+  // moves the peak up.
+  claim (@rust_nm > 0) == (@peak_ppb > 1000 * @steel.threshold_ppm or @is_found_damaged)
+  claim if @is_found_damaged {
+    @rust_nm >= 1000 * @steel.breaking_rust_um_per_mm * @cover_mm
+  }
+  claim every method except [patch, correct] { @is_found_damaged == old @is_found_damaged }
   claim every method {
     @peak_ppb <= old @peak_ppb or @peak_ppb == @salt.at_depth(@cover_mm)
   }
   claim every method { @steel == old @steel and @cover_mm == old @cover_mm }
-  // **Sealing.** Only a patch takes salt out of the concrete, or undoes rust.
+  // **Sealing.** Only a patch takes salt out of the concrete, and only that or a finding undoes
+  // rust.
   claim every method except [patch] { @salt.layers.sum() >= old @salt.layers.sum() }
-  claim every method except [patch] { @rust_nm >= old @rust_nm }
+  claim every method except [patch, correct] { @rust_nm >= old @rust_nm }
   // **Coats.** Only a patch removes a coat.
   claim every method except [patch] { (old @coats.applied).is_prefix_of(@coats.applied) }
 
@@ -55,7 +71,20 @@ pub fn Spot.condition(self) -> Condition {
   claim (result == :sound) == (@rust_nm == 0)
 
   if @rust_nm == 0 { return :sound }
-  if @rust_nm < 1000 * @steel.breaking_rust_um_per_mm * @cover_mm { :rusting } else { :damaged }
+  if @rust_nm < @breaking_rust_nm() { :rusting } else { :damaged }
+}
+
+fn Spot.breaking_rust_nm(self) -> Size { 1000 * @steel.breaking_rust_um_per_mm * @cover_mm }
+
+// Brings the spot into line with what an inspection found.
+pub fn Spot.correct(edit self, found: Found) {
+  proved require not @is_found_damaged
+  claim @is_found_damaged == found.is_damaged
+
+  half_gone_nm = @breaking_rust_nm() / 2
+  if found.is_whole and @condition() == :damaged { @rust_nm = half_gone_nm }
+  if found.is_damaged { @rust_nm = max(@rust_nm, @breaking_rust_nm()) }
+  @is_found_damaged = proof_only(found.is_damaged)
 }
 
 // Ages the spot by a month in which cars leave `new_salt` on it. `wetness` is 100 in a pond.
@@ -118,5 +147,5 @@ pub fn Spot.patch(edit self, behind_steel_mm: Size) {
 
   @salt.cut_out(@cover_mm + behind_steel_mm)
   (@peak_ppb, @rust_nm, @crack_um) = (0, 0, 0)
-  @coats = Coats.new()
+  (@coats, @is_found_damaged) = (Coats.new(), proof_only(false))
 }

@@ -36,6 +36,7 @@ pub type BadSurvey =
   | space_in_wall(Size)
   | space_without_cells(Size)
   | past_work_off_deck(Size)
+  | finding_off_deck(Size)
 
 BadSurvey is Shown {
   fn text(self) -> Text {
@@ -46,6 +47,7 @@ BadSurvey is Shown {
       :space_in_wall(cell) => "cell {cell} is both a wall and part of a space"
       :space_without_cells(space) => "space {space} has no cells"
       :past_work_off_deck(index) => "the zone of past treatment {index} is off the deck"
+      :finding_off_deck(index) => "the zone of finding {index} is off the deck"
     }
   }
 }

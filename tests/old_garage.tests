@@ -4,7 +4,7 @@ import random { Rng }
 import /saltdeck { Deck, explain, typical_conditions }
 import /src/forecast { YearEnd }
 import /src/grid { Grid, Zone }
-import /src/inspection { Inspection }
+import /src/inspection { Finding, Inspection }
 import /src/plan { Patch, Plan, Treatment, Work }
 import /src/samples { bare_floor, park, rough_floor }
 import /src/spot { Condition, Sealer }
@@ -189,6 +189,67 @@ test "past work that's off the deck is refused, even if it isn't due yet" {
   past_work = Plan { treatments: [Treatment { ..sealing, zone: columns(0, 2) }, off_deck] }
   expect refusal(Inspection { age_years: each(0, 10), past_work })
     == "the zone of past treatment 1 is off the deck"
+}
+
+fn found_whole(zone: Zone) -> Finding { Finding { zone, kind: :whole } }
+
+fn found_damaged(zone: Zone) -> Finding { Finding { zone, kind: :damaged } }
+
+fn old_bay(findings: [Finding]) -> Deck {
+  inspect(short_bay(), Inspection { age_years: 40, findings })
+}
+
+test "a damaged cell that's found whole is half gone, and the others keep their rust" {
+  expect conditions_today(old_bay([])) == [:sound, :rusting, :damaged]
+  expect damaged_from(old_bay([]), 1) == 4
+
+  deck = old_bay([found_whole(columns(0, 2))])
+  expect conditions_today(deck) == [:sound, :rusting, :rusting]
+  expect deck.today().damaged_cells.is_empty()
+  expect damaged_from(deck, 2) == 2 and damaged_from(deck, 1) == 4
+}
+
+test "damage that's found outranks a whole surface, whichever is listed first" {
+  findings = [found_whole(columns(0, 2)), found_damaged(columns(0, 0))]
+  expect old_bay(each(findings, findings.reversed())).today().damaged_cells == [0]
+}
+
+test "damage that's found is repaired once, and no salt is made up to explain it" {
+  var survey = row([0; 7])
+  park(edit survey, [0, 1, 2], 0.0)
+  park(edit survey, [3, 4, 5, 6], 0.0)
+  findings = [columns(0, 0), columns(3, 4), columns(4, 4)].map(found_damaged)
+  deck = inspect(survey, Inspection { findings })
+  today = deck.today()
+  expect today.damaged_m2 == 3.0 and today.closed_spaces == [0, 1]
+  expect today.repairs.map(job => (job.cells, job.closed_spaces)) == [([0], [0]), ([3, 4], [0, 1])]
+
+  expect deck.forecast(Plan {}, 10).cells.all(cell => cell.peak_steel_ppb == 0)
+  for cell in 0..7 {
+    for core in [deck.core_today(cell)] + deck.cores(cell, Plan {}, 10) {
+      expect (core.layers_ppb.sum(), core.steel_ppb, core.peak_steel_ppb) == (0, 0, 0)
+    }
+  }
+
+  ranked = deck.compare([Plan {}, only(Treatment { work: :patch(Patch {}), last_year: 1 })], 10)
+  expect ranked.map(outcome => (outcome.plan, outcome.rusted_m2_years, outcome.patched_m2))
+    == [(1, 0.0, 3.0), (0, 30.0, 0.0)]
+}
+
+test "a finding covers the floor in its zone, and skips walls" {
+  var survey = bare_floor(3, [0; 9])
+  survey.cells[5].kind = :wall
+  survey.cells[7].kind = :drain
+  zone = Zone { first_column: 1, first_row: 1, last_column: 2, last_row: 2 }
+  deck = inspect(survey, Inspection { findings: [found_damaged(zone)] })
+  expect deck.today().damaged_cells == [4, 7, 8]
+  expect first_rust(deck, Plan {}, 1) == [none, none, none, none, 0, none, none, 0, 0]
+}
+
+test "a finding that's off the deck is refused" {
+  zone = each(columns(0, 3), Zone { ..columns(0, 0), last_row: 1 })
+  findings = [found_whole(columns(0, 2)), each(found_whole(zone), found_damaged(zone))]
+  expect refusal(Inspection { findings }) == "the zone of finding 1 is off the deck"
 }
 
 test "a sealed deck can be forecast up to its thousandth year" {
