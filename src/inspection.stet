@@ -2,12 +2,14 @@
 
 import ./grid { Grid, Zone }
 import ./plan { Plan }
+import ./readings { Reading, are_in_order, depths_rise, layers }
 import ./spot { Age, Found }
 import ./survey { BadSurvey, Survey }
 
-// A `whole` surface hasn't broken, and a `damaged` one has. Kinds apply in this order, however
-// they're listed.
-pub type FindingKind = whole | damaged
+// `salt` has one or more readings, whose depths rise strictly and end inside the slab or at its
+// underside. A `whole` surface hasn't broken, and a `damaged` one has. Kinds apply in this order,
+// however they're listed.
+pub type FindingKind = salt(List<Reading>) | whole | damaged
 
 // A finding skips the walls in its zone.
 pub data Finding { zone: Zone, kind: FindingKind }
@@ -21,8 +23,17 @@ pub data Inspection {
 }
 
 pub spec fn Inspection.is_valid(self, survey: Survey) -> Bool {
-  @past_work.keeps_zones_inside(survey.grid)
-    and @findings.all(finding => survey.grid.fits(finding.zone))
+  @past_work.keeps_zones_inside(survey.grid) and @findings.all(finding => finding.is_valid(survey))
+}
+
+spec fn Finding.is_valid(self, survey: Survey) -> Bool {
+  @zone.last_column < survey.grid.columns
+    and @zone.last_row < survey.grid.rows
+    and if @kind is :salt(readings) {
+      readings.size > 0
+        and depths_rise(readings)
+        and readings.all(reading => reading.depth_mm <= survey.thickness_mm)
+    }
 }
 
 // Fails unless the inspection fits the deck.
@@ -37,6 +48,13 @@ pub fn Inspection.validate(self, survey: Survey) {
 
   for index, finding in @findings {
     if not survey.grid.fits(finding.zone) { fail BadSurvey.finding_off_deck(index) }
+
+    :salt(readings) = finding.kind else continue
+    if readings.is_empty() { fail BadSurvey.no_readings(index) }
+    if not are_in_order(readings) { fail BadSurvey.readings_out_of_order(index) }
+    if readings.any(reading => reading.depth_mm > survey.thickness_mm) {
+      fail BadSurvey.reading_below_slab(index)
+    }
   }
 }
 
@@ -52,10 +70,13 @@ pub fn Inspection.by_cell(self, survey: Survey) -> List<Found> {
   grid = survey.grid
   var by_cell = List.filled(grid.cell_count(), Found {})
   for finding in @findings {
-    match finding.kind {
-      :whole => mark(edit by_cell, grid, finding.zone, Found { is_whole: true })
-      :damaged => mark(edit by_cell, grid, finding.zone, Found { is_damaged: true })
+    found = match finding.kind {
+      :salt(readings) => Found { layers_ppb: layers(readings, survey.thickness_mm) }
+      :whole => Found { is_whole: true }
+      :damaged => Found { is_damaged: true }
     }
+
+    mark(edit by_cell, grid, finding.zone, found)
   }
 
   by_cell

@@ -23,8 +23,9 @@ type Rate = Int where 0 <= it <= max_rate
 type Amount = Int where it >= 0
 
 pub type Salt { pub readonly loose: Amount, pub readonly layers: List<Ppb> } where layers.size > 0
-  // **Sealing.** Nothing but cutting out concrete takes salt from inside it.
-  claim every method except [cut_out] { @layers.sum() >= old @layers.sum() }
+  // **Sealing.** Nothing but cutting out concrete takes salt from inside it, and only a
+  // measurement corrects how much there is.
+  claim every method except [cut_out, measure] { @layers.sum() >= old @layers.sum() }
 
 pub fn Salt.new(thickness_mm: Size) -> Salt {
   require thickness_mm > 0
@@ -50,6 +51,14 @@ pub fn Salt.cut_out(edit self, depth_mm: Size) {
 
   @loose = 0
   @layers[..min(depth_mm.ceil_div(layer_mm), @layers.size)].fill(0)
+}
+
+// Replaces the salt in every layer with what was measured.
+pub fn Salt.measure(edit self, layers: [Ppb]) {
+  require layers.size == @layers.size
+  claim @layers == layers and @loose == old @loose
+
+  @layers.copy_from(layers)
 }
 
 // Lets salt diffuse for a month, by Fick's law. A sealer blocks a share of what would enter.

@@ -18,9 +18,17 @@ pub type Age = Int where 0 <= it <= max_years
 pub data Sealer { blocks_percent: Percent, life_years: Years }
 
 // All that an inspection found on one cell.
-pub data Found { is_whole: Bool = false, is_damaged: Bool = false }
+pub data Found {
+  // The salt in each layer. It's empty if none was measured.
+  layers_ppb: List<Ppb> = [],
+  is_whole: Bool = false,
+  is_damaged: Bool = false,
+}
 
+// Where salt findings overlap, each layer takes the most.
 pub fn Found.add(edit self, other: Found) {
+  @layers_ppb.grow_to(other.layers_ppb.size, 0)
+  for index, ppb in other.layers_ppb { @layers_ppb[index] = max(@layers_ppb[index], ppb) }
   @is_whole = @is_whole or other.is_whole
   @is_damaged = @is_damaged or other.is_damaged
 }
@@ -55,9 +63,8 @@ pub type Spot {
     @peak_ppb <= old @peak_ppb or @peak_ppb == @salt.at_depth(@cover_mm)
   }
   claim every method { @steel == old @steel and @cover_mm == old @cover_mm }
-  // **Sealing.** Only a patch takes salt out of the concrete, and only that or a finding undoes
-  // rust.
-  claim every method except [patch] { @salt.layers.sum() >= old @salt.layers.sum() }
+  // **Sealing.** Only a patch or a finding lessens the salt in the concrete, or undoes rust.
+  claim every method except [patch, correct] { @salt.layers.sum() >= old @salt.layers.sum() }
   claim every method except [patch, correct] { @rust_nm >= old @rust_nm }
   // **Coats.** Only a patch removes a coat.
   claim every method except [patch] { (old @coats.applied).is_prefix_of(@coats.applied) }
@@ -82,6 +89,16 @@ pub fn Spot.correct(edit self, found: Found) {
   claim @is_found_damaged == found.is_damaged
 
   half_gone_nm = @breaking_rust_nm() / 2
+  if not found.layers_ppb.is_empty() {
+    @salt.measure(found.layers_ppb)
+    @peak_ppb = @salt.at_depth(@cover_mm)
+    if @peak_ppb <= 1000 * @steel.threshold_ppm {
+      @rust_nm = 0
+    } else if @rust_nm == 0 {
+      @rust_nm = half_gone_nm
+    }
+  }
+
   if found.is_whole and @condition() == :damaged { @rust_nm = half_gone_nm }
   if found.is_damaged { @rust_nm = max(@rust_nm, @breaking_rust_nm()) }
   @is_found_damaged = proof_only(found.is_damaged)

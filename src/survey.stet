@@ -37,6 +37,9 @@ pub type BadSurvey =
   | space_without_cells(Size)
   | past_work_off_deck(Size)
   | finding_off_deck(Size)
+  | no_readings(Size)
+  | readings_out_of_order(Size)
+  | reading_below_slab(Size)
 
 BadSurvey is Shown {
   fn text(self) -> Text {
@@ -48,6 +51,9 @@ BadSurvey is Shown {
       :space_without_cells(space) => "space {space} has no cells"
       :past_work_off_deck(index) => "the zone of past treatment {index} is off the deck"
       :finding_off_deck(index) => "the zone of finding {index} is off the deck"
+      :no_readings(index) => "finding {index} has no readings"
+      :readings_out_of_order(index) => "the readings of finding {index} are out of order"
+      :reading_below_slab(index) => "finding {index} has a reading below the slab"
     }
   }
 }

@@ -6,6 +6,7 @@ import /src/forecast { YearEnd }
 import /src/grid { Grid, Zone }
 import /src/inspection { Finding, Inspection }
 import /src/plan { Patch, Plan, Treatment, Work }
+import /src/readings { Reading }
 import /src/samples { bare_floor, park, rough_floor }
 import /src/spot { Condition, Sealer }
 import /src/survey { Survey }
@@ -250,6 +251,84 @@ test "a finding that's off the deck is refused" {
   zone = each(columns(0, 3), Zone { ..columns(0, 0), last_row: 1 })
   findings = [found_whole(columns(0, 2)), each(found_whole(zone), found_damaged(zone))]
   expect refusal(Inspection { findings }) == "the zone of finding 1 is off the deck"
+}
+
+// Each pair is a depth in mm, and its salt in ppm.
+fn found_salt(zone: Zone, pairs: [(Int, Int)]) -> Finding {
+  Finding { zone, kind: :salt(pairs.map(((depth_mm, ppm)) => Reading { depth_mm, ppm })) }
+}
+
+// One cell with no space, and a salt finding for each list of readings.
+fn dry_cell(cores: [List<(Int, Int)>]) -> Deck {
+  inspect(row([0]), Inspection { findings: cores.map(pairs => found_salt(columns(0, 0), pairs)) })
+}
+
+const steep: List<(Int, Int)> = [(10, 3000), (30, 900), (50, 100)]
+const steep_top_ppb = [3_000_000, 3_000_000, 2_737_500, 2_212_500, 1_687_500, 1_162_500, 800_000]
+
+test "readings set each layer's salt, and salt that only equals the threshold is sound" {
+  deck = dry_cell([steep])
+  core = deck.core_today(0)
+  expect core.layers_ppb[..7] == steep_top_ppb
+  expect core.layers_ppb[7..10] == [600_000, 400_000, 200_000]
+  expect core.layers_ppb[10..] == [100_000; 26]
+  expect core.steel_ppb == 500_000 and core.condition == :sound
+  expect first_rust(deck, Plan {}, 30) == [2] and damaged_from(deck, 0) == 13
+}
+
+test "where salt findings overlap each layer takes the most, and sound steel is half gone" {
+  gentle: List<(Int, Int)> = [(0, 1000), (80, 200)]
+  deck = dry_cell(each([steep, gentle], [gentle, steep]))
+  core = deck.core_today(0)
+  expect core.layers_ppb[..7] == steep_top_ppb
+  expect core.layers_ppb[7..10] == [625_000, 575_000, 525_000]
+  expect core.steel_ppb == 600_000 and core.condition == :rusting
+  expect first_rust(deck, Plan {}, 30) == [0] and damaged_from(deck, 0) == 7
+}
+
+test "a sealer neither removes nor stops measured salt, but a patch cuts it out" {
+  deck = dry_cell([[(10, 3000), (30, 300), (50, 0)]])
+  expect deck.core_today(0).steel_ppb == 150_000
+
+  membrane = only(Treatment { work: :seal(Sealer { blocks_percent: 100, life_years: 15 }) })
+  for plan in [Plan {}, membrane] {
+    expect first_rust(deck, plan, 30) == [55]
+    expect deck.cores(0, plan, 30).all(core => core.layers_ppb.sum() == 13_200_000)
+  }
+
+  work = Work.patch(Patch { behind_steel_mm: 20, also_over_ppm: 100 })
+  patched = deck.compare([only(Treatment { work, last_year: 1 })], 30)[0]
+  expect patched.patched_m2 == 1.0 and patched.first_rust_month is none
+}
+
+test "a low reading clears a cell's rust and its peak, and no other cell's" {
+  deck = old_bay([found_salt(columns(2, 2), [(0, 100)])])
+  expect conditions_today(deck) == [:sound, :rusting, :sound]
+  expect deck.core_today(2).peak_steel_ppb == 100_000
+  expect first_rust(deck, Plan {}, 30)[2] == 81 and damaged_from(deck, 2) == 11
+  for cell in 0..2 {
+    expect deck.cores(cell, Plan {}, 30) == old_bay([]).cores(cell, Plan {}, 30)
+  }
+}
+
+test "a high reading leaves a cell's rust as it was, and restarts its peak" {
+  deck = old_bay([found_salt(columns(1, 2), [(0, 501)])])
+  expect conditions_today(deck) == [:sound, :rusting, :damaged] and damaged_from(deck, 1) == 4
+  expect deck.core_today(2).peak_steel_ppb == 501_000
+}
+
+test "readings that are missing, out of order or below the slab are refused" {
+  (pairs, reason): (List<(Int, Int)>, Text?) = each(
+    ([], "finding 1 has no readings"),
+    ([(30, 900), (30, 800)], "the readings of finding 1 are out of order"),
+    ([(0, 0), (30, 900), (29, 800)], "the readings of finding 1 are out of order"),
+    ([(181, 0)], "finding 1 has a reading below the slab"),
+    ([(0, 0), (5000, 0)], "finding 1 has a reading below the slab"),
+    ([(0, 10_000), (180, 0)], none),
+  )
+
+  findings = [found_whole(columns(0, 2)), found_salt(columns(0, 2), pairs)]
+  expect refusal(Inspection { findings }) == reason
 }
 
 test "a sealed deck can be forecast up to its thousandth year" {
