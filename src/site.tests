@@ -4,13 +4,21 @@
 import random { Rng }
 import ./conditions { Concrete, Steel, Winter }
 import ./grid { Zone }
+import ./inspection { Finding, FindingKind, Inspection }
 import ./plan { Patch, Treatment, Work }
+import ./readings { Reading }
 import ./salt { Salt }
 import ./samples { bare_floor }
 import ./spot { Sealer }
 
 // The first cell of a floor that has two, with all that decides how it ages.
-data Trial { survey: Survey, conditions: Conditions, dried_ul: Int, plan: Plan }
+data Trial {
+  survey: Survey,
+  conditions: Conditions,
+  dried_ul: Int,
+  plan: Plan,
+  inspection: Inspection = Inspection {},
+}
 
 const trial_years = 20
 
@@ -60,6 +68,35 @@ fn random_trial(seed: u32) -> Trial {
   dried_ul = rng.below(1 + soaked_ul(survey, conditions.winter))
   treatments = List.filled_by(rng.below(8), _ => random_treatment(edit rng))
   Trial { survey, conditions, dried_ul, plan: Plan { treatments } }
+}
+
+fn random_finding(edit rng: Rng, thickness_mm: Int) -> Finding {
+  var depths = List.filled_by(1 + rng.below(5), _ => rng.below(thickness_mm + 1)).sorted()
+  depths.dedup()
+  most_ppm = [300, 1500, 10_000][rng.below(3)]
+  kind: FindingKind = match rng.below(6) {
+    0 => :damaged
+    1 | 2 => :whole
+    else => :salt(depths.map(depth_mm => Reading { depth_mm, ppm: rng.below(most_ppm + 1) }))
+  }
+
+  first_column = rng.below(4) / 3
+  last_column = max(first_column, rng.below(2))
+  Finding { zone: Zone { first_column, first_row: 0, last_column, last_row: 0 }, kind }
+}
+
+fn inspected_trial(seed: u32) -> Trial {
+  var trial = random_trial(seed), rng = random.new(~seed)
+  trial.inspection = Inspection {
+    age_years: rng.below(25),
+    past_work: Plan { treatments: List.filled_by(rng.below(4), _ => random_treatment(edit rng)) },
+    findings: List.filled_by(
+      rng.below(5),
+      _ => random_finding(edit rng, trial.survey.thickness_mm),
+    ),
+  }
+
+  trial
 }
 
 // A square millimetre of water that's a micrometre deep is a nanolitre.
@@ -129,33 +166,83 @@ fn PlainCell.weather(edit self, trial: Trial, month: Int) {
   @condition = if is_broken { :damaged } else { :rusting }
 }
 
+fn plain_salt(readings: [Reading], layer: Int) -> Int {
+  middle_um = 2500 + 5000 * layer
+  above = readings.last_where(it => 1000 * it.depth_mm < middle_um) else readings[0]
+  below = readings.first_where(it => 1000 * it.depth_mm > middle_um) else above
+  if above == below { return 1000 * above.ppm }
+
+  rise = (below.ppm - above.ppm) * (middle_um - 1000 * above.depth_mm)
+  1000 * above.ppm + rise.floor_div(below.depth_mm - above.depth_mm)
+}
+
+fn PlainCell.correct(edit self, trial: Trial) {
+  (cover_mm, steel) = (trial.survey.cells[0].cover_mm, trial.conditions.steel)
+  half_gone_nm = 500 * steel.breaking_rust_um_per_mm * cover_mm
+  kinds = trial.inspection.findings.filter(it => it.zone.first_column == 0).map(it => it.kind)
+  cores = kinds.filter_map(kind => if kind is :salt(readings) { readings } else { none })
+  if not cores.is_empty() {
+    @salt.measure(List.filled_by(@salt.layers.size, layer => {
+      cores.map(readings => plain_salt(readings, layer)).max() else panic("there's a core")
+    }))
+
+    @peak_ppb = @salt.at_depth(cover_mm)
+    is_over = @peak_ppb > 1000 * steel.threshold_ppm
+    if not is_over { (@condition, @rust_nm) = (:sound, 0) }
+    if is_over and @condition == :sound { (@condition, @rust_nm) = (:rusting, half_gone_nm) }
+  }
+
+  if kinds.has(:whole) and @condition == :damaged {
+    (@condition, @rust_nm) = (:rusting, half_gone_nm)
+  }
+
+  if kinds.has(:damaged) { (@condition, @rust_nm) = (:damaged, 2 * half_gone_nm) }
+}
+
+// `age` is the number of years since opening day.
+fn PlainCell.live_a_year(edit self, trial: Trial, works: [Work], age: Int) {
+  @do_autumn_work(works, trial.survey.cells[0].cover_mm, 12 * age)
+  for month in 0..12 {
+    @weather(trial, 12 * age + month)
+    if month + 1 != trial.conditions.winter.months { continue }
+    for work in works {
+      if work is :wash(share) { @salt.sweep(share) }
+    }
+  }
+}
+
+fn PlainCell.core(self, trial: Trial) -> Core {
+  Core {
+    condition: @condition,
+    steel_ppb: @salt.at_depth(trial.survey.cells[0].cover_mm),
+    peak_steel_ppb: @peak_ppb,
+    layers_ppb: @salt.layers,
+  }
+}
+
+// Today's core, and then each year's.
 fn plain_cores(trial: Trial) -> List<Core> {
+  Inspection { age_years, past_work, .. } = trial.inspection
   surveyed = trial.survey.cells[0]
   var cell = PlainCell { salt: Salt.new(trial.survey.thickness_mm), crack_um: surveyed.crack_um }
-  List.filled_by(trial_years, done => {
-    works = work_in(trial.plan, done + 1)
-    cell.do_autumn_work(works, surveyed.cover_mm, 12 * done)
-    for month in 0..12 {
-      cell.weather(trial, 12 * done + month)
-      if month + 1 != trial.conditions.winter.months { continue }
-      for work in works {
-        if work is :wash(share) { cell.salt.sweep(share) }
-      }
-    }
-
-    Core {
-      condition: cell.condition,
-      steel_ppb: cell.salt.at_depth(surveyed.cover_mm),
-      peak_steel_ppb: cell.peak_ppb,
-      layers_ppb: cell.salt.layers,
-    }
+  for age in 0..age_years { cell.live_a_year(trial, work_in(past_work, age + 1), age) }
+  cell.correct(trial)
+  [cell.core(trial)] + List.filled_by(trial_years, done => {
+    cell.live_a_year(trial, work_in(trial.plan, done + 1), age_years + done)
+    cell.core(trial)
   })
 }
 
 fn real_cores(trial: Trial) -> List<Core> {
-  var site = Site.new(trial.survey, trial.conditions, 0, trial.dried_ul)
-  List.filled_by(trial_years, done => {
-    site.pass_year(trial.plan.work_on(trial.survey.grid, 0, done + 1))
+  Trial { survey, inspection, .. } = trial
+  var site = Site.new(survey, trial.conditions, 0, trial.dried_ul)
+  for done in 0..inspection.age_years {
+    site.pass_year(inspection.past_work.work_on(survey.grid, 0, done + 1))
+  }
+
+  site.begin_today(inspection.by_cell(survey)[0])
+  [site.core()] + List.filled_by(trial_years, done => {
+    site.pass_year(trial.plan.work_on(survey.grid, 0, done + 1))
     site.core()
   })
 }
@@ -177,7 +264,7 @@ test "the order of a plan's patches and sealers changes nothing" (seed: u32) {
 
 test "the trials often stay sound, rust, break and get mended" {
   stories = List.filled_by(100, seed => {
-    var stages = plain_cores(random_trial(u32(seed))).map(core => core.condition)
+    var stages = plain_cores(random_trial(u32(seed)))[1..].map(core => core.condition)
     stages.dedup()
     stages
   })
@@ -186,4 +273,27 @@ test "the trials often stay sound, rust, break and get mended" {
   expect stories.count(stages => stages.has(:rusting)) >= 20
   expect stories.count(stages => stages.last() == :damaged) >= 10
   expect stories.count(stages => stages[..stages.size - 1].has(:damaged)) >= 10
+}
+
+test "an inspected cell ages as the plain model does" (seed: u32) {
+  trial = inspected_trial(seed)
+  expect real_cores(trial) == plain_cores(trial)
+}
+
+test "the order of findings changes nothing" (seed: u32) {
+  trial = inspected_trial(seed)
+  var shuffled = copy trial, rng = random.new(seed)
+  rng.shuffle(edit shuffled.inspection.findings)
+  expect real_cores(shuffled) == real_cores(trial)
+}
+
+test "the trials' findings take a cell from each condition to each other" {
+  changes = Set.of(List.filled_by(300, seed => {
+    var trial = inspected_trial(u32(seed))
+    after = plain_cores(trial)[0].condition
+    trial.inspection.findings.clear()
+    (plain_cores(trial)[0].condition, after)
+  }))
+
+  expect changes.size == 9
 }

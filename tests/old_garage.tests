@@ -331,6 +331,49 @@ test "readings that are missing, out of order or below the slab are refused" {
   expect refusal(Inspection { findings }) == reason
 }
 
+fn random_findings(edit rng: Rng, grid: Grid) -> List<Finding> {
+  List.filled_by(rng.below(8), _ => {
+    zone = random_zone(edit rng, grid)
+    match rng.below(3) {
+      0 => found_salt(zone, [(rng.below(30), rng.below(3000)), (30, rng.below(700))])
+      1 => found_whole(zone)
+      else => found_damaged(zone)
+    }
+  })
+}
+
+test "each cell is corrected by just its own findings, and forecast from its core" (seed: u32) {
+  var rng = random.new(seed)
+  survey = rough_floor(seed)
+  (age_years, findings) = (rng.below(8), random_findings(edit rng, survey.grid))
+  deck = inspect(survey, Inspection { age_years, findings })
+  plan = random_plan(edit rng, survey.grid)
+  (today, ahead) = (deck.today(), deck.forecast(plan, 4))
+  var newly_rusted_m2 = 0.0
+  for cell, outlook in ahead.cells {
+    if not survey.has_floor(cell) { continue }
+
+    own = findings.filter(finding => survey.grid.is_in(cell, finding.zone))
+    cores = [deck.core_today(cell)] + deck.cores(cell, plan, 4)
+    if rng.below(8) == 0 {
+      everywhere = own.map(finding => Finding { ..finding, zone: survey.grid.whole() })
+      alone = inspect(survey, Inspection { age_years, findings: everywhere })
+      expect cores[0] == alone.core_today(cell)
+    }
+
+    repairs = today.repairs.count(repair => repair.cells.has(cell))
+    expect repairs == if cores[0].condition == :damaged { 1 } else { 0 }
+    if own.any(finding => finding.kind == :damaged) { expect repairs == 1 }
+
+    first_year = cores.find_where(core => core.condition != :sound)
+    expect outlook.first_rust_month.map(month => month.ceil_div(12)) == first_year
+    expect outlook.peak_steel_ppb == cores.map(core => core.peak_steel_ppb).max()
+    if first_year is some(year) and year > 0 { newly_rusted_m2 += 1.0 }
+  }
+
+  expect deck.compare([plan], 4)[0].newly_rusted_m2 == newly_rusted_m2
+}
+
 test "a sealed deck can be forecast up to its thousandth year" {
   deck = inspect(short_bay(), Inspection { age_years: 40, past_work: only(sealing) })
   expect deck.forecast(only(sealing), 960).years.size == 960
