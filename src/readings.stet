@@ -2,10 +2,11 @@
 
 import ./salt { Ppb, layer_mm }
 
+pub type ReadingDepth = Int where 0 <= it
 pub type MeasuredPpm = Int where 0 <= it <= 10_000
 
 // The salt that was measured at one depth, in parts per million of the concrete's mass.
-pub data Reading { depth_mm: Size, ppm: MeasuredPpm }
+pub data Reading { depth_mm: ReadingDepth, ppm: MeasuredPpm }
 
 pub spec fn depths_rise(readings: [Reading]) -> Bool {
   every index in 1..readings.size { readings[index - 1].depth_mm < readings[index].depth_mm }

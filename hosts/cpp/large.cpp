@@ -38,9 +38,10 @@ void check_repairs(const saltdeck_Forecast &forecast, const saltdeck_YearEnd &en
   }
 }
 
+using Clock = std::chrono::steady_clock;
+using Seconds = std::chrono::duration<double>;
+
 void run(const char *name, const Survey &survey, int years, bool has_drains = true) {
-  using Clock = std::chrono::steady_clock;
-  using Seconds = std::chrono::duration<double>;
   const auto started = Clock::now();
   const Deck deck(survey, saltdeck_typical_conditions());
   const auto opened = Clock::now();
@@ -54,6 +55,36 @@ void run(const char *name, const Survey &survey, int years, bool has_drains = tr
   CHECK(items(forecast->years).back().repairs.size > 0);
 }
 
+// Half of the years are past. Every cell has a core, and one in twenty is found damaged.
+void run_inspected(const Survey &survey, int years) {
+  const int64_t columns = survey.grid.columns;
+  const saltdeck_Zone all{.first_column = 0, .first_row = 0, .last_column = columns - 1,
+                          .last_row = survey.grid.rows - 1};
+  Inspection inspection{.age_years = years / 2,
+                        .past_work = {every(1, wash(50))},
+                        .findings = {found_salt(all, {{10, 2000}, {40, 400}, {70, 0}})}};
+  std::vector<int64_t> damaged;
+  for (int64_t cell = 0; cell < std::ssize(survey.cells); cell += 20) {
+    const int64_t column = cell % columns, row = cell / columns;
+    inspection.findings.push_back(found_damaged({column, row, column, row}));
+    if (survey.cells[cell].kind != saltdeck_CellKind_wall) damaged.push_back(cell);
+  }
+
+  inspection.findings.push_back(found_whole(all));
+  const auto started = Clock::now();
+  const Deck deck(survey, saltdeck_typical_conditions(), inspection);
+  const auto opened = Clock::now();
+  const auto forecast = deck.forecast({every(15, patch(20))}, years / 2);
+  std::printf("%-28s %zu cells: past %.2f s, %d years %.2f s\n", "inspected", survey.cells.size(),
+              Seconds(opened - started).count(), years / 2, Seconds(Clock::now() - opened).count());
+
+  const auto today = deck.today();
+  CHECK(std::ranges::equal(items(today->damaged_cells), damaged));
+  CHECK(items(forecast->years)[0].patched_count == std::ssize(damaged));
+  check_repairs(*forecast, *today);
+  for (const saltdeck_YearEnd &end : items(forecast->years)) check_repairs(*forecast, end);
+}
+
 }  // namespace
 
 int main(int count, char **arguments) {
@@ -61,6 +92,7 @@ int main(int count, char **arguments) {
   const int years = std::stoi(arguments[3]);
   Survey survey = sample_garage(std::stoi(arguments[1]), std::stoi(arguments[2]));
   run("sloping", survey, years);
+  run_inspected(survey, years);
 
   std::mt19937 random(1);
   for (saltdeck_Space &space : survey.spaces) space.cars_per_day = 8;

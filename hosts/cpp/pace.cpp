@@ -1,4 +1,5 @@
-// Checks that no detailed plan, wide repair rules or level floor makes a forecast much slower.
+// Checks that no detailed plan, wide repair rules, level floor or inspection makes a forecast much
+// slower.
 #include <ctime>
 #include <random>
 
@@ -174,6 +175,37 @@ void level_floors() {
   }
 }
 
+// Replaying the past for each plan would take about twenty times as long.
+void a_long_past() {
+  const Survey survey = sample_garage(4, 250);
+  const saltdeck_Conditions conditions = saltdeck_typical_conditions();
+  const Deck plain(survey, conditions);
+  const Deck deck(survey, conditions, {.age_years = 100, .past_work = {every(5, seal(90, 10))}});
+  const std::vector<Plan> plans(10, {every(1, wash(80))});
+  check_pace("ten plans after a hundred years", [&] { plain.compare(plans, 5); },
+             [&] { deck.compare(plans, 5); });
+}
+
+// The deck is a year old, so that its past can't hide the cost of the findings.
+void many_findings() {
+  const Survey survey = sample_garage(40, 250);
+  const saltdeck_Conditions conditions = saltdeck_typical_conditions();
+  std::mt19937_64 random(3);
+  const auto below = [&](int64_t limit) { return int64_t(random() % limit); };
+  Inspection inspection{.age_years = 1};
+  while (inspection.findings.size() < 10'000) {
+    const int64_t column = below(survey.grid.columns - 3), row = below(survey.grid.rows - 3);
+    const saltdeck_Zone zone{.first_column = column, .first_row = row,
+                             .last_column = column + below(4), .last_row = row + below(4)};
+    const Finding findings[] = {found_salt(zone, {{10, below(5000)}, {30, below(900)}, {50, 100}}),
+                                found_whole(zone), found_damaged(zone)};
+    inspection.findings.push_back(findings[below(3)]);
+  }
+
+  check_pace("ten thousand small findings", [&] { Deck(survey, conditions, {.age_years = 1}).today(); },
+             [&] { Deck(survey, conditions, inspection).today(); });
+}
+
 }  // namespace
 
 int main() {
@@ -183,4 +215,6 @@ int main() {
   booking_each_repair();
   many_coats();
   level_floors();
+  a_long_past();
+  many_findings();
 }

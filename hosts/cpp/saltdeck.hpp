@@ -8,6 +8,7 @@
 #include <span>
 #include <stdexcept>
 #include <string>
+#include <utility>
 #include <vector>
 
 // Otherwise the C structs are hidden, and g++ warns of each class that holds one.
@@ -102,11 +103,49 @@ inline saltdeck_Treatment within(saltdeck_Zone zone, saltdeck_Treatment treatmen
   return treatment;
 }
 
+// Make one with `found_salt`, `found_whole` or `found_damaged`.
+struct Finding {
+  saltdeck_Zone zone;
+  uint8_t kind;
+  std::vector<saltdeck_Reading> readings{};
+};
+
+// Each reading is {depth_mm, ppm}, from the surface down.
+inline Finding found_salt(saltdeck_Zone zone, std::vector<saltdeck_Reading> readings) {
+  return {.zone = zone, .kind = saltdeck_FindingKind_salt, .readings = std::move(readings)};
+}
+
+inline Finding found_whole(saltdeck_Zone zone) {
+  return {.zone = zone, .kind = saltdeck_FindingKind_whole};
+}
+
+inline Finding found_damaged(saltdeck_Zone zone) {
+  return {.zone = zone, .kind = saltdeck_FindingKind_damaged};
+}
+
+struct Inspection {
+  int64_t age_years = 0;
+  Plan past_work{};  // its years count from opening day
+  std::vector<Finding> findings{};
+};
+
 // One floor of a garage. It keeps a copy of its survey, and several threads may use it at once.
 class Deck {
 public:
   Deck(const Survey &survey, const saltdeck_Conditions &conditions)
-      : deck_(open(survey, conditions)) {}
+      : deck_(open(saltdeck_try_Deck_new, survey, conditions)) {}
+
+  // Replays the past once. Plans, forecasts and cores then count from today.
+  Deck(const Survey &survey, const saltdeck_Conditions &conditions, const Inspection &inspection)
+      : deck_(inspect(survey, conditions, inspection)) {}
+
+  Result<saltdeck_YearEnd> today() const {
+    return Result<saltdeck_YearEnd>(saltdeck_try_Deck_today, &deck_->ok);
+  }
+
+  Result<saltdeck_Core> core_today(int64_t cell) const {
+    return Result<saltdeck_Core>(saltdeck_try_Deck_core_today, &deck_->ok, cell);
+  }
 
   Result<saltdeck_Meltwater> meltwater() const {
     return Result<saltdeck_Meltwater>(saltdeck_try_Deck_meltwater, &deck_->ok);
@@ -138,13 +177,29 @@ private:
 
   static saltdeck_Plan lend(const Plan &plan) { return {as_list<saltdeck_TreatmentList>(plan)}; }
 
-  static Result<saltdeck_DeckOrBadSurvey> open(const Survey &survey,
-                                               const saltdeck_Conditions &conditions) {
+  static Result<saltdeck_DeckOrBadSurvey> inspect(const Survey &survey,
+                                                  const saltdeck_Conditions &conditions,
+                                                  const Inspection &inspection) {
+    std::vector<saltdeck_Finding> findings;
+    for (const Finding &finding : inspection.findings) {
+      const auto readings = as_list<saltdeck_ReadingList>(finding.readings);
+      findings.push_back({.zone = finding.zone, .kind = {.kind = finding.kind, .salt = readings}});
+    }
+
+    const saltdeck_Inspection lent{.age_years = inspection.age_years,
+                                   .past_work = lend(inspection.past_work),
+                                   .findings = as_list<saltdeck_FindingList>(findings)};
+    return open(saltdeck_try_Deck_with_inspection, survey, conditions, &lent);
+  }
+
+  template <class Function, class... Rest>
+  static Result<saltdeck_DeckOrBadSurvey> open(Function *function, const Survey &survey,
+                                               const saltdeck_Conditions &conditions, Rest... rest) {
     const saltdeck_Survey lent{.grid = survey.grid,
                                .thickness_mm = survey.thickness_mm,
                                .cells = as_list<saltdeck_CellList>(survey.cells),
                                .spaces = as_list<saltdeck_SpaceList>(survey.spaces)};
-    Result<saltdeck_DeckOrBadSurvey> deck(saltdeck_try_Deck_new, &lent, &conditions);
+    Result<saltdeck_DeckOrBadSurvey> deck(function, &lent, &conditions, rest...);
     if (deck->kind == saltdeck_DeckOrBadSurvey_ok) return deck;
 
     const Result<saltdeck_Text> reason(saltdeck_try_explain, &deck->failed);

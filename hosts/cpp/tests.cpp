@@ -111,8 +111,7 @@ void a_deck_survives_bad_calls() {
   CHECK(forecast->years.size == saltdeck_max_years);
 }
 
-void threads_share_a_deck() {
-  const Deck deck = open(bay());
+void threads_share_a_deck(const Deck &deck) {
   const auto rust_with_wash = [&](int percent) {
     return deck.compare({{every(1, wash(percent))}}, 500)[0].rusted_m2_years;
   };
@@ -120,6 +119,81 @@ void threads_share_a_deck() {
   std::vector<std::future<double>> calls;
   for (int i = 0; i <= 10; ++i) calls.push_back(std::async(std::launch::async, rust_with_wash, 10 * i));
   for (int i = 0; i <= 10; ++i) CHECK(calls[i].get() == rust_with_wash(10 * i));
+}
+
+// A space of two cells that slopes to a low spot. The inspection is gone once the deck is made.
+Deck short_bay(Inspection inspection) {
+  Survey survey{.grid = {.columns = 3, .rows = 1, .cell_mm = 1000}, .thickness_mm = 180};
+  for (double height_mm : {20, 10, 0}) survey.cells.push_back(floor_cell(height_mm, 40));
+  survey.cells[0].space = survey.cells[1].space = some(0);
+  survey.spaces = {{.cars_per_day = 0.2}};
+  return Deck(survey, saltdeck_typical_conditions(), inspection);
+}
+
+saltdeck_Zone columns(int64_t first, int64_t last) {
+  return {.first_column = first, .first_row = 0, .last_column = last, .last_row = 0};
+}
+
+void an_old_deck_is_forecast_from_today() {
+  const Plan sealing{every(5, seal(95, 15))};
+  const auto sealed = short_bay({.age_years = 10, .past_work = sealing}).forecast({}, 30);
+  CHECK(items(sealed->cells)[2].first_rust_month.value == 14);
+
+  const Deck deck = short_bay({.age_years = 15});
+  const auto today = deck.today();
+  CHECK(today->year == 0 && today->damaged_m2 == 1 && today->repairs.size == 1);
+
+  const auto ranked = deck.compare({{}, {every(1, wash(80))}, sealing, {every(5, patch(20))}}, 20);
+  CHECK(ranked[0].plan == 3 && ranked[0].rusted_m2_years == 11 && ranked[0].newly_rusted_m2 == 1);
+  CHECK(ranked[0].first_rust_month.is_some && ranked[0].first_rust_month.value == 0);
+  CHECK(ranked[1].plan == 1 && ranked[1].newly_rusted_m2 == 0);
+}
+
+void findings_correct_today() {
+  const Deck deck = short_bay({.age_years = 40,
+                               .findings = {found_damaged(columns(0, 0)), found_whole(columns(0, 2)),
+                                            found_salt(columns(1, 1), {{10, 3000}, {50, 0}}),
+                                            found_salt(columns(1, 1), {{0, 100}})}});
+  const auto today = deck.today();
+  CHECK(today->rusting_m2 == 2 && today->damaged_m2 == 1 && items(today->damaged_cells)[0] == 0);
+
+  const auto core = deck.core_today(1);
+  CHECK(core->peak_steel_ppb == 750'000 && items(core->layers_ppb).back() == 100'000);
+}
+
+void bad_inspections_throw() {
+  const auto measured = [](std::vector<saltdeck_Reading> readings) {
+    return short_bay({.findings = {found_salt(columns(0, 2), readings)}});
+  };
+
+  CHECK_REFUSED(short_bay({.findings = {found_whole(columns(0, 3))}}), "finding 0 is off the deck");
+  CHECK_REFUSED(short_bay({.past_work = {within(columns(0, 3), every(1, wash(80)))}}),
+                "past treatment 0 is off the deck");
+  CHECK_REFUSED(measured({}), "finding 0 has no readings");
+  CHECK_REFUSED(measured({{30, 900}, {30, 800}}), "the readings of finding 0 are out of order");
+  CHECK_REFUSED(measured({{181, 0}}), "finding 0 has a reading below the slab");
+  CHECK_REFUSED(measured({{INT64_MAX, 0}}), "finding 0 has a reading below the slab");
+  CHECK_REFUSED(measured({{10, 10'001}}), "isn't a valid MeasuredPpm");
+  CHECK_REFUSED(measured({{10, -1}}), "isn't a valid MeasuredPpm");
+  CHECK_REFUSED(measured({{-1, 0}}), "isn't a valid ReadingDepth");
+  CHECK_REFUSED(short_bay({.age_years = -1}), "isn't a valid Age");
+  CHECK_REFUSED(short_bay({.age_years = 1001}), "isn't a valid Age");
+  CHECK_REFUSED(Deck(Survey{bay().grid, 120}, saltdeck_typical_conditions(), {}), "number of cells");
+  measured({{0, 10'000}, {180, 0}});
+}
+
+void age_plus_years_is_limited() {
+  const Deck deck = short_bay({.age_years = 40});
+  CHECK_REFUSED(deck.forecast({}, 961), "age_years + years <= max_years");
+  CHECK_REFUSED(deck.compare({}, 961), "age_years + years <= max_years");
+  CHECK_REFUSED(deck.cores(0, {}, 961), "age_years + years <= max_years");
+  CHECK_REFUSED(deck.core_today(3), "has_floor(cell)");
+  const auto forecast = deck.forecast({}, 960);
+  const auto cores = deck.cores(0, {}, 960);
+  CHECK(forecast->years.size == 960 && cores->size == 960 && deck.compare({Plan{}}, 960).size() == 1);
+
+  const auto oldest = short_bay({.age_years = saltdeck_max_years}).today();
+  CHECK(oldest->damaged_m2 == 3);
 }
 
 }  // namespace
@@ -132,6 +206,11 @@ int main() {
   rounded_heights_barely_move_the_first_rust();
   bad_surveys_throw();
   a_deck_survives_bad_calls();
-  threads_share_a_deck();
+  threads_share_a_deck(open(bay()));
+  threads_share_a_deck(short_bay({.age_years = 10, .findings = {found_damaged(columns(0, 0))}}));
+  an_old_deck_is_forecast_from_today();
+  findings_correct_today();
+  bad_inspections_throw();
+  age_plus_years_is_limited();
   std::puts("The C++ tests passed.");
 }
