@@ -1,8 +1,8 @@
 // Forecasts where and when road salt will damage a parking deck. C++ makes the calls in this file.
 
 import ./src/conditions { Conditions }
-import ./src/forecast { Forecast, Slab, YearEnd }
-import ./src/inspection { Inspection, finds }
+import ./src/forecast { Forecast, Slab, YearEnd, opening_site }
+import ./src/inspection { Inspection, covers, finds }
 import ./src/meltwater { Meltwater }
 import ./src/plan { Plan }
 import ./src/ranking { Outcome }
@@ -24,6 +24,21 @@ pub type Deck {
 }
   claim @survey.is_valid()
   claim @water.is_accounted_for(@survey, @conditions.winter)
+  claim if @inspected is some(slab) {
+    slab.grid == @survey.grid
+      and slab.steel == @conditions.steel
+      and every cell, place in slab.sites {
+        is_today(
+          place,
+          opening_site(@survey, @conditions, @water, cell),
+          @survey,
+          @inspection,
+          cell,
+        )
+      }
+  } else {
+    @inspection == Inspection {}
+  }
 
 // Returns a starting point for ordinary concrete in a snowy city. Calibrate it to your own cores.
 export fn typical_conditions() -> Conditions { Conditions {} }
@@ -58,6 +73,7 @@ export fn Deck.with_inspection(
   water = meltwater.run(survey, conditions.winter)
   var slab = Slab.new(survey, conditions, water)
   slab.catch_up(inspection.past_work, inspection.age_years, inspection.by_cell(survey))
+  prove every cell, place in slab.sites { (place is not none) == survey.has_floor(cell) }
   Deck { survey, conditions, water, inspection, inspected: slab }
 }
 
@@ -179,7 +195,10 @@ export fn Deck.forecast(self, plan: Plan, years: Years) -> Forecast {
     invariant every cell, place in slab.sites { (place is not none) == @survey.has_floor(cell) }
     invariant every cell, place in slab.sites {
       if place is some(site) {
-        site.months_passed == 12 * done and site.spot.cover_mm == @survey.cells[cell].cover_mm
+        site.months_passed == 12 * done
+          and site.spot.cover_mm == @survey.cells[cell].cover_mm
+          and @site_today(cell) is some(today)
+          and site.start == today.start
       }
     }
 
@@ -243,7 +262,10 @@ export fn Deck.cores(self, cell: Size, plan: Plan, years: Years) -> List<Core> {
   }
 
   // **Sealing.** The salt inside a cell falls only in a year when the plan patches that very cell.
-  claim result[0].keeps_salt_of(@core_today(cell), plan, @survey.grid, cell, 1)
+  claim if @core_today(cell) returns today {
+    result[0].keeps_salt_of(today, plan, @survey.grid, cell, 1)
+  }
+
   claim every done in 1..years {
     result[done].keeps_salt_of(result[done - 1], plan, @survey.grid, cell, done + 1)
   }
@@ -253,30 +275,84 @@ export fn Deck.cores(self, cell: Size, plan: Plan, years: Years) -> List<Core> {
     invariant cores.size == passed and site.months_passed == 12 * passed
     invariant identical(@site_after(cell, plan, passed), some(site))
 
+    invariant site.spot.is_found_damaged
+      == (@finds_damage(cell) and not plan.patches_by(@survey.grid, cell, passed))
+
+    invariant every index, core in cores {
+      is_as_found = @finds_damage(cell) and not plan.patches_by(@survey.grid, cell, index + 1)
+      core.agrees_with(@conditions.steel.threshold_ppm, is_as_found)
+    }
+
+    invariant if @core_today(cell) returns today {
+      if passed > 0 { cores[0].keeps_salt_of(today, plan, @survey.grid, cell, 1) }
+    }
+
     invariant if cores.last() is some(last) { last == site.core() }
     invariant every done in 1..passed {
       cores[done].keeps_salt_of(cores[done - 1], plan, @survey.grid, cell, done + 1)
     }
 
+    spec before = site
     site.pass_year(plan.work_on(@survey.grid, cell, passed + 1))
-    cores.push(site.core())
+    core = site.core()
+    prove if before.core() returns last {
+      core.keeps_salt_of(last, plan, @survey.grid, cell, passed + 1)
+    }
+
+    prove site.spot.is_found_damaged
+      == (@finds_damage(cell) and not plan.patches_by(@survey.grid, cell, passed + 1))
+    prove core.agrees_with(@conditions.steel.threshold_ppm, site.spot.is_found_damaged)
+    cores.push(core)
   }
 
   cores
 }
 
-fn Deck.slab_today(self) -> Slab { @inspected else Slab.new(@survey, @conditions, @water) }
+fn Deck.slab_today(self) -> Slab {
+  claim result.grid == @survey.grid and result.steel == @conditions.steel
+  claim every cell, place in result.sites {
+    identical(place, @site_today(cell)) and @has_today(place, cell)
+  }
+
+  @inspected else Slab.new(@survey, @conditions, @water)
+}
 
 fn Deck.site_today(self, cell: Size) -> Site? {
-  if @inspected is some(slab) { try slab.sites.get(cell) } else { @opening_site(cell) }
+  if @inspected is some(slab) {
+    try slab.sites.get(cell)
+  } else {
+    opening_site(@survey, @conditions, @water, cell)
+  }
 }
 
 fn Deck.floor_today(self, cell: Size) -> Site {
+  proved require @survey.has_floor(cell)
+  claim identical(@site_today(cell), some(result)) and @has_today(result, cell)
+  claim result.spot.steel == @conditions.steel
+
   @site_today(cell) else panic("every floor cell has a site")
 }
 
-fn Deck.site(self, cell: Size) -> Site {
-  Site.new(@survey, @conditions, cell, @water.dried_ul[cell])
+// **The past.** A cell that no finding covers is today just as its past work has left it.
+spec fn is_today(
+  place: Site?,
+  opening: Site?,
+  survey: Survey,
+  inspection: Inspection,
+  cell: Size,
+) -> Bool {
+  site = place else return not survey.has_floor(cell)
+  past = aged(opening, survey.grid, cell, inspection.past_work, inspection.age_years)
+  survey.has_floor(cell)
+    and site.is_at_start()
+    and site.spot.cover_mm == survey.cells[cell].cover_mm
+    and site.spot.is_found_damaged == finds(inspection.findings, :damaged, survey.grid, cell)
+    and (covers(inspection.findings, survey.grid, cell)
+      or (past is some(replayed) and site.goes_on_from(replayed)))
+}
+
+spec fn Deck.has_today(self, place: Site?, cell: Size) -> Bool {
+  is_today(place, opening_site(@survey, @conditions, @water, cell), @survey, @inspection, cell)
 }
 
 spec fn Deck.finds_damage(self, cell: Size) -> Bool {
@@ -295,7 +371,7 @@ spec fn Deck.is_outlook_of(self, outlook: Outlook, cell: Size, plan: Plan, years
 
   today = @site_today(cell) else return false
   site = @site_after(cell, plan, years) else return false
-  site.start.starts_from(today.core())
+  site.start.starts_from(today.spot)
     and site.history.size == 12 * years
     and site.history.all(month => is_salt_at(month.steel_ppb, month.layers_ppb, surveyed.cover_mm))
     and outlook.sums_up(site.start, site.history, @conditions.steel.threshold_ppm)
@@ -303,8 +379,4 @@ spec fn Deck.is_outlook_of(self, outlook: Outlook, cell: Size, plan: Plan, years
 
 spec fn Deck.sites_after(self, plan: Plan, years: Int) -> List<Site?> {
   range_list(0, @survey.cells.size).map(cell => @site_after(cell, plan, years))
-}
-
-fn Deck.opening_site(self, cell: Size) -> Site? {
-  if @survey.has_floor(cell) { @site(cell) } else { none }
 }

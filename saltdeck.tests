@@ -39,7 +39,7 @@ test "if none is tracked off, the salt that cars bring is all on or in the concr
   deck = bay(conditions)
   var ug = 0
   for cell in 0..4 {
-    var site = deck.site(cell)
+    var site = deck.floor_today(cell)
     site.pass_year([])
     ug += 12 * (site.spot.salt.loose + site.core().layers_ppb.sum())
   }

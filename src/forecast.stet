@@ -5,7 +5,7 @@ import ./grid { Grid }
 import ./meltwater { Meltwater }
 import ./plan { Plan, Work }
 import ./repairs { Estimator, Repair, closed_by_any, times_listed }
-import ./site { Outlook, Site, a_year_older }
+import ./site { Outlook, Site, a_year_older, aged }
 import ./spot { Age, Found, Years }
 import ./survey { Survey }
 
@@ -72,14 +72,16 @@ pub type Slab {
     if place is some(site) { site.spot.steel == @steel }
   }
 
+// A cell as it is on opening day.
+pub fn opening_site(survey: Survey, conditions: Conditions, water: Meltwater, cell: Size) -> Site? {
+  if not survey.has_floor(cell) { return none }
+  Site.new(survey, conditions, cell, water.dried_ul[cell])
+}
+
 pub fn Slab.new(survey: Survey, conditions: Conditions, water: Meltwater) -> Slab {
   proved require survey.cells.size == survey.grid.cell_count()
 
-  sites = List<Site?>.filled_by(survey.cells.size, cell => {
-    if not survey.has_floor(cell) { return none }
-    Site.new(survey, conditions, cell, water.dried_ul[cell])
-  })
-
+  sites = List.filled_by(survey.cells.size, cell => opening_site(survey, conditions, water, cell))
   Slab { grid: survey.grid, steel: conditions.steel, sites, works: List.filled(sites.size, []) }
 }
 
@@ -102,12 +104,44 @@ pub fn Slab.pass_year(edit self, plan: Plan, year: Years) {
   })
 }
 
+pub spec fn is_same_cell(place: Site?, before: Site?) -> Bool {
+  site = place else return before is none
+  before is some(earlier) and site.spot.cover_mm == earlier.spot.cover_mm
+}
+
+pub spec fn is_begun(place: Site?, past: Site?, found: Found) -> Bool {
+  site = place else return past is none
+  past is some(replayed) and site.begins_from(replayed, found)
+}
+
 // Takes a new slab through its past to today, and corrects it by what was found on each cell.
 pub fn Slab.catch_up(edit self, past_work: Plan, age_years: Age, found: [Found]) {
   proved require past_work.keeps_zones_inside(@grid) and found.size == @sites.size
+  proved require every place in @sites {
+    if place is some(site) { not site.spot.is_found_damaged }
+  }
 
-  for done in 0..age_years { @pass_year(past_work, done + 1) }
+  claim @grid == old @grid and @steel == old @steel and @sites.size == old @sites.size
+  claim every cell, place in @sites { is_same_cell(place, (old @sites)[cell]) }
+  claim every cell, place in @sites {
+    is_begun(place, aged((old @sites)[cell], @grid, cell, past_work, age_years), found[cell])
+  }
+
+  for done in 0..age_years {
+    invariant @grid == old @grid and @steel == old @steel and @sites.size == old @sites.size
+    invariant every cell, place in @sites {
+      identical(place, aged((old @sites)[cell], @grid, cell, past_work, done))
+        and is_same_cell(place, (old @sites)[cell])
+        and if place is some(site) { not site.spot.is_found_damaged }
+    }
+
+    @pass_year(past_work, done + 1)
+  }
+
+  spec past = @sites
   @sites.parallel_each((at, edit place) => {
+    invariant every cell in 0..at { is_begun(@sites[cell], past[cell], found[cell]) }
+
     if edit place is some(site) { site.begin_today(found[at]) }
   })
 

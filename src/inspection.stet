@@ -58,18 +58,33 @@ pub fn Inspection.validate(self, survey: Survey) {
   }
 }
 
+pub spec fn covers(findings: [Finding], grid: Grid, cell: Size) -> Bool {
+  findings.any(finding => grid.is_in(cell, finding.zone))
+}
+
 pub spec fn finds(findings: [Finding], kind: FindingKind, grid: Grid, cell: Size) -> Bool {
   findings.any(finding => finding.kind == kind and grid.is_in(cell, finding.zone))
+}
+
+pub spec fn is_found_on(found: Found, findings: [Finding], grid: Grid, cell: Size) -> Bool {
+  found.is_whole == finds(findings, :whole, grid, cell)
+    and found.is_damaged == finds(findings, :damaged, grid, cell)
+    and (covers(findings, grid, cell) or found == Found {})
 }
 
 // Returns what was found on each cell. There may be thousands of small findings, so each visits its
 // own cells, and no cell searches the list.
 pub fn Inspection.by_cell(self, survey: Survey) -> List<Found> {
   proved require @is_valid(survey)
+  claim result.size == survey.grid.cell_count()
+  claim every cell, found in result { is_found_on(found, @findings, survey.grid, cell) }
 
   grid = survey.grid
   var by_cell = List.filled(grid.cell_count(), Found {})
-  for finding in @findings {
+  for done, finding in @findings {
+    invariant by_cell.size == grid.cell_count()
+    invariant every cell, so_far in by_cell { is_found_on(so_far, @findings[..done], grid, cell) }
+
     found = match finding.kind {
       :salt(readings) => Found { layers_ppb: layers(readings, survey.thickness_mm) }
       :whole => Found { is_whole: true }
@@ -84,6 +99,15 @@ pub fn Inspection.by_cell(self, survey: Survey) -> List<Found> {
 
 fn mark(edit by_cell: [Found], grid: Grid, zone: Zone, found: Found) {
   proved require grid.fits(zone) and by_cell.size == grid.cell_count()
+  claim every cell: Size {
+    if cell < by_cell.size {
+      if grid.is_in(cell, zone) {
+        by_cell[cell].joins((old by_cell)[cell], found)
+      } else {
+        by_cell[cell] == (old by_cell)[cell]
+      }
+    }
+  }
 
   for row in zone.first_row..zone.last_row + 1 {
     for column in zone.first_column..zone.last_column + 1 {

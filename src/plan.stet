@@ -52,7 +52,8 @@ pub spec fn Plan.work_due(self, grid: Grid, cell: Size, year: Int) -> List<Work>
 
 // True if some patch is due on a cell in one of the plan's first years.
 pub spec fn Plan.patches_by(self, grid: Grid, cell: Size, years: Int) -> Bool {
-  any year in 1..years + 1 { @work_due(grid, cell, year).any(work => work is :patch(_)) }
+  if years <= 0 { return false }
+  @patches_by(grid, cell, years - 1) or @work_due(grid, cell, years).any(work => work is :patch(_))
 }
 
 pub fn Plan.keeps_zones_inside(self, grid: Grid) -> Bool {

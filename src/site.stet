@@ -31,10 +31,10 @@ pub spec fn Outlook.has_rusted_by(self, year: Int) -> Bool {
 // A cell at a month's end. Only proofs keep these.
 pub spec data MonthEnd { layers_ppb: List<Ppb>, steel_ppb: Ppb }
 
-// True if this is the outlook of a cell that has this core today, before any month has passed.
-pub spec fn Outlook.starts_from(self, today: Core) -> Bool {
-  @peak_steel_ppb == today.peak_steel_ppb
-    and if today.condition == :sound { @first_rust_month is none } else { @first_rust_month == 0 }
+// True if this is the outlook of a cell that's in this state today, before any month has passed.
+pub spec fn Outlook.starts_from(self, today: Spot) -> Bool {
+  @peak_steel_ppb == today.peak_ppb
+    and if today.rust_nm == 0 { @first_rust_month is none } else { @first_rust_month == 0 }
 }
 
 // True if the peak is the most of today's and any month's salt, and rust begins today or else in
@@ -113,6 +113,8 @@ pub spec fn Core.keeps_salt_of(
   cell: Size,
   year: Int,
 ) -> Bool {
+  opaque
+
   @layers_ppb.sum() >= last.layers_ppb.sum() or any treatment in plan.treatments {
     treatment.covers(grid, cell, year) and treatment.work.patches(last.condition, last.steel_ppb)
   }
@@ -134,8 +136,7 @@ pub fn Site.new(survey: Survey, conditions: Conditions, cell: Size, dried_ul: In
 // Makes this moment today. The cell is corrected by what was found, and its record begins again.
 pub fn Site.begin_today(edit self, found: Found) {
   proved require not @spot.is_found_damaged
-  claim if found == Found {} { identical(@spot, old @spot) }
-  claim @is_at_start()
+  claim @begins_from(old self, found)
 
   @spot.correct(found)
   first_rust_month: Size? = if @spot.condition() == :sound { none } else { 0 }
@@ -144,8 +145,24 @@ pub fn Site.begin_today(edit self, found: Found) {
   (@start, @history) = (proof_only(@outlook), proof_only([]))
 }
 
+pub spec fn Site.begins_from(self, past: Site, found: Found) -> Bool {
+  @is_at_start()
+    and @spot.cover_mm == past.spot.cover_mm
+    and @spot.steel == past.spot.steel
+    and @spot.is_found_damaged == found.is_damaged
+    and (found != Found {} or @goes_on_from(past))
+}
+
+// True if the two differ only in their records of what has happened.
+pub spec fn Site.goes_on_from(self, past: Site) -> Bool {
+  identical(@spot, past.spot)
+    and @winter_months == past.winter_months
+    and @salt_per_winter_month == past.salt_per_winter_month
+    and @wetness == past.wetness
+}
+
 pub spec fn Site.is_at_start(self) -> Bool {
-  @months_passed == 0 and not @was_patched_this_year and @start.starts_from(@core())
+  @months_passed == 0 and not @was_patched_this_year and @start.starts_from(@spot)
 }
 
 // True if the peak and the history take in the salt that's there now.
@@ -165,6 +182,7 @@ pub fn Site.pass_year(edit self, works: [Work]) {
   claim @was_patched_this_year or @spot.salt.layers.sum() >= old @spot.salt.layers.sum()
   claim @was_patched_this_year == works.any(work => work.patches(condition, steel_ppb))
 
+  claim @spot.is_found_damaged == (old @spot.is_found_damaged and not @was_patched_this_year)
   claim @months_passed == old @months_passed + 12
   claim @spot.cover_mm == old @spot.cover_mm and @start == old @start
   claim if old @outlook.first_rust_month is some(month) { @outlook.first_rust_month == month }
@@ -189,6 +207,8 @@ fn Site.patch(edit self, works: [Work]) {
   spec steel_ppb = old @spot.salt.at_depth(@spot.cover_mm)
 
   claim @was_patched_this_year == works.any(work => work.patches(condition, steel_ppb))
+
+  claim @spot.is_found_damaged == (old @spot.is_found_damaged and not @was_patched_this_year)
 
   // **Patches.** A layer loses its salt just if some patch that applies reaches it.
   claim @spot.salt.layers.size == old @spot.salt.layers.size
@@ -229,6 +249,7 @@ fn Site.pass_months(edit self, count: Size, monthly_salt: Size) {
   claim @spot.salt.layers.sum() >= old @spot.salt.layers.sum()
   claim @outlook.peak_steel_ppb == max(old @outlook.peak_steel_ppb, @spot.peak_ppb)
   claim @spot.cover_mm == old @spot.cover_mm and @start == old @start
+  claim @spot.is_found_damaged == old @spot.is_found_damaged
   claim @months_passed == old @months_passed + count
   claim if old @outlook.first_rust_month is some(month) { @outlook.first_rust_month == month }
   claim if count == 0 { identical(self, old self) } else { @is_at_month_end() }

@@ -2,7 +2,7 @@
 
 import ./coats { Coat, Coats }
 import ./conditions { Concrete, Steel }
-import ./salt { Percent, Ppb, Salt }
+import ./salt { Percent, Ppb, Salt, is_salt_at }
 import ./survey { Cell, CrackWidth, Depth }
 
 // A cell is `damaged` once rust has broken its surface away.
@@ -25,8 +25,15 @@ pub data Found {
   is_damaged: Bool = false,
 }
 
+pub spec fn Found.joins(self, first: Found, second: Found) -> Bool {
+  @is_whole == (first.is_whole or second.is_whole)
+    and @is_damaged == (first.is_damaged or second.is_damaged)
+}
+
 // Where salt findings overlap, each layer takes the most.
 pub fn Found.add(edit self, other: Found) {
+  claim @joins(old self, other)
+
   @layers_ppb.grow_to(other.layers_ppb.size, 0)
   for index, ppb in other.layers_ppb { @layers_ppb[index] = max(@layers_ppb[index], ppb) }
   @is_whole = @is_whole or other.is_whole
@@ -87,6 +94,24 @@ fn Spot.breaking_rust_nm(self) -> Size { 1000 * @steel.breaking_rust_um_per_mm *
 pub fn Spot.correct(edit self, found: Found) {
   proved require not @is_found_damaged
   claim @is_found_damaged == found.is_damaged
+  claim if found == Found {} { identical(self, old self) }
+
+  // **Findings.** Only a measurement changes the salt or its peak, so none is made up for damage.
+  claim if found.layers_ppb.is_empty() {
+    @salt.layers == old @salt.layers and @peak_ppb == old @peak_ppb
+  } else {
+    @salt.layers == found.layers_ppb and is_salt_at(@peak_ppb, found.layers_ppb, @cover_mm)
+  }
+
+  claim (@condition() == :damaged)
+    == (found.is_damaged
+      or (old @condition() == :damaged
+        and not found.is_whole
+        and @peak_ppb > 1000 * @steel.threshold_ppm))
+
+  claim @salt.loose == old @salt.loose
+    and @crack_um == old @crack_um
+    and identical(@coats, old @coats)
 
   half_gone_nm = @breaking_rust_nm() / 2
   if not found.layers_ppb.is_empty() {
@@ -160,7 +185,7 @@ pub fn Spot.seal(edit self, sealer: Sealer) {
 
 // Cleans the steel, and replaces the concrete around it with some that's uncracked and unsealed.
 pub fn Spot.patch(edit self, behind_steel_mm: Size) {
-  claim @rust_nm == 0 and @coats.applied.is_empty()
+  claim @rust_nm == 0 and @coats.applied.is_empty() and not @is_found_damaged
 
   @salt.cut_out(@cover_mm + behind_steel_mm)
   (@peak_ppb, @rust_nm, @crack_um) = (0, 0, 0)
