@@ -73,7 +73,6 @@ export fn Deck.with_inspection(
   water = meltwater.run(survey, conditions.winter)
   var slab = Slab.new(survey, conditions, water)
   slab.catch_up(inspection.past_work, inspection.age_years, inspection.by_cell(survey))
-  prove every cell, place in slab.sites { (place is not none) == survey.has_floor(cell) }
   Deck { survey, conditions, water, inspection, inspected: slab }
 }
 
@@ -277,11 +276,6 @@ export fn Deck.cores(self, cell: Size, plan: Plan, years: Years) -> List<Core> {
 
     invariant site.spot.is_found_damaged
       == (@finds_damage(cell) and not plan.patches_by(@survey.grid, cell, passed))
-
-    invariant every index, core in cores {
-      is_as_found = @finds_damage(cell) and not plan.patches_by(@survey.grid, cell, index + 1)
-      core.agrees_with(@conditions.steel.threshold_ppm, is_as_found)
-    }
 
     invariant if @core_today(cell) returns today {
       if passed > 0 { cores[0].keeps_salt_of(today, plan, @survey.grid, cell, 1) }

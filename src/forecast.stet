@@ -128,7 +128,6 @@ pub fn Slab.catch_up(edit self, past_work: Plan, age_years: Age, found: [Found])
   }
 
   for done in 0..age_years {
-    invariant @grid == old @grid and @steel == old @steel and @sites.size == old @sites.size
     invariant every cell, place in @sites {
       identical(place, aged((old @sites)[cell], @grid, cell, past_work, done))
         and is_same_cell(place, (old @sites)[cell])

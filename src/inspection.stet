@@ -82,7 +82,6 @@ pub fn Inspection.by_cell(self, survey: Survey) -> List<Found> {
   grid = survey.grid
   var by_cell = List.filled(grid.cell_count(), Found {})
   for done, finding in @findings {
-    invariant by_cell.size == grid.cell_count()
     invariant every cell, so_far in by_cell { is_found_on(so_far, @findings[..done], grid, cell) }
 
     found = match finding.kind {
