@@ -42,6 +42,7 @@ pub spec fn is_read_from(ppb: Int, readings: [Reading], layer: Int) -> Bool {
 // Returns the salt in each layer of a slab, from the surface down.
 pub fn layers(readings: [Reading], thickness_mm: Size) -> List<Ppb> {
   proved require readings.size > 0 and depths_rise(readings)
+  claim result.size == thickness_mm.ceil_div(5)
   claim every layer, ppb in result { is_read_from(ppb, readings, layer) }
 
   List.filled_by(thickness_mm.ceil_div(layer_mm), layer => at_middle(readings, layer))
