@@ -1,5 +1,5 @@
 # Salt in the Parking Deck
-A library for C++ that follows road salt from parked cars into a garage floor over decades. It runs meltwater toward low spots, soaks the salt downward, and grows rust until the surface breaks away. It ranks plans for washing, sealing and patching by when the steel begins to rust, and groups each year's damage into repair jobs, with the parking spaces that each would close.
+A library for C++ that follows road salt from parked cars into a garage floor over decades. It runs meltwater toward low spots, soaks the salt downward, and grows rust until the surface breaks away. It ranks plans for washing, sealing and patching by when the steel begins to rust, and groups each year's damage into repair jobs, with the parking spaces that each would close. A forecast can begin on opening day, or from an inspection of an old garage.
 
 ## Building it
 You need Stet, and gcc or clang with C++20.
@@ -49,6 +49,8 @@ int main() {
 | `compare(plans, years)` | Each plan's outcome, with the latest first rust first |
 | `forecast(plan, years)` | Each year's damaged cells, repairs and closed spaces, and when each cell first rusts |
 | `cores(cell, plan, years)` | One cell's salt by depth in each year, to set beside real cores |
+| `today()` | Today's damaged cells, repairs and closed spaces, as year 0 |
+| `core_today(cell)` | One cell's salt by depth today |
 | `meltwater()` | Where a winter day's water dries, drains or stands |
 
 A Deck is one floor. Results free themselves, and bad input throws `saltdeck::Error`. The generated dist/c/saltdeck.h gives each field's meaning, unit and range.
@@ -57,6 +59,42 @@ Take care with these inputs:
 - **Heights.** They may be rounded, since level floor that leads to a drain or a drop counts as sloping. They aren't smoothed, and that has two limits: floor that's truly dead level is taken to drain, and a hollow that rounding erased is lost.
 - **Diagonal curbs.** Water crosses a raised diagonal line that's one cell thick. Survey such a curb as walls, or two cells thick.
 - **Sealers.** A sealer's percentage is of the rate at which salt enters. A data sheet's percentage can mean more, such as a share of all the salt over years. On a lightly used cell, a 90% sealer that's renewed yearly keeps out 61% over ten years.
+
+## An old garage
+Give a Deck an inspection: its age, its past work and what you found. It replays the past once and corrects the result by the findings, and that's *today*. Plans, forecasts and cores then count their years and months from today, and age plus years can be up to 1,000. Add this to the `main` above.
+```cpp
+  const auto cell = [](int64_t column) {
+    return saltdeck_Zone{.first_column = column, .first_row = 0, .last_column = column, .last_row = 0};
+  };
+
+  const Inspection inspection{
+      .age_years = 25,
+      .past_work = {in_year(10, seal(90, 8))},  // ten years from opening day
+      .findings = {found_salt(cell(1), {{10, 3000}, {30, 900}, {50, 100}}),  // {mm, ppm}
+                   found_whole(cell(2)), found_damaged(cell(0))}};
+  const Deck old_deck(survey, conditions, inspection);
+
+  const auto today = old_deck.today();
+  std::cout << today->damaged_m2 << " m2 is damaged today\n";
+  for (const saltdeck_Outcome &outcome : old_deck.compare(plans, 20)) {
+    std::cout << "plan " << outcome.plan << " has " << outcome.rusted_m2_years << " m2-years of rust, and "
+              << outcome.newly_rusted_m2 << " m2 newly rusted\n";
+  }
+```
+
+| Findings, in the order that they apply | What each does to the floor in its zone |
+|-|-|
+| `found_salt(zone, readings)` | Sets each layer's salt from the line between the readings, or the most where findings overlap. If the steel's salt then passes the threshold, the cell keeps its rust, or is half gone if it had none. Otherwise it's sound |
+| `found_whole(zone)` | Makes a damaged cell half gone |
+| `found_damaged(zone)` | Makes the cell damaged until it's patched, whatever its salt |
+
+Rust that's there today has its first rust in month 0. So on a rusted deck every plan ties on that, and they're ranked by rusted area. `newly_rusted_m2` says how much of the floor that's sound today goes on to rust.
+
+An inspection has these limits:
+- **Half gone is a guess.** It means half the rust that breaks the surface. Neither a core nor a sounding measures rust, so such a cell may really break much sooner or later.
+- **The last reading holds to the underside.** If your deepest reading is still salty, the whole slab below it is taken to be as salty. Likewise the first reading holds up to the surface.
+- **Findings correct only their own zones.** A core says nothing about the next cell, and doesn't calibrate the conditions. Give it a zone as large as the floor that it stands for.
+- **The past uses the same survey and conditions.** A surveyed crack is there from opening day, and stays closed if past work patches its cell.
 
 ## The model
 - **Water** drips evenly over each space, and takes the steepest way down, or crosses level floor to the nearest one. Some dries as it goes and leaves its salt. A pond grows until it dries as fast as it's fed, or spills.
@@ -68,16 +106,18 @@ The typical conditions are plausible round numbers, and haven't been fitted to a
 
 ## What's proved
 These hold for every call that returns. That a call does return is only tested.
-- **Threshold.** A cell first rusts in exactly the first month that ends with more than the supplied threshold of salt at its steel. That salt is read at the cell's surveyed depth, to within 1 ppb of the line between the nearest layers' middles. No cell is damaged in a year before its first rust. How much salt reaches each layer, how fast rust grows and how much of it breaks the surface are only tested.
-- **Sealing.** Sealing or washing leaves every layer's salt as it was. Under any plan, the total salt inside a cell falls only in a year when a patch is due on that cell, and finds it damaged or over the patch's limit for salt. How much a sealer or a wash helps is only tested.
+- **Threshold.** A cell that's rusting or damaged today has its first rust in month 0. Any other first rusts in exactly the first month that ends with more than the supplied threshold of salt at its steel. That salt is read at the cell's surveyed depth, to within 1 ppb of the line between the nearest layers' middles. A cell has rust just if its core's peak has passed the threshold, except that one that's found damaged is damaged until a patch is due on it. No cell is damaged in a year before its first rust. How much salt reaches each layer, how fast rust grows and how much of it breaks the surface are only tested.
+- **Sealing.** Sealing or washing leaves every layer's salt as it was. Under any plan, the total salt inside a cell, measured or not, falls from today on only in a year when a patch is due on that cell, and finds it damaged or over the patch's limit for salt. How much a sealer or a wash helps is only tested.
 - **Patches.** In a cell's yearly patching, a layer loses its salt just if it's reached by some patch that applies to the cell as the year began.
 - **Coats.** A cell's coats together block just the percentage that the best of them does in that month, as each wears evenly. Sealing adds a coat, a patch removes them all, and nothing else removes any. That each coat that's due goes on, that none works on a damaged cell, and that a whole forecast ignores the order of patches and sealers are only tested.
-- **One repair.** A year lists just the cells whose cores show damage, once each. Each of them is in exactly one repair, and no other cell is in any. Damaged cells within the joining gap share a repair, and no repair could be split without parting two such cells. A repair's area and bounds are those of its cells.
+- **One repair.** A year, or today's report, lists just the cells whose cores show damage, once each. Today those include every floor cell that's found damaged. Each of them is in exactly one repair, and no other cell is in any. Damaged cells within the joining gap share a repair, and no repair could be split without parting two such cells. A repair's area and bounds are those of its cells.
 - **Counted once.** A repair closes just the spaces that it's in or that are less than the clearance away, and lists each once. A year lists once each space that any of its repairs closes, and no other.
-- **Ranking.** `compare` returns each plan once, with the first rust and the totals of its own forecast. No rust comes before late rust, and late before early. A tie goes to less rust over the years, counted in whole cells, and then to the caller's order.
+- **Ranking.** `compare` returns each plan once, with the first rust, the totals and the newly rusted area of its own forecast. No rust comes before late rust, and late before early. A tie goes to less rust over the years, counted in whole cells, and then to the caller's order.
+- **The past.** A cell that no finding covers is today just as its past work has left it, with the same salt, rust, crack and coats. That it then goes on exactly as from opening day is only tested.
+- **Findings.** One finding's readings give each layer the value on their line, rounded down to a ppb. In correcting a cell, only measured salt changes its layers or its peak, and nothing changes its loose salt, crack or coats. It's left damaged just if it's found so, or if it was damaged, isn't found whole and still has a peak over the threshold. That a cell gets the most of its salt findings, and how much rust a corrected cell has, are only tested.
 - **Water.** The total that drips is what the cars bring, rounded to a microlitre for each space, and all of it dries, drains or stands. No amount is negative, none dries on a wall, no cell dries more than a day's depth (rounded up to a microlitre), and none drains from a deck without drains. Where it lands and which way it runs, and so how it's shared among those, are only tested.
 - **Level floor.** No pond starts on a cell that reaches a drain or a drop over level floor. Water runs on from it, unless a pond from elsewhere has covered it. How much it holds back, which way the rest goes, and that other level floor does hold a puddle are only tested.
-- **Surveys.** Every number has to be in its range, even a wall's unused height and cover. Such a survey is accepted exactly if it has a cell for each place in its grid, each floor cell's steel is inside the slab, and each space is listed, has a cell and has no wall.
+- **Surveys.** Every number has to be in its range, even a wall's unused height and cover. Such a survey is accepted exactly if it has a cell for each place in its grid, each floor cell's steel is inside the slab, and each space is listed, has a cell and has no wall. An inspection whose numbers are in range is accepted exactly if all of its zones are on the deck, and each salt finding has readings whose depths rise strictly and aren't below the slab.
 
 ## What's only tested
 | Part | Checked against |
@@ -85,14 +125,19 @@ These hold for every call that returns. That a call does return is only tested.
 | Diffusion | The exact solution of Fick's law |
 | Salt from meltwater, cracks, rust, sealers, washes, patches and their order in a year | A plain model of one cell, on random materials and schedules, and worked examples. The model uses the library's own diffusion |
 | The order of a plan's patches and sealers | The same cell under the shuffled plan, on random schedules |
+| Findings, and their order | The plain model on random inspections, shuffled findings, random decks and worked examples |
+| Going on from today without findings | The same deck from opening day under the same work, on random floors and plans |
 | Slopes and ponds | Worked examples, and a sample floor with rounded heights. On random floors, water takes the path that a plain model gives, crosses no wall, climbs only from soaked floor, and stands only where it can neither dry nor drain |
 | The order of cells, repairs and spaces in their lists | Brute-force versions on random decks, and examples |
 | Calls return | Random conditions, the ends of the ranges, and decks of 100,000 cells |
 | Plans with many zones or coats, wide repair rules and level floors stay quick | The time for the same deck with no plan, the typical rules and its slopes |
+| A long past and many findings stay quick | The time for the same plans on a new deck, and for the same deck with no findings |
 | The C++ header, and threads that share a Deck | The C++ tests |
 
 ## What's checked at run time
-The ranges of inputs, that a plan's zones are on the deck, that a core is taken from floor, and indexes and overflow. A call that breaks one of those throws.
+The ranges of inputs, that a plan's zones are on the deck, that age plus years is at most 1,000, that a core is taken from floor, and indexes and overflow. A call that breaks one of those throws.
 
 ## Speed
 On four cores, a 50-year forecast takes about 2 s for 100,000 cells, even with thousands of small zones in the plan or repair rules that span the floor. A million take 15 to 20 s and about 1 GB, or 200 MB more if they're all sealed. Each treatment that's due on a cell adds a little, so twenty coats or washes on every cell in every year take about twice as long as none.
+
+An inspected Deck pays for its past once, when it's made, at about the cost of a forecast of as many years. Thousands of small findings add next to nothing. It keeps today's cells, so a million need about 2 GB during a forecast.
