@@ -11,7 +11,7 @@ dist/planner
 ```
 To ship it, write `release` in place of `build`. That proves the claims first, and only then does the header call them proved.
 
-The planner is a small caller that compares five plans for a sample floor, and prints [this report](hosts/cpp/planner.txt). `test/hosts.sh` runs the C++ tests.
+The planner is a small caller that compares five plans for a sample floor, and prints [this report](hosts/cpp/planner.txt). `test/hosts.sh` runs the C++ tests, and `test/pace.sh` the checks on speed.
 
 ## Calling it
 Compile this in place of planner.cpp.
