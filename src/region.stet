@@ -39,6 +39,24 @@ fn carries_on(zone: Zone, last: Zone) -> Bool {
     and last.first_column <= zone.first_column <= last.last_column + 1
 }
 
+// Returns the columns that the region has in a row, in rising order.
+pub fn Region.columns_in(self, row: Size) -> List<Size> {
+  claim every column: Size {
+    result.count_of(column) == if @has(column, row) { 1 } else { 0 }
+  }
+
+  var columns = List<Size>()
+  bounds = @bounds else return columns
+  if row < bounds.first_row or row > bounds.last_row { return columns }
+
+  zones = @zones.filter(zone => zone.first_row <= row <= zone.last_row)
+  for column in bounds.first_column..bounds.last_column + 1 {
+    if zones.any(zone => zone.first_column <= column <= zone.last_column) { columns.push(column) }
+  }
+
+  columns
+}
+
 // True if the region has any of the cells, which are in rising order and inside `bounds`.
 pub fn Region.has_any(self, grid: Grid, cells: [Size], bounds: Zone) -> Bool {
   proved require cells.is_sorted()
