@@ -10,6 +10,7 @@ pub type Drying = Int where 1 <= it <= 50_000
 pub type Diffusion = Int where 0 <= it <= 5000
 pub type Ppm = Int where 0 <= it <= 1_000_000
 pub type RustDepth = Int where 1 <= it <= 10_000
+pub type Cap = Int where 1 <= it
 
 pub data Winter {
   // How many months cars bring in salt, counted from the start of each year.
