@@ -99,7 +99,7 @@ export fn Deck.today(self) -> YearEnd {
   }
 
   claim every repair in result.repairs {
-    repair.joins_just_what_is_near(result.damaged_cells, @survey.grid, @conditions.repairs)
+    repair.is_job_or_part(result.damaged_cells, @survey, @conditions.repairs)
       and repair.measures_its_cells(@survey.grid)
   }
 
@@ -161,7 +161,7 @@ export fn Deck.forecast(self, plan: Plan, years: Years) -> Forecast {
   claim every year in result.years { year.has_one_repair_per_cell() }
   claim every year in result.years {
     every repair in year.repairs {
-      repair.joins_just_what_is_near(year.damaged_cells, @survey.grid, @conditions.repairs)
+      repair.is_job_or_part(year.damaged_cells, @survey, @conditions.repairs)
         and repair.measures_its_cells(@survey.grid)
     }
   }

@@ -47,6 +47,8 @@ pub data RepairRules {
   join_gap_mm: Distance = 1000,
   // A job closes the spaces that it's in, and those that are less than this away.
   clearance_mm: Distance = 1000,
+  // The cap. A job that closes more spaces is split. A cell that alone does is a repair of its own.
+  max_closed_spaces: Cap? = none,
 }
 
 pub data Conditions {

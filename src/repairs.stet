@@ -1,12 +1,14 @@
 // Turns damaged cells into repair jobs.
 
 import ./closures { Closures }
-import ./conditions { RepairRules }
+import ./conditions { Cap, RepairRules }
+import ./footprints { Footprints }
 import ./grid { Grid, Zone }
 import ./grouping { splits }
+import ./splitting
 import ./survey { Survey }
 
-// One job. Its lists are in rising order.
+// One job, or one part of a job that was over the cap. Its lists are in rising order.
 pub data Repair {
   cells: List<Size>,
   bounds: Zone,
@@ -25,7 +27,7 @@ spec fn is_isolated(part: [Size], damaged: [Size], grid: Grid, rules: RepairRule
 }
 
 // True if the job is isolated from the other damage, and no smaller part of it is.
-pub spec fn Repair.joins_just_what_is_near(
+spec fn Repair.joins_just_what_is_near(
   self,
   damaged: [Size],
   grid: Grid,
@@ -57,10 +59,33 @@ pub spec fn Repair.measures_its_cells(self, grid: Grid) -> Bool {
   grid.is_bounds_of(@bounds, @cells) and grid.is_area_of(@area_m2, @cells.size)
 }
 
+// True if the repair is a whole job, or has only cells of one job that's over the cap.
+pub spec fn Repair.is_job_or_part(
+  self,
+  damaged: [Size],
+  survey: Survey,
+  rules: RepairRules,
+) -> Bool {
+  opaque
+
+  @joins_just_what_is_near(damaged, survey.grid, rules) or any job: Repair {
+    job.joins_just_what_is_near(damaged, survey.grid, rules)
+      and job.closes_just_what_it_disturbs(survey, rules)
+      and (every space: Size { job.closed_spaces.count_of(space) <= 1 })
+      and rules.max_closed_spaces is some(cap)
+      and job.closed_spaces.size > cap
+      and @cells.all(cell => job.cells.has(cell))
+  }
+}
+
+type Splitter { cap: Cap, footprints: Footprints }
+
 pub type Estimator {
   grid: Grid,
   join_reach: Size,
   closures: Closures,
+  // This is none if no job could be over the cap.
+  splitter: Splitter?,
   pub readonly survey: ProofOnly<Survey>,
   pub readonly rules: ProofOnly<RepairRules>,
 }
@@ -79,10 +104,17 @@ pub fn Estimator.new(survey: Survey, rules: RepairRules) -> Estimator {
   proved require survey.cells.size == survey.grid.cell_count()
   claim identical(result.survey, survey) and result.rules == rules
 
+  closures = Closures.new(survey, rules.clearance_mm.ceil_div(survey.grid.cell_mm))
+  var splitter: Splitter? = none
+  if rules.max_closed_spaces is some(cap) and cap < survey.spaces.size {
+    splitter = Splitter { cap, footprints: Footprints.new(closures) }
+  }
+
   Estimator {
     grid: survey.grid,
     join_reach: rules.join_gap_mm / survey.grid.cell_mm + 1,
-    closures: Closures.new(survey, rules.clearance_mm.ceil_div(survey.grid.cell_mm)),
+    closures,
+    splitter,
     survey: proof_only(survey),
     rules: proof_only(rules),
   }
@@ -93,8 +125,39 @@ pub spec fn times_listed(repairs: [Repair], cell: Size) -> Int {
   repairs.sum(repair => repair.cells.count_of(cell))
 }
 
-// `damaged` has to be in rising order.
+// `damaged` has to be in rising order. Repairs are in the order of their first cells.
 pub fn Estimator.propose(self, damaged: [Size]) -> List<Repair> {
+  claim every repair in result { repair.measures_its_cells(@survey.grid) }
+
+  // **One repair.**
+  claim every cell: Size { times_listed(result, cell) == damaged.count_of(cell) }
+  claim every repair in result { repair.is_job_or_part(damaged, @survey, @rules) }
+
+  // **Counted once.**
+  claim every repair in result {
+    every space: Size { repair.closed_spaces.count_of(space) <= 1 }
+  }
+
+  claim every repair in result { repair.closes_just_what_it_disturbs(@survey, @rules) }
+
+  jobs = @whole_jobs(damaged)
+  splitter = @splitter else return jobs
+  var repairs = List<Repair>()
+  for job in take jobs {
+    if job.closed_spaces.size <= splitter.cap {
+      repairs.push(job)
+    } else {
+      for part in take splitting.split(job.cells, splitter.footprints, splitter.cap) {
+        repairs.push(@repair(part.cells, part.spaces.sorted()))
+      }
+    }
+  }
+
+  repairs.sort_by_int(repair => repair.cells[0])
+  repairs
+}
+
+fn Estimator.whole_jobs(self, damaged: [Size]) -> List<Repair> {
   claim every repair in result { repair.measures_its_cells(@survey.grid) }
 
   // **One repair.**
@@ -115,12 +178,12 @@ pub fn Estimator.propose(self, damaged: [Size]) -> List<Repair> {
       == grouping.stands_apart(part, @grid, damaged, @join_reach)
   }
 
-  grouping.group(@grid, damaged, @join_reach).map(cells => Repair {
-    cells,
-    bounds: @grid.bounds(cells),
-    area_m2: @grid.area_m2(cells.size),
-    closed_spaces: @closures.for_cells(cells),
-  })
+  grouping.group(@grid, damaged, @join_reach)
+    .map(cells => @repair(cells, @closures.for_cells(cells)))
+}
+
+fn Estimator.repair(self, take cells: List<Size>, take closed_spaces: List<Size>) -> Repair {
+  Repair { bounds: @grid.bounds(cells), area_m2: @grid.area_m2(cells.size), cells, closed_spaces }
 }
 
 // Returns the spaces that would close if all of the repairs were made, in rising order.

@@ -1,0 +1,116 @@
+// Repairs under a cap on the spaces that each may close, as a caller sees them.
+
+import /saltdeck { Deck }
+import /src/conditions { Conditions, RepairRules }
+import /src/grid { Zone }
+import /src/inspection { Finding, Inspection }
+import /src/plan { Patch, Plan, Treatment }
+import /src/repairs { Repair }
+import /src/samples { bare_floor, park }
+import /src/survey { Survey }
+
+fn cells_in(first: Size, last: Size) -> List<Size> {
+  List.filled_by(last - first + 1, at => first + at)
+}
+
+// A level deck with no cars, on which just these cells are found damaged.
+fn deck(
+  columns: Int,
+  rows: Int,
+  spaces: [List<Int>],
+  damaged: [Size],
+  repairs: RepairRules,
+) -> Deck {
+  var survey = Survey { ..bare_floor(columns, List.filled(columns * rows, 0)), thickness_mm: 180 }
+  for cells in spaces { park(edit survey, cells, 0.0) }
+  findings = damaged.map(cell => Finding { zone: survey.grid.around(cell, 0), kind: :damaged })
+  Deck.with_inspection(survey, Conditions { repairs }, Inspection { findings }) catch e {
+    panic("{e}")
+  }
+}
+
+// Twelve damaged cells, in four spaces of three.
+fn row(max_closed_spaces: Int?, clearance_mm: Int = 1000) -> Deck {
+  rules = RepairRules { clearance_mm, max_closed_spaces }
+  deck(12, 1, [[0, 1, 2], [3, 4, 5], [6, 7, 8], [9, 10, 11]], cells_in(0, 11), rules)
+}
+
+fn in_row(first_column: Size, last_column: Size, area_m2: F64, closed_spaces: [Size]) -> Repair {
+  bounds = Zone { first_column, first_row: 0, last_column, last_row: 0 }
+  Repair { cells: cells_in(first_column, last_column), bounds, area_m2, closed_spaces }
+}
+
+test "a job that's within the cap stays whole" {
+  expect row(each(none, 4, 1000, Int.max_value())).today().repairs
+    == [in_row(0, 11, 12.0, [0, 1, 2, 3])]
+}
+
+test "a job that's over the cap is split, and its parts may close the same space" {
+  expect row(3).today().repairs == [in_row(0, 7, 8.0, [0, 1, 2]), in_row(8, 11, 4.0, [2, 3])]
+  expect row(2).today().repairs
+    == [in_row(0, 4, 5.0, [0, 1]), in_row(5, 7, 3.0, [1, 2]), in_row(8, 11, 4.0, [2, 3])]
+
+  expect row(each(2, 3)).today().closed_spaces == [0, 1, 2, 3]
+}
+
+test "with no clearance, a cap of 1 makes a repair for each space" {
+  expect row(1, clearance_mm: 0).today().repairs
+    == List.filled_by(4, space => in_row(3 * space, 3 * space + 2, 3.0, [space]))
+}
+
+test "a cell that alone is over the cap is still repaired, and hides no space that it closes" {
+  expect row(1).today().repairs == [
+    in_row(0, 1, 2.0, [0]),
+    in_row(2, 2, 1.0, [0, 1]),
+    in_row(3, 3, 1.0, [0, 1]),
+    in_row(4, 4, 1.0, [1]),
+    in_row(5, 5, 1.0, [1, 2]),
+    in_row(6, 6, 1.0, [1, 2]),
+    in_row(7, 7, 1.0, [2]),
+    in_row(8, 8, 1.0, [2, 3]),
+    in_row(9, 9, 1.0, [2, 3]),
+    in_row(10, 11, 2.0, [3]),
+  ]
+}
+
+const two_with_no_clearance = RepairRules { clearance_mm: 0, max_closed_spaces: 2 }
+
+test "an aisle's cells go in the earliest part" {
+  spaces: List<List<Int>> = [[0, 1, 6, 7], [2, 3, 8, 9], [4, 5, 10, 11]]
+  expect deck(6, 3, spaces, cells_in(0, 17), two_with_no_clearance).today().repairs == [
+    Repair {
+      cells: cells_in(0, 3) + cells_in(6, 9) + cells_in(12, 17),
+      bounds: Zone { first_column: 0, first_row: 0, last_column: 5, last_row: 2 },
+      area_m2: 14.0,
+      closed_spaces: [0, 1],
+    },
+    Repair {
+      cells: [4, 5, 10, 11],
+      bounds: Zone { first_column: 4, first_row: 0, last_column: 5, last_row: 1 },
+      area_m2: 4.0,
+      closed_spaces: [2],
+    },
+  ]
+}
+
+test "parts of different jobs aren't mixed, and all are in the order of their first cells" {
+  spaces: List<List<Int>> = [[0, 1, 2, 3, 4], [5, 6, 7, 8, 9], [10, 11, 12, 13, 14]]
+  repairs = deck(5, 3, spaces, [0, 4, 5, 10], two_with_no_clearance).today().repairs
+  expect repairs.map(repair => (repair.cells, repair.closed_spaces))
+    == [([0, 5], [0, 1]), ([4], [0]), ([10], [2])]
+}
+
+test "every year's repairs are capped, and a plan patches as it would with no cap" {
+  (capped, repairs) = (row(2), row(2).today().repairs)
+  expect capped.forecast(Plan {}, 3).years.map(year => year.repairs) == [repairs, repairs, repairs]
+
+  work = Treatment { work: :patch(Patch { behind_steel_mm: 20 }), first_year: 3, last_year: 3 }
+  plans = [Plan {}, Plan { treatments: [work] }]
+  years = capped.forecast(plans[1], 3).years
+  expect years.map(year => year.repairs) == [repairs, repairs, []]
+  expect years.map(year => year.patched_m2) == [0.0, 0.0, 12.0]
+
+  ranked = capped.compare(plans, 3)
+  expect ranked.map(outcome => (outcome.plan, outcome.rusted_m2_years)) == [(1, 24.0), (0, 36.0)]
+  expect ranked == row(none).compare(plans, 3)
+}
