@@ -1,12 +1,14 @@
 // Repairs under a cap on the spaces that each may close, as a caller sees them.
 
+import random
 import /saltdeck { Deck }
 import /src/conditions { Conditions, RepairRules }
+import /src/forecast { YearEnd }
 import /src/grid { Zone }
 import /src/inspection { Finding, Inspection }
 import /src/plan { Patch, Plan, Treatment }
-import /src/repairs { Repair }
-import /src/samples { bare_floor, park }
+import /src/repairs { Estimator, Repair }
+import /src/samples { bare_floor, park, rough_floor }
 import /src/survey { Survey }
 
 fn cells_in(first: Size, last: Size) -> List<Size> {
@@ -113,4 +115,59 @@ test "every year's repairs are capped, and a plan patches as it would with no ca
   ranked = capped.compare(plans, 3)
   expect ranked.map(outcome => (outcome.plan, outcome.rusted_m2_years)) == [(1, 24.0), (0, 36.0)]
   expect ranked == row(none).compare(plans, 3)
+}
+
+// Splits the repairs of a deck with no cap, by trying every part. `uncapped` has to join any cells.
+fn split_by_hand(jobs: [Repair], cap: Int, uncapped: Estimator) -> List<Repair> {
+  repairs = jobs.flat_map(job => {
+    var parts = List<Repair>()
+    for cell in job.cells {
+      grown = parts.map(part => uncapped.propose(part.cells + [cell])[0])
+      if grown.find_where(part => part.closed_spaces.size <= cap) is some(at) {
+        parts[at] = grown[at]
+      } else {
+        parts.append(uncapped.propose([cell]))
+      }
+    }
+
+    parts
+  })
+
+  repairs.sorted_by(repair => repair.cells[0])
+}
+
+test "a cap splits the jobs of any deck by the rule, and changes nothing else" (seed: u32) {
+  var rng = random.new(seed)
+  survey = rough_floor(seed)
+  somewhere = List.filled_by(1 + rng.below(6), _ => {
+    survey.grid.around(rng.below(survey.cells.size), rng.below(3))
+  })
+
+  findings = somewhere.map(zone => Finding { zone, kind: :damaged })
+  inspection = Inspection { age_years: rng.below(10), findings }
+  rules = RepairRules { join_gap_mm: 1000 * rng.below(2), clearance_mm: 1000 * rng.below(3) }
+  cap = 1 + rng.below(4)
+  plain = Deck.with_inspection(survey, Conditions { repairs: rules }, inspection)
+  conditions = Conditions { repairs: RepairRules { ..rules, max_closed_spaces: cap } }
+  capped = Deck.with_inspection(survey, conditions, inspection)
+
+  patching = Treatment { work: :patch(Patch {}), first_year: 2, zone: somewhere[0] }
+  plans = [
+    Plan { treatments: [patching] },
+    Plan {},
+    Plan { treatments: [Treatment { work: :wash(80) }] },
+  ]
+  (before, after) = (plain.forecast(plans[0], 3), capped.forecast(plans[0], 3))
+  uncapped = Estimator.new(survey, RepairRules { ..rules, join_gap_mm: 10_000 })
+  expect [capped.today()] + after.years == ([plain.today()] + before.years).map(year => {
+    YearEnd { ..year, repairs: split_by_hand(year.repairs, cap, uncapped) }
+  })
+
+  expect after.cells == before.cells and capped.compare(plans, 3) == plain.compare(plans, 3)
+  for cell in 0..survey.cells.size {
+    if not survey.has_floor(cell) { continue }
+
+    expect capped.core_today(cell) == plain.core_today(cell)
+    expect capped.cores(cell, plans[0], 3) == plain.cores(cell, plans[0], 3)
+  }
 }
