@@ -85,6 +85,24 @@ void run_inspected(const Survey &survey, int years) {
   for (const saltdeck_YearEnd &end : items(forecast->years)) check_repairs(*forecast, end);
 }
 
+// No cell of this floor closes more than two spaces by itself, so every repair can meet the cap.
+void run_capped(const Survey &survey, int years) {
+  saltdeck_Conditions conditions = saltdeck_typical_conditions();
+  conditions.repairs.max_closed_spaces = some(2);
+  const Deck deck(survey, conditions);
+  const auto started = Clock::now();
+  const auto forecast = deck.forecast({}, years);
+  std::printf("%-28s %zu cells: %d years %.2f s\n", "capped", survey.cells.size(), years,
+              Seconds(Clock::now() - started).count());
+
+  for (const saltdeck_YearEnd &end : items(forecast->years)) {
+    check_repairs(*forecast, end);
+    for (const saltdeck_Repair &repair : items(end.repairs)) CHECK(repair.closed_spaces.size <= 2);
+  }
+
+  CHECK(items(forecast->years).back().closed_spaces.size > survey.spaces.size() / 2);
+}
+
 }  // namespace
 
 int main(int count, char **arguments) {
@@ -93,6 +111,7 @@ int main(int count, char **arguments) {
   Survey survey = sample_garage(std::stoi(arguments[1]), std::stoi(arguments[2]));
   run("sloping", survey, years);
   run_inspected(survey, years);
+  run_capped(survey, years);
 
   std::mt19937 random(1);
   for (saltdeck_Space &space : survey.spaces) space.cars_per_day = 8;

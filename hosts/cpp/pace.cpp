@@ -1,5 +1,5 @@
-// Checks that no detailed plan, wide repair rules, level floor or inspection makes a forecast much
-// slower.
+// Checks that no detailed plan, wide repair rules, cap, level floor or inspection makes a forecast
+// much slower.
 #include <ctime>
 #include <random>
 
@@ -140,6 +140,28 @@ void any_repair_rules() {
   }
 }
 
+// The whole floor is one job that closes thousands of spaces, so it may have thousands of parts.
+void any_cap() {
+  const Survey survey = sample_garage(250, 500);
+  const saltdeck_Zone all{.first_column = 0, .first_row = 0, .last_column = survey.grid.columns - 1,
+                          .last_row = survey.grid.rows - 1};
+  const Inspection ruined{.findings = {found_damaged(all)}};
+  const Deck plain(survey, saltdeck_typical_conditions(), ruined);
+  const struct {
+    int64_t cap, clearance_mm;
+  } cases[] = {{1, 1000}, {2, 1000}, {1000, 1000}, {40, 20'000}, {2000, 10'000'000}};
+
+  for (const auto &[cap, clearance_mm] : cases) {
+    saltdeck_Conditions conditions = saltdeck_typical_conditions();
+    conditions.repairs.clearance_mm = clearance_mm;
+    conditions.repairs.max_closed_spaces = some(cap);
+    const Deck deck(survey, conditions, ruined);
+    const std::string name = "cap " + std::to_string(cap) + ", clearance " +
+                             std::to_string(clearance_mm);
+    check_pace(name.c_str(), [&] { plain.forecast({}, 4); }, [&] { deck.forecast({}, 4); });
+  }
+}
+
 // Each of these sealers is weaker than the last and outlives it, so none makes another useless.
 void many_coats() {
   const Deck deck(sample_garage(4, 250), saltdeck_typical_conditions());
@@ -211,6 +233,7 @@ void many_findings() {
 int main() {
   any_repair_rules();
   closing_the_floor();
+  any_cap();
   scattered_work();
   booking_each_repair();
   many_coats();
