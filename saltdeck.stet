@@ -109,6 +109,9 @@ export fn Deck.today(self) -> YearEnd {
     repair.closes_just_what_it_disturbs(@survey, @conditions.repairs)
   }
 
+  // **Cap.**
+  claim every repair in result.repairs { repair.keeps_to_the_cap(@conditions.repairs) }
+
   @slab_today().year_end(0, Estimator.new(@survey, @conditions.repairs))
 }
 
@@ -172,6 +175,11 @@ export fn Deck.forecast(self, plan: Plan, years: Years) -> Forecast {
     every repair in year.repairs {
       repair.closes_just_what_it_disturbs(@survey, @conditions.repairs)
     }
+  }
+
+  // **Cap.**
+  claim every year in result.years {
+    every repair in year.repairs { repair.keeps_to_the_cap(@conditions.repairs) }
   }
 
   estimator = Estimator.new(@survey, @conditions.repairs)

@@ -17,7 +17,7 @@ pub spec fn is_near(survey: Survey, count: Int, cell: Int, space: Size, reach: I
 // Work on a cell closes each space that has a cell within `reach` rows and columns of it.
 pub fn Closures.new(survey: Survey, reach: Size) -> Closures {
   proved require survey.cells.size == survey.grid.cell_count()
-  claim result.grid == survey.grid
+  claim result.grid == survey.grid and result.by_space.size == survey.spaces.size
   claim every cell in 0..survey.cells.size {
     every space: Size {
       result.closes(cell, space) == is_near(survey, survey.cells.size, cell, space, reach)
@@ -43,6 +43,7 @@ pub fn Closures.new(survey: Survey, reach: Size) -> Closures {
 // Returns the spaces that work on these cells would close. Both lists are in rising order.
 pub fn Closures.for_cells(self, cells: [Size]) -> List<Size> {
   require cells.is_sorted() and cells.last() is some(last) and last < @grid.cell_count()
+  claim result.size <= @by_space.size
   claim every space: Size { result.count_of(space) <= 1 }
   claim every space: Size {
     result.has(space) == any cell in cells { @closes(cell, space) }
@@ -64,6 +65,13 @@ pub fn Closures.for_cells(self, cells: [Size]) -> List<Size> {
 
 pub spec fn Closures.closes(self, cell: Size, space: Size) -> Bool {
   space < @by_space.size and @by_space[space].has(cell % @grid.columns, cell / @grid.columns)
+}
+
+// True if the cells are on the deck, and `spaces` lists once each space that they close.
+pub spec fn Closures.are_closed_by(self, spaces: [Size], cells: [Size]) -> Bool {
+  cells.all(cell => cell < @grid.cell_count()) and every space: Size {
+    spaces.count_of(space) == if cells.any(cell => @closes(cell, space)) { 1 } else { 0 }
+  }
 }
 
 pub fn in_order(spaces: Set<Size>) -> List<Size> {

@@ -9,6 +9,10 @@ pub type Footprints {
   pub readonly by_cell: List<Size>,
 }
 
+pub spec fn Footprints.closes(self, cell: Size, space: Size) -> Bool {
+  @by_cell.get(cell) is some(index) and @lists.get(index) is some(spaces) and spaces.has(space)
+}
+
 pub spec fn is_footprint(spaces: [Size], closures: Closures, cell: Size) -> Bool {
   every space: Size {
     spaces.count_of(space) == if closures.closes(cell, space) { 1 } else { 0 }
@@ -22,11 +26,22 @@ pub spec fn Footprints.agree_with(self, closures: Closures) -> Bool {
 }
 
 pub fn Footprints.new(closures: Closures) -> Footprints {
-  claim result.agree_with(closures)
+  claim result.by_cell.size == closures.grid.cell_count() and result.agree_with(closures)
 
   var footprints = Footprints { lists: [], by_cell: [] }, indexes = Map<List<Size>, Size>()
   for row in 0..closures.grid.rows {
-    for spaces in along_row(closures, row) {
+    invariant footprints.by_cell.size == row * closures.grid.columns
+      and footprints.agree_with(closures)
+    invariant every spaces, index in indexes { footprints.lists.get(index) == spaces }
+
+    for column, spaces in along_row(closures, row) {
+      invariant footprints.by_cell.size == row * closures.grid.columns + column
+      invariant footprints.agree_with(closures)
+      invariant every known, index in indexes { footprints.lists.get(index) == known }
+
+      prove footprints.by_cell.size % closures.grid.columns == column
+      prove footprints.by_cell.size / closures.grid.columns == row
+      prove is_footprint(spaces, closures, footprints.by_cell.size)
       if not indexes.has(spaces) {
         indexes[spaces] = footprints.lists.size
         footprints.lists.push(spaces)
@@ -40,9 +55,38 @@ pub fn Footprints.new(closures: Closures) -> Footprints {
 }
 
 fn along_row(closures: Closures, row: Size) -> List<List<Size>> {
+  claim result.size == closures.grid.columns
+  claim every column, spaces in result {
+    every space: Size {
+      is_closed = space < closures.by_space.size and closures.by_space[space].has(column, row)
+      spaces.count_of(space) == if is_closed { 1 } else { 0 }
+    }
+  }
+
   var lists = List.filled(closures.grid.columns, List<Size>())
   for space, surroundings in closures.by_space {
-    for column in surroundings.columns_in(row) { lists[column].push(space) }
+    invariant lists.size == closures.grid.columns
+    invariant every column, spaces in lists {
+      every other: Size {
+        is_closed = other < space and closures.by_space[other].has(column, row)
+        spaces.count_of(other) == if is_closed { 1 } else { 0 }
+      }
+    }
+
+    spec before = lists
+    columns = surroundings.columns_in(row)
+    for done, column in columns {
+      invariant lists.size == before.size
+      invariant every at, spaces in lists {
+        every other: Size {
+          spaces.count_of(other)
+            == before[at].count_of(other)
+              + if other == space { columns[..done].count_of(at) } else { 0 }
+        }
+      }
+
+      lists[column].push(space)
+    }
   }
 
   lists

@@ -51,6 +51,10 @@ pub fn Region.columns_in(self, row: Size) -> List<Size> {
 
   zones = @zones.filter(zone => zone.first_row <= row <= zone.last_row)
   for column in bounds.first_column..bounds.last_column + 1 {
+    invariant every other: Size {
+      columns.count_of(other) == if other < column and @has(other, row) { 1 } else { 0 }
+    }
+
     if zones.any(zone => zone.first_column <= column <= zone.last_column) { columns.push(column) }
   }
 

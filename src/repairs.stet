@@ -59,6 +59,15 @@ pub spec fn Repair.measures_its_cells(self, grid: Grid) -> Bool {
   grid.is_bounds_of(@bounds, @cells) and grid.is_area_of(@area_m2, @cells.size)
 }
 
+// True if a repair's area, bounds and closed spaces are those of its cells.
+spec fn Repair.is_described(self, survey: Survey, rules: RepairRules) -> Bool {
+  opaque
+
+  @measures_its_cells(survey.grid)
+    and @closes_just_what_it_disturbs(survey, rules)
+    and every space: Size { @closed_spaces.count_of(space) <= 1 }
+}
+
 // True if the repair is a whole job, or has only cells of one job that's over the cap.
 pub spec fn Repair.is_job_or_part(
   self,
@@ -70,12 +79,17 @@ pub spec fn Repair.is_job_or_part(
 
   @joins_just_what_is_near(damaged, survey.grid, rules) or any job: Repair {
     job.joins_just_what_is_near(damaged, survey.grid, rules)
-      and job.closes_just_what_it_disturbs(survey, rules)
-      and (every space: Size { job.closed_spaces.count_of(space) <= 1 })
+      and job.is_described(survey, rules)
       and rules.max_closed_spaces is some(cap)
       and job.closed_spaces.size > cap
       and @cells.all(cell => job.cells.has(cell))
   }
+}
+
+// One cell can't be split, and has to be repaired whatever it closes.
+pub spec fn Repair.keeps_to_the_cap(self, rules: RepairRules) -> Bool {
+  cap = rules.max_closed_spaces else return true
+  @closed_spaces.size <= cap or @cells.size == 1
 }
 
 type Splitter { cap: Cap, footprints: Footprints }
@@ -97,6 +111,13 @@ pub type Estimator {
         @closures.closes(cell, space) == disturbs(@survey, @rules, cell, space)
       }
     }
+  }
+  claim if @splitter is some(splitter) {
+    @rules.max_closed_spaces == splitter.cap
+      and splitter.footprints.agree_with(@closures)
+      and splitter.footprints.by_cell.size == @grid.cell_count()
+  } else {
+    if @rules.max_closed_spaces is some(cap) { @closures.by_space.size <= cap }
   }
 
 // Cells that are n rows or columns apart have a gap of n - 1 cells between them.
@@ -140,16 +161,29 @@ pub fn Estimator.propose(self, damaged: [Size]) -> List<Repair> {
 
   claim every repair in result { repair.closes_just_what_it_disturbs(@survey, @rules) }
 
+  // **Cap.**
+  claim every repair in result { repair.keeps_to_the_cap(@rules) }
+
   jobs = @whole_jobs(damaged)
   splitter = @splitter else return jobs
   var repairs = List<Repair>()
-  for job in take jobs {
-    if job.closed_spaces.size <= splitter.cap {
-      repairs.push(job)
+  for done, job in jobs {
+    invariant every cell: Size {
+      times_listed(repairs, cell) == times_listed(jobs[..done], cell)
+    }
+
+    invariant every repair in repairs {
+      repair.is_described(@survey, @rules)
+        and repair.keeps_to_the_cap(@rules)
+        and repair.is_job_or_part(damaged, @survey, @rules)
+    }
+
+    if job.closed_spaces.size > splitter.cap {
+      parts = @split(job.cells, splitter)
+      prove every part in parts { part.is_job_or_part(damaged, @survey, @rules) }
+      repairs.append(parts)
     } else {
-      for part in take splitting.split(job.cells, splitter.footprints, splitter.cap) {
-        repairs.push(@repair(part.cells, part.spaces.sorted()))
-      }
+      repairs.push(job)
     }
   }
 
@@ -157,33 +191,60 @@ pub fn Estimator.propose(self, damaged: [Size]) -> List<Repair> {
   repairs
 }
 
+fn Estimator.split(self, cells: [Size], splitter: Splitter) -> List<Repair> {
+  proved require identical(@splitter, some(splitter))
+  claim every cell: Size { times_listed(result, cell) == cells.count_of(cell) }
+  claim every repair in result { repair.cells.all(cell => cells.has(cell)) }
+  claim every repair in result {
+    repair.is_described(@survey, @rules) and repair.keeps_to_the_cap(@rules)
+  }
+
+  parts = splitting.split(cells, splitter.footprints, splitter.cap)
+  var repairs = List<Repair>()
+  for done, part in parts {
+    invariant every cell: Size {
+      times_listed(repairs, cell) == parts[..done].sum(other => other.cells.count_of(cell))
+    }
+
+    invariant every repair in repairs { repair.cells.all(cell => cells.has(cell)) }
+    invariant every repair in repairs {
+      repair.is_described(@survey, @rules) and repair.keeps_to_the_cap(@rules)
+    }
+
+    prove every cell in part.cells {
+      every space: Size {
+        splitter.footprints.closes(cell, space) == @closures.closes(cell, space)
+      }
+    }
+
+    repairs.push(@repair(part.cells, part.spaces.sorted()))
+  }
+
+  repairs
+}
+
 fn Estimator.whole_jobs(self, damaged: [Size]) -> List<Repair> {
-  claim every repair in result { repair.measures_its_cells(@survey.grid) }
-
-  // **One repair.**
   claim every cell: Size { times_listed(result, cell) == damaged.count_of(cell) }
-  claim every repair in result {
-    repair.joins_just_what_is_near(damaged, @survey.grid, @rules)
-  }
-
-  // **Counted once.**
-  claim every repair in result {
-    every space: Size { repair.closed_spaces.count_of(space) <= 1 }
-  }
-
-  claim every repair in result { repair.closes_just_what_it_disturbs(@survey, @rules) }
+  claim every job in result { job.joins_just_what_is_near(damaged, @survey.grid, @rules) }
+  claim every job in result { job.is_described(@survey, @rules) }
+  claim every job in result { job.closed_spaces.size <= @closures.by_space.size }
 
   prove every part: List<Size> {
     is_isolated(part, damaged, @grid, @rules)
       == grouping.stands_apart(part, @grid, damaged, @join_reach)
   }
 
-  grouping.group(@grid, damaged, @join_reach)
-    .map(cells => @repair(cells, @closures.for_cells(cells)))
+  groups = grouping.group(@grid, damaged, @join_reach)
+  groups.map(cells => @repair(cells, @closures.for_cells(cells)))
 }
 
-fn Estimator.repair(self, take cells: List<Size>, take closed_spaces: List<Size>) -> Repair {
-  Repair { bounds: @grid.bounds(cells), area_m2: @grid.area_m2(cells.size), cells, closed_spaces }
+fn Estimator.repair(self, cells: [Size], take closed_spaces: List<Size>) -> Repair {
+  claim result.cells == cells and result.closed_spaces == old closed_spaces
+  claim if @closures.are_closed_by(old closed_spaces, cells) {
+    result.is_described(@survey, @rules)
+  }
+
+  Repair { cells, bounds: @grid.bounds(cells), area_m2: @grid.area_m2(cells.size), closed_spaces }
 }
 
 // Returns the spaces that would close if all of the repairs were made, in rising order.

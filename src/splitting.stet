@@ -5,14 +5,58 @@ import ./footprints { Footprints }
 
 pub data Part { cells: List<Size>, spaces: List<Size> }
 
+spec fn is_distinct(spaces: [Size]) -> Bool {
+  every space: Size { spaces.count_of(space) <= 1 }
+}
+
+pub spec fn Part.closes_its_footprints(self, footprints: Footprints) -> Bool {
+  every space: Size {
+    @spaces.count_of(space)
+      == if @cells.any(cell => footprints.closes(cell, space)) { 1 } else { 0 }
+  }
+}
+
 // Puts each cell in the earliest part that would still be within the cap, or else in a new one.
 // A cell that alone is over the cap still has to be repaired, and is a part of its own.
 pub fn split(cells: [Size], footprints: Footprints, cap: Cap) -> List<Part> {
+  proved require every index in footprints.by_cell {
+    index < footprints.lists.size and is_distinct(footprints.lists[index])
+  }
+
+  claim every cell: Size {
+    result.sum(part => part.cells.count_of(cell)) == cells.count_of(cell)
+  }
+
+  claim every part in result {
+    part.cells.all(cell => cells.has(cell) and cell < footprints.by_cell.size)
+  }
+
+  claim every part in result { part.closes_its_footprints(footprints) }
+  claim every part in result { part.spaces.size <= cap or part.cells.size == 1 }
+
   var parts = List<Part>(), finder = Finder { cap }
 
   // Parts only grow, so a footprint's later cells belong wherever its first one went.
   var homes = Map<Size, Size>()
-  for cell in cells {
+  for done, cell in cells {
+    invariant every other: Size {
+      parts.sum(part => part.cells.count_of(other)) == cells[..done].count_of(other)
+    }
+
+    invariant every part in parts {
+      part.cells.all(other => cells.has(other) and other < footprints.by_cell.size)
+    }
+
+    invariant every part in parts { part.closes_its_footprints(footprints) }
+    invariant every part in parts { part.spaces.size <= cap or part.cells.size == 1 }
+    invariant finder.cap == cap and finder.knows(parts)
+    invariant every index, at in homes {
+      at < parts.size
+        and index < footprints.lists.size
+        and parts[at].spaces.size <= cap
+        and footprints.lists[index].all(space => parts[at].spaces.has(space))
+    }
+
     footprint = footprints.by_cell[cell]
     spaces = footprints.lists[footprint]
     if spaces.size > cap {
@@ -20,7 +64,11 @@ pub fn split(cells: [Size], footprints: Footprints, cap: Cap) -> List<Part> {
     } else if homes.get(footprint) is some(home) {
       parts[home].cells.push(cell)
     } else {
-      homes[footprint] = finder.place(edit parts, cell, spaces)
+      home = finder.find(parts, spaces)
+      if home == parts.size { parts.push(Part { cells: [], spaces: [] }) }
+      finder.add(edit parts[home].spaces, home, spaces)
+      parts[home].cells.push(cell)
+      homes[footprint] = home
     }
   }
 
@@ -36,26 +84,86 @@ type Finder {
   too_full: Map<Size, Size> = Map(),
 }
 
-// Adds a cell that closes these spaces, and returns its part's position.
-fn Finder.place(edit self, edit parts: List<Part>, cell: Size, spaces: [Size]) -> Size {
+spec fn Finder.times_listed(self, at: Size, space: Size) -> Int {
+  if @closers.get(space) is some(closers) { closers.count_of(at) } else { 0 }
+}
+
+spec fn Finder.knows(self, parts: [Part]) -> Bool {
+  every at: Size {
+    every space: Size {
+      is_closer = at < parts.size and parts[at].spaces.size <= @cap and parts[at].spaces.has(space)
+      @times_listed(at, space) == if is_closer { 1 } else { 0 }
+    }
+  }
+}
+
+// Returns the first part that could also close these spaces, or `parts.size` if none could.
+fn Finder.find(edit self, parts: [Part], spaces: [Size]) -> Size {
+  proved require @knows(parts)
+  claim @cap == old @cap and identical(@closers, old @closers)
+  claim if result < parts.size { size_with(parts[result].spaces, spaces) <= @cap }
+
   var home = @first_with_room(parts, spaces.size)
 
-  // A fuller part can only take the cell if it already closes some of its spaces.
-  for at, shared in @shared_with(spaces) {
-    if at < home and parts[at].spaces.size + spaces.size - shared <= @cap { home = at }
-  }
-
-  if home == parts.size { parts.push(Part { cells: [], spaces: [] }) }
-  parts[home].cells.push(cell)
-  for space in spaces {
-    edit closers = @closers.get_or_insert(space, [])
-    if not closers.has(home) {
-      closers.push(home)
-      parts[home].spaces.push(space)
+  // A fuller part can only take them if it already closes some.
+  counts = @shared_with(spaces)
+  prove every at, shared in counts {
+    if at < parts.size {
+      size_with(parts[at].spaces, spaces) <= parts[at].spaces.size + spaces.size - shared
     }
   }
 
+  for at, shared in counts {
+    invariant if home < parts.size { size_with(parts[home].spaces, spaces) <= @cap }
+
+    if at < home and parts[at].spaces.size + spaces.size - shared <= @cap { home = at }
+  }
+
   home
+}
+
+spec fn size_with(closed: [Size], spaces: [Size]) -> Int {
+  closed.size + spaces.count(space => not closed.has(space))
+}
+
+// Adds spaces to those that the part at `home` closes.
+fn Finder.add(edit self, edit closed: List<Size>, home: Size, spaces: [Size]) {
+  proved require every space: Size {
+    @times_listed(home, space) == closed.count_of(space) and closed.count_of(space) <= 1
+  }
+
+  claim @cap == old @cap and closed.size <= size_with(old closed, spaces)
+  claim every space: Size {
+    closed.count_of(space) == if (old closed).has(space) or spaces.has(space) { 1 } else { 0 }
+  }
+
+  claim every at: Size {
+    every space: Size {
+      @times_listed(at, space)
+        == if at == home { closed.count_of(space) } else { (old self).times_listed(at, space) }
+    }
+  }
+
+  for done, space in spaces {
+    invariant closed.size <= size_with(old closed, spaces[..done])
+    invariant every other: Size {
+      closed.count_of(other)
+        == if (old closed).has(other) or spaces[..done].has(other) { 1 } else { 0 }
+    }
+
+    invariant every at: Size {
+      every other: Size {
+        @times_listed(at, other)
+          == if at == home { closed.count_of(other) } else { (old self).times_listed(at, other) }
+      }
+    }
+
+    edit closers = @closers.get_or_insert(space, [])
+    if not closers.has(home) {
+      closers.push(home)
+      closed.push(space)
+    }
+  }
 }
 
 // Returns the first part that has room for `count` more spaces, or `parts.size` if none has.
@@ -68,10 +176,25 @@ fn Finder.first_with_room(edit self, parts: [Part], count: Size) -> Size {
 
 // Returns how many of the spaces each part closes, for the parts that close any.
 fn Finder.shared_with(self, spaces: [Size]) -> Map<Size, Int> {
+  claim every at: Size {
+    (result.get(at) else 0) == spaces.sum(space => @times_listed(at, space))
+  }
+
   var counts = Map<Size, Int>()
-  for space in spaces {
+  for done, space in spaces {
+    invariant every at: Size {
+      (counts.get(at) else 0) == spaces[..done].sum(other => @times_listed(at, other))
+    }
+
     closers = @closers.get(space) else continue
-    for at in closers { counts.increment(at) }
+    spec before = counts
+    for seen, closer in closers {
+      invariant every at: Size {
+        (counts.get(at) else 0) == (before.get(at) else 0) + closers[..seen].count_of(at)
+      }
+
+      counts.get_or_insert(closer, 0) += 1
+    }
   }
 
   counts
