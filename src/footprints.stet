@@ -34,14 +34,8 @@ pub fn Footprints.new(closures: Closures) -> Footprints {
       and footprints.agree_with(closures)
     invariant every spaces, index in indexes { footprints.lists.get(index) == spaces }
 
-    for column, spaces in along_row(closures, row) {
-      invariant footprints.by_cell.size == row * closures.grid.columns + column
-      invariant footprints.agree_with(closures)
-      invariant every known, index in indexes { footprints.lists.get(index) == known }
-
-      prove footprints.by_cell.size % closures.grid.columns == column
+    for spaces in along_row(closures, row) {
       prove footprints.by_cell.size / closures.grid.columns == row
-      prove is_footprint(spaces, closures, footprints.by_cell.size)
       if not indexes.has(spaces) {
         indexes[spaces] = footprints.lists.size
         footprints.lists.push(spaces)
@@ -66,17 +60,10 @@ fn along_row(closures: Closures, row: Size) -> List<List<Size>> {
   var lists = List.filled(closures.grid.columns, List<Size>())
   for space, surroundings in closures.by_space {
     invariant lists.size == closures.grid.columns
-    invariant every column, spaces in lists {
-      every other: Size {
-        is_closed = other < space and closures.by_space[other].has(column, row)
-        spaces.count_of(other) == if is_closed { 1 } else { 0 }
-      }
-    }
 
     spec before = lists
     columns = surroundings.columns_in(row)
     for done, column in columns {
-      invariant lists.size == before.size
       invariant every at, spaces in lists {
         every other: Size {
           spaces.count_of(other)

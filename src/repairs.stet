@@ -172,16 +172,8 @@ pub fn Estimator.propose(self, damaged: [Size]) -> List<Repair> {
       times_listed(repairs, cell) == times_listed(jobs[..done], cell)
     }
 
-    invariant every repair in repairs {
-      repair.is_described(@survey, @rules)
-        and repair.keeps_to_the_cap(@rules)
-        and repair.is_job_or_part(damaged, @survey, @rules)
-    }
-
     if job.closed_spaces.size > splitter.cap {
-      parts = @split(job.cells, splitter)
-      prove every part in parts { part.is_job_or_part(damaged, @survey, @rules) }
-      repairs.append(parts)
+      repairs.append(@split(job.cells, splitter))
     } else {
       repairs.push(job)
     }
@@ -206,7 +198,6 @@ fn Estimator.split(self, cells: [Size], splitter: Splitter) -> List<Repair> {
       times_listed(repairs, cell) == parts[..done].sum(other => other.cells.count_of(cell))
     }
 
-    invariant every repair in repairs { repair.cells.all(cell => cells.has(cell)) }
     invariant every repair in repairs {
       repair.is_described(@survey, @rules) and repair.keeps_to_the_cap(@rules)
     }

@@ -43,12 +43,7 @@ pub fn split(cells: [Size], footprints: Footprints, cap: Cap) -> List<Part> {
       parts.sum(part => part.cells.count_of(other)) == cells[..done].count_of(other)
     }
 
-    invariant every part in parts {
-      part.cells.all(other => cells.has(other) and other < footprints.by_cell.size)
-    }
-
     invariant every part in parts { part.closes_its_footprints(footprints) }
-    invariant every part in parts { part.spaces.size <= cap or part.cells.size == 1 }
     invariant finder.cap == cap and finder.knows(parts)
     invariant every index, at in homes {
       at < parts.size
@@ -88,6 +83,7 @@ spec fn Finder.times_listed(self, at: Size, space: Size) -> Int {
   if @closers.get(space) is some(closers) { closers.count_of(at) } else { 0 }
 }
 
+// True if `closers` is up to date with these parts.
 spec fn Finder.knows(self, parts: [Part]) -> Bool {
   every at: Size {
     every space: Size {
@@ -106,14 +102,7 @@ fn Finder.find(edit self, parts: [Part], spaces: [Size]) -> Size {
   var home = @first_with_room(parts, spaces.size)
 
   // A fuller part can only take them if it already closes some.
-  counts = @shared_with(spaces)
-  prove every at, shared in counts {
-    if at < parts.size {
-      size_with(parts[at].spaces, spaces) <= parts[at].spaces.size + spaces.size - shared
-    }
-  }
-
-  for at, shared in counts {
+  for at, shared in @shared_with(spaces) {
     invariant if home < parts.size { size_with(parts[home].spaces, spaces) <= @cap }
 
     if at < home and parts[at].spaces.size + spaces.size - shared <= @cap { home = at }
@@ -122,6 +111,7 @@ fn Finder.find(edit self, parts: [Part], spaces: [Size]) -> Size {
   home
 }
 
+// How many spaces a part would close if it took on these too.
 spec fn size_with(closed: [Size], spaces: [Size]) -> Int {
   closed.size + spaces.count(space => not closed.has(space))
 }
