@@ -226,14 +226,24 @@ fn Estimator.whole_jobs(self, damaged: [Size]) -> List<Repair> {
   }
 
   groups = grouping.group(@grid, damaged, @join_reach)
-  groups.map(cells => @repair(cells, @closures.for_cells(cells)))
+  var jobs = List<Repair>()
+  for done, cells in groups {
+    invariant every cell: Size {
+      times_listed(jobs, cell) == groups[..done].sum(members => members.count_of(cell))
+    }
+
+    invariant every job in jobs { job.is_described(@survey, @rules) }
+
+    jobs.push(@repair(cells, @closures.for_cells(cells)))
+  }
+
+  jobs
 }
 
 fn Estimator.repair(self, cells: [Size], take closed_spaces: List<Size>) -> Repair {
+  proved require @closures.are_closed_by(closed_spaces, cells)
   claim result.cells == cells and result.closed_spaces == old closed_spaces
-  claim if @closures.are_closed_by(old closed_spaces, cells) {
-    result.is_described(@survey, @rules)
-  }
+  claim result.is_described(@survey, @rules)
 
   Repair { cells, bounds: @grid.bounds(cells), area_m2: @grid.area_m2(cells.size), closed_spaces }
 }
