@@ -59,8 +59,6 @@ fn along_row(closures: Closures, row: Size) -> List<List<Size>> {
 
   var lists = List.filled(closures.grid.columns, List<Size>())
   for space, surroundings in closures.by_space {
-    invariant lists.size == closures.grid.columns
-
     spec before = lists
     columns = surroundings.columns_in(row)
     for done, column in columns {

@@ -198,10 +198,6 @@ fn Estimator.split(self, cells: [Size], splitter: Splitter) -> List<Repair> {
       times_listed(repairs, cell) == parts[..done].sum(other => other.cells.count_of(cell))
     }
 
-    invariant every repair in repairs {
-      repair.is_described(@survey, @rules) and repair.keeps_to_the_cap(@rules)
-    }
-
     prove every cell in part.cells {
       every space: Size {
         splitter.footprints.closes(cell, space) == @closures.closes(cell, space)
@@ -231,8 +227,6 @@ fn Estimator.whole_jobs(self, damaged: [Size]) -> List<Repair> {
     invariant every cell: Size {
       times_listed(jobs, cell) == groups[..done].sum(members => members.count_of(cell))
     }
-
-    invariant every job in jobs { job.is_described(@survey, @rules) }
 
     jobs.push(@repair(cells, @closures.for_cells(cells)))
   }

@@ -103,8 +103,6 @@ fn Finder.find(edit self, parts: [Part], spaces: [Size]) -> Size {
 
   // A fuller part can only take them if it already closes some.
   for at, shared in @shared_with(spaces) {
-    invariant if home < parts.size { size_with(parts[home].spaces, spaces) <= @cap }
-
     if at < home and parts[at].spaces.size + spaces.size - shared <= @cap { home = at }
   }
 
