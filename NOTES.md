@@ -1,7 +1,7 @@
 # Notes
 
 ## Open questions
-**What should happen to a cell that alone closes more spaces than the cap?** With a cap of 1 and the typical clearance, any damage beside the line between two spaces does. No split can meet the cap then, short of leaving damage out of the repairs or hiding a closed space. So rule 3 wins: each such cell is a repair of its own, over the cap, and lists all that it closes. That follows the splitting rule to the letter, but can make very many one-cell repairs. Should those that close the same spaces share a repair instead?
+**What should happen to a cell that alone closes more spaces than the cap?** With a cap of 1 and the typical clearance, any damage beside the line between two spaces does. No split can meet the cap then, short of leaving damage out of the repairs or hiding a closed space. So rule 3 wins: each such cell is a repair of its own, over the cap, and lists all that it closes. That follows the splitting rule to the letter, but can make very many one-cell repairs, and under a very wide clearance they make a forecast slow and large (README.md, Speed). Should those that close the same spaces share a repair instead?
 
 ## Rules that must always hold
 1. **Threshold.** Except on a cell that's found damaged, rust begins only where salt at the steel has passed the supplied threshold, and only rust breaks the surface.

@@ -96,6 +96,19 @@ An inspection has these limits:
 - **Findings correct only their own zones.** A core says nothing about the next cell, and doesn't calibrate the conditions. Give it a zone as large as the floor that it stands for.
 - **The past uses the same survey and conditions.** A surveyed crack is there from opening day, and stays closed if past work patches its cell.
 
+## A cap on closed spaces
+The repair rules can take a *cap*, which is the most spaces that one job may close. Set it before you make the Deck.
+```cpp
+  conditions.repairs.max_closed_spaces = some(4);
+```
+It has to be 1 or more, and the typical conditions have none. It applies to today's report and to every year's, and changes no rust date, core or ranking, nor what a plan patches.
+
+Damage is first grouped into jobs as usual, and a job that's within the cap stays as it is. One that's over it is split. Its cells are taken in rising order, and each goes in the earliest part that would still be within the cap, or else opens a new one. A part's cells needn't touch, and parts of different jobs are never mixed. Each part is a repair like any other, and repairs are listed in the order of their first cells. Parts may close the same space, so count from the year's list, which a cap doesn't change.
+
+**One cell can be over the cap by itself.** With a cap of 1 and the typical clearance, damage beside the line between two spaces closes both. Such a cell still has to be repaired, so it's a repair of its own, which lists all that it closes. No other repair is ever over the cap. If you get many of these, raise the cap or lower the clearance.
+
+So that code which leaves the cap out of `conditions.repairs = {…}` still compiles with `-Wextra -Werror`, saltdeck.hpp turns off `-Wmissing-field-initializers` in each file that includes it.
+
 ## The model
 - **Water** drips evenly over each space, and takes the steepest way down, or crosses level floor to the nearest one. Some dries as it goes and leaves its salt. A pond grows until it dries as fast as it's fed, or spills.
 - **Salt** lies loose on the surface until it soaks in, is tracked off or is washed away. Inside, it diffuses through 5 mm layers by Fick's law, faster under a crack.
@@ -110,8 +123,9 @@ These hold for every call that returns. That a call does return is only tested.
 - **Sealing.** Sealing or washing leaves every layer's salt as it was. Under any plan, the total salt inside a cell, measured or not, falls from today on only in a year when a patch is due on that cell, and finds it damaged or over the patch's limit for salt. How much a sealer or a wash helps is only tested.
 - **Patches.** In a cell's yearly patching, a layer loses its salt just if it's reached by some patch that applies to the cell as the year began.
 - **Coats.** A cell's coats together block just the percentage that the best of them does in that month, as each wears evenly. Sealing adds a coat, a patch removes them all, and nothing else removes any. That each coat that's due goes on, that none works on a damaged cell, and that a whole forecast ignores the order of patches and sealers are only tested.
-- **One repair.** A year, or today's report, lists just the cells whose cores show damage, once each. Today those include every floor cell that's found damaged. Each of them is in exactly one repair, and no other cell is in any. Damaged cells within the joining gap share a repair, and no repair could be split without parting two such cells. A repair's area and bounds are those of its cells.
+- **One repair.** A year, or today's report, lists just the cells whose cores show damage, once each. Today those include every floor cell that's found damaged. Each of them is in exactly one repair, and no other cell is in any. Damaged cells within the joining gap share a job, and no job could be split without parting two such cells. Each repair is a whole job, or has only cells of one job that's over the cap. A repair's area and bounds are those of its cells.
 - **Counted once.** A repair closes just the spaces that it's in or that are less than the clearance away, and lists each once. A year lists once each space that any of its repairs closes, and no other.
+- **Cap.** No repair closes more spaces than the cap, unless it's a single cell. Which part a cell goes in, and so that a job isn't cut finer than the rule says, is only tested. So is that a cap changes no rust date, core or ranking.
 - **Ranking.** `compare` returns each plan once, with the first rust, the totals and the newly rusted area of its own forecast. No rust comes before late rust, and late before early. A tie goes to less rust over the years, counted in whole cells, and then to the caller's order.
 - **The past.** A cell that no finding covers is today just as its past work has left it, with the same salt, rust, crack and coats. That it then goes on exactly as from opening day is only tested.
 - **Findings.** One finding's readings give each layer the value on their line, rounded down to a ppb. In correcting a cell, only measured salt changes its layers or its peak, and nothing changes its loose salt, crack or coats. It's left damaged just if it's found so, or if it was damaged, isn't found whole and still has a peak over the threshold. That a cell gets the most of its salt findings, and how much rust a corrected cell has, are only tested.
@@ -129,8 +143,9 @@ These hold for every call that returns. That a call does return is only tested.
 | Going on from today without findings | The same deck from opening day under the same work, on random floors and plans |
 | Slopes and ponds | Worked examples, and a sample floor with rounded heights. On random floors, water takes the path that a plain model gives, crosses no wall, climbs only from soaked floor, and stands only where it can neither dry nor drain |
 | The order of cells, repairs and spaces in their lists | Brute-force versions on random decks, and examples |
+| Which part each cell goes in, and that a cap changes nothing but the repairs | Trying every part in turn, and the same deck with no cap, on random decks. Worked examples |
 | Calls return | Random conditions, the ends of the ranges, and decks of 100,000 cells |
-| Plans with many zones or coats, wide repair rules and level floors stay quick | The time for the same deck with no plan, the typical rules and its slopes |
+| Plans with many zones or coats, wide repair rules, caps and level floors stay quick | The time for the same deck with no plan, the typical rules and its slopes |
 | A long past and many findings stay quick | The time for the same plans on a new deck, and for the same deck with no findings |
 | The C++ header, and threads that share a Deck | The C++ tests |
 
@@ -139,5 +154,7 @@ The ranges of inputs, that a plan's zones are on the deck, that age plus years i
 
 ## Speed
 On four cores, a 50-year forecast takes about 2 s for 100,000 cells, even with thousands of small zones in the plan or repair rules that span the floor. A million take 15 to 20 s and about 1 GB, or 200 MB more if they're all sealed. Each treatment that's due on a cell adds a little, so twenty coats or washes on every cell in every year take about twice as long as none.
+
+A cap adds little, even if one job spans a million cells. Wide clearances are the exception. At 20 m, splitting a floor that's damaged all over can take four times as long as the rest of the forecast. And each cell that's over the cap by itself has its own list of spaces in every year, so a small cap with a clearance that spans 1,200 spaces takes 20 s and 8 GB for 100,000 cells.
 
 An inspected Deck pays for its past once, when it's made, at about the cost of a forecast of as many years. Thousands of small findings add next to nothing. It keeps today's cells, so a million need about 2 GB during a forecast.
