@@ -119,19 +119,23 @@ The typical conditions are plausible round numbers, and haven't been fitted to a
 
 ## What's proved
 These hold for every call that returns. That a call does return is only tested.
-- **Threshold.** A cell that's rusting or damaged today has its first rust in month 0. Any other first rusts in exactly the first month that ends with more than the supplied threshold of salt at its steel. That salt is read at the cell's surveyed depth, to within 1 ppb of the line between the nearest layers' middles. A cell has rust just if its core's peak has passed the threshold, except that one that's found damaged is damaged until a patch is due on it. No cell is damaged in a year before its first rust. How much salt reaches each layer, how fast rust grows and how much of it breaks the surface are only tested.
-- **Sealing.** Sealing or washing leaves every layer's salt as it was. Under any plan, the total salt inside a cell, measured or not, falls from today on only in a year when a patch is due on that cell, and finds it damaged or over the patch's limit for salt. How much a sealer or a wash helps is only tested.
-- **Patches.** In a cell's yearly patching, a layer loses its salt just if it's reached by some patch that applies to the cell as the year began.
-- **Coats.** A cell's coats together block just the percentage that the best of them does in that month, as each wears evenly. Sealing adds a coat, a patch removes them all, and nothing else removes any. That each coat that's due goes on, that none works on a damaged cell, and that a whole forecast ignores the order of patches and sealers are only tested.
-- **One repair.** A year, or today's report, lists just the cells whose cores show damage, once each. Today those include every floor cell that's found damaged. Each of them is in exactly one repair, and no other cell is in any. Damaged cells within the joining gap share a job, and no job could be split without parting two such cells. Each repair is a whole job, or has only cells of one job that's over the cap. A repair's area and bounds are those of its cells.
-- **Counted once.** A repair closes just the spaces that it's in or that are less than the clearance away, and lists each once. A year lists once each space that any of its repairs closes, and no other.
-- **Cap.** No repair closes more spaces than the cap, unless it's a single cell. Which part a cell goes in, and so that a job isn't cut finer than the rule says, is only tested. So is that a cap changes no rust date, core or ranking.
+- **Threshold.** A cell that's rusting or damaged today has its first rust in month 0. Any other first rusts in the first month that ends with more than the supplied threshold of salt at its steel. That salt is read at the cell's surveyed depth, to within 1 ppb of the line between the nearest layers' middles. A cell has rust exactly when its core's peak has passed the threshold. The exception is a cell that's found damaged, which stays damaged until a patch is due on it. No cell is damaged in a year before its first rust. How much salt reaches each layer, how fast rust grows and how much of it breaks the surface are only tested.
+- **Sealing.** Sealing or washing leaves every layer's salt as it was. From today on, under any plan, the total salt inside a cell falls only in a year when the cell is patched. That takes a patch that's due on it, and either damage or more salt than the patch's limit. How much a sealer or a wash helps is only tested.
+- **One repair.** Each report, for today or for a year, lists exactly the cells whose cores show damage, once each. Today's includes every floor cell that's found damaged. Each listed cell is in exactly one repair, and no other cell is in any. A repair's area and bounds are those of its cells.
+- **Jobs.** Two damaged cells share a job exactly when a chain of damaged cells links them, each within the joining gap of the next. Each repair is a whole job, or a part of one job that's over the cap.
+- **Counted once.** A repair closes exactly the spaces that it's in or that are less than the clearance away, and lists each once. A year lists once each space that any of its repairs closes, and no other.
+- **Cap.** No repair closes more spaces than the cap, unless it's a single cell. Which part a cell goes in is only tested, so it isn't proved that a job is cut no finer than the rule says. That a cap changes no rust date, core or ranking is also only tested.
 - **Ranking.** `compare` returns each plan once, with the first rust, the totals and the newly rusted area of its own forecast. No rust comes before late rust, and late before early. A tie goes to less rust over the years, counted in whole cells, and then to the caller's order.
 - **The past.** A cell that no finding covers is today just as its past work has left it, with the same salt, rust, crack and coats. That it then goes on exactly as from opening day is only tested.
-- **Findings.** One finding's readings give each layer the value on their line, rounded down to a ppb. In correcting a cell, only measured salt changes its layers or its peak, and nothing changes its loose salt, crack or coats. It's left damaged just if it's found so, or if it was damaged, isn't found whole and still has a peak over the threshold. That a cell gets the most of its salt findings, and how much rust a corrected cell has, are only tested.
-- **Water.** The total that drips is what the cars bring, rounded to a microlitre for each space, and all of it dries, drains or stands. No amount is negative, none dries on a wall, no cell dries more than a day's depth (rounded up to a microlitre), and none drains from a deck without drains. Where it lands and which way it runs, and so how it's shared among those, are only tested.
+- **Water.** The total that drips is what the cars bring, rounded to a microlitre for each space, and all of it dries, drains or stands. No amount is negative, none dries on a wall, no cell dries more than a day's depth (rounded up to a microlitre), and none drains from a deck without drains. Where it lands and which way it runs, and so how much dries, drains or stands, are only tested.
+- **Surveys.** A survey whose numbers are in range is accepted exactly when it has a cell for each place in its grid, each floor cell's steel is inside the slab, and each space is listed, has a cell and has no wall.
+- **Inspections.** An inspection whose numbers are in range is accepted exactly when all of its zones are on the deck, and each salt finding has readings whose depths rise strictly and aren't below the slab.
+
+The next four are each proved of one step of the work, and not of the answers that a Deck returns. That the step is given the right input, and that its result is used, is only tested.
+- **Patches.** When a cell is patched, a layer loses its salt exactly when a patch reaches it that applied to the cell as the year began.
+- **Coats.** A cell's coats wear evenly, and together block the percentage that the best of them does in that month. Sealing adds a coat, a patch removes them all, and nothing else removes any. It's only tested that none works on a damaged cell, and that a forecast ignores the order of patches and sealers.
+- **Findings.** One finding's readings give each layer the value on their line, rounded down to a ppb. When a cell is corrected, only measured salt changes its layers or its peak, and nothing changes its loose salt, crack or coats. It's left damaged if it's found so. Otherwise it's left damaged exactly when it was damaged, isn't found whole and still has a peak over the threshold. It's only tested that a salt or whole finding takes effect on the cells of its zone, that overlapping salt findings give each layer the most, and how much rust a corrected cell has.
 - **Level floor.** No pond starts on a cell that reaches a drain or a drop over level floor. Water runs on from it, unless a pond from elsewhere has covered it. How much it holds back, which way the rest goes, and that other level floor does hold a puddle are only tested.
-- **Surveys.** Every number has to be in its range, even a wall's unused height and cover. Such a survey is accepted exactly if it has a cell for each place in its grid, each floor cell's steel is inside the slab, and each space is listed, has a cell and has no wall. An inspection whose numbers are in range is accepted exactly if all of its zones are on the deck, and each salt finding has readings whose depths rise strictly and aren't below the slab.
 
 ## What's only tested
 | Part | Checked against |
@@ -150,7 +154,7 @@ These hold for every call that returns. That a call does return is only tested.
 | The C++ header, and threads that share a Deck | The C++ tests |
 
 ## What's checked at run time
-The ranges of inputs, that a plan's zones are on the deck, that age plus years is at most 1,000, that a core is taken from floor, and indexes and overflow. A call that breaks one of those throws.
+The ranges of inputs, that a plan's zones are on the deck, that age plus years is at most 1,000, that a core is taken from floor, and indexes and overflow. A call that breaks one of those throws. Even a wall's unused height and cover have to be in range.
 
 ## Speed
 On four cores, a 50-year forecast takes about 2 s for 100,000 cells, even with thousands of small zones in the plan or repair rules that span the floor. A million take 15 to 20 s and about 1 GB, or 200 MB more if they're all sealed. Each treatment that's due on a cell adds a little, so twenty coats or washes on every cell in every year take about twice as long as none.
