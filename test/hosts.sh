@@ -8,6 +8,9 @@ out=dist
 compile tests
 dist/tests
 
+compile floors
+dist/floors
+
 compile planner
 dist/planner > dist/planner.txt
 diff hosts/cpp/planner.txt dist/planner.txt

@@ -46,6 +46,17 @@ inline saltdeck::Survey sample_garage(int bays, int cell_mm) {
   return survey;
 }
 
+// A 180 mm slab whose cells come from `cell_at(column, row)`. The caller lists its spaces.
+inline saltdeck::Survey surveyed(int columns, int rows, int cell_mm, auto cell_at) {
+  saltdeck::Survey survey{.grid = {.columns = columns, .rows = rows, .cell_mm = cell_mm},
+                          .thickness_mm = 180};
+  for (int row = 0; row < rows; ++row) {
+    for (int column = 0; column < columns; ++column) survey.cells.push_back(cell_at(column, row));
+  }
+
+  return survey;
+}
+
 inline saltdeck::Survey with_rounded_heights(saltdeck::Survey survey, double step_mm) {
   for (saltdeck_Cell &cell : survey.cells) {
     cell.height_mm = step_mm * std::round(cell.height_mm / step_mm);
