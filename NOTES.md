@@ -26,7 +26,8 @@
 - A sealer also slows rust by keeping water out. No coat works on a damaged cell.
 - Each patch that's due is judged by the cell as the year began. Of those that apply, the deepest is cut, and the cell counts once in the patched area.
 - A patch cleans the steel, closes the crack, and removes all the coats and the loose salt. Salt below the cut stays, and can soak back up.
-- A cell that isn't a way down, but reaches one through neighbors of exactly its own height, the way down included, counts as sloping. It holds back a slope's share, and passes the rest to a neighbor of that height that's one step nearer to the nearest way down. A diagonal step counts as one. Among equally near neighbors, a straight step goes before a diagonal one, and then the lower cell number.
+- A sloping cell holds back `stride / (stride + run)` of the water that crosses it, rounded down to a microlitre. Its *stride* is the length of the step that the water takes from it, and a drain's is its side.
+- A cell that isn't a way down, but reaches one through neighbors of exactly its own height, the way down included, counts as sloping. It holds back a slope's share, and passes the rest to a neighbor of that height that's one step nearer to the nearest way down. In finding that, a diagonal step counts as one. Among equally near neighbors, a straight step goes before a diagonal one, and then the lower cell number.
 - Level floor with no way down holds a puddle. A pond may cover any level floor as it grows.
 - Water can move diagonally, except between two walls that meet at a corner. So it crosses a diagonal curb that's one cell thick.
 - The deck's edges are curbed, so water leaves only by drains. Water that can neither dry nor drain is reported as standing, and adds no salt to floor that's already always wet.

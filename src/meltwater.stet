@@ -156,9 +156,9 @@ fn wet(
   claim dried.sum() + volume(moving) == old (dried.sum() + volume(moving)) + ul
 
   is_sloping = floor.steps[cell] is not none
-  side = survey.grid.cell_mm
   lingering = if is_sloping and not is_pond {
-    Int(i128(ul) * side / (side + winter.run_mm))
+    stride_um = floor.stride_um(survey, cell)
+    Int(i128(ul) * stride_um / (stride_um + 1000 * winter.run_mm))
   } else {
     ul
   }

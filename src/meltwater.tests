@@ -87,9 +87,10 @@ test "level floor drains to its nearest way down, and a tie goes to the lower ce
   expect nearer.dried_ul == [0, 0, 0, 0, 90_909, 82_644, 75_131] and nearer.drained_ul == 751_316
 }
 
-test "on level floor a diagonal step counts as one, but a straight step goes first" {
+// The diagonal step is 1.414 m long, so its cell holds back 1.414 / 11.414 of what passes.
+test "on level floor a diagonal step is as near as a straight one, which goes first" {
   water = one_litre(3, [0; 6], [5], 0)
-  expect water.dried_ul == [90_909, 82_644, 0, 0, 0, 75_131] and water.drained_ul == 751_316
+  expect water.dried_ul == [90_909, 112_635, 0, 0, 0, 72_405] and water.drained_ul == 724_051
 }
 
 test "level floor with no way down holds a puddle" {
@@ -163,7 +164,11 @@ test "from any cell, water follows the plain model and puddles only at its end" 
     var dried = List.filled(bare.cells.size, 0), left = litres * 1_000_000, cell: Size = source
     loop {
       is_low_spot = next[cell] is none and bare.cells[cell].kind != :drain
-      dried[cell] = min(if is_low_spot { left } else { left / 2 }, 1_000_000)
+      columns = bare.grid.columns
+      is_diagonal =
+        next[cell] is some(to) and to / columns != cell / columns and to % columns != cell % columns
+      held = if is_diagonal { left * 1_414_214 / 2_414_214 } else { left / 2 }
+      dried[cell] = min(if is_low_spot { left } else { held }, 1_000_000)
       left -= dried[cell]
       cell = next[cell] else break
     }

@@ -109,6 +109,17 @@ pub fn Slopes.next(self, survey: Survey, cell: Size) -> Size? {
   nearer.first_where(other => not is_diagonal(survey.grid, cell, other)) else nearer[0]
 }
 
+// Returns how far water gets as it crosses a cell. On a drain, that's the cell's side.
+pub fn Slopes.stride_um(self, survey: Survey, cell: Size) -> Int {
+  proved require @drains_level_floor(survey)
+
+  is_across = survey.cells[cell].kind != :drain
+    and @next(survey, cell) is some(next)
+    and is_diagonal(survey.grid, cell, next)
+  sides = if is_across { F64(2).sqrt() } else { 1.0 }
+  (sides * F64(1000 * survey.grid.cell_mm)).round().to_int() else panic("a cell's size has a range")
+}
+
 // Returns the cells that water can reach from this one in a step, in rising order.
 pub fn neighbors(survey: Survey, cell: Size) -> List<Size> {
   require survey.cells.size == survey.grid.cell_count()
