@@ -81,3 +81,38 @@ test "over level floor, water goes the average run toward a drain in any directi
     expect (if is_bent { 0.92 } else { 0.99 }) <= share_of_run(stains(survey)) <= 1.001
   }
 }
+
+test "on any plane, water follows the true fall" (degrees: Degrees, cell_mm: CellMm) {
+  (east, south) = mean_offset(stains(plane(degrees, cell_mm)))
+  angle = F64(degrees).to_radians()
+  down = east * angle.sin() + south * angle.cos()
+  aside = east * angle.cos() - south * angle.sin()
+  expect aside.abs() < 0.002 * down
+}
+
+test "turning a plane by a degree moves little of its water" {
+  turned = List.filled_by(361, degrees => stains(plane(degrees % 360, 250)))
+  for degrees in 0..360 {
+    var moved = 0.0
+    for cell, stain in turned[degrees] {
+      moved += max(stain.share - turned[degrees + 1][cell].share, 0.0)
+    }
+
+    expect moved < 0.03
+  }
+}
+
+// The edges are left out, since less floor is uphill of them.
+test "water that drips evenly on any plane wets it evenly, though heights are rounded" (
+  degrees: Degrees,
+) {
+  var survey = plane(degrees, 250)
+  for edit cell in survey.cells { cell.height_mm = cell.height_mm.round() }
+  park(edit survey, List.filled_by(side * side, cell => cell), 10.0)
+  water = Deck.new(survey, Conditions { winter: Winter { run_mm: 2000 } }).meltwater()
+  fair_ul = F64(water.dripped_ul) / F64(side * side)
+  for cell, ul in water.dried_ul {
+    (east, south) = offset(cell)
+    if max(east.abs(), south.abs()) <= 10.0 { expect 0.6 < F64(ul) / fair_ul < 1.4 }
+  }
+}
