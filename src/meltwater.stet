@@ -4,6 +4,7 @@ import ./conditions { Winter }
 import ./ponds { Ponds }
 import ./slopes { Slopes }
 import ./survey { Space, Survey }
+import ./trickles { Trickle, Trickles }
 
 // Where a winter day's meltwater ends up, in microlitres.
 pub data Meltwater {
@@ -14,9 +15,6 @@ pub data Meltwater {
   // What can neither dry nor reach a drain.
   standing_ul: Int = 0,
 }
-
-// Water that has wetted a cell, and has yet to leave it. `steps` is how far it is from a way down.
-type Trickle { cell: Size, height_mm: F64, steps: Int, ul: Int }
 
 // What the cars bring all dries, drains or stands, and each part is one that could really happen.
 pub spec fn Meltwater.is_accounted_for(self, survey: Survey, winter: Winter) -> Bool {
@@ -46,34 +44,44 @@ pub fn run(survey: Survey, winter: Winter) -> Meltwater {
   dripped = drips(survey, winter)
   floor = Slopes.new(survey)
   var dried = List.filled(survey.cells.size, 0), drained = 0, standing = 0
-  var moving = Heap<Trickle>()
+  var moving = Trickles.new(survey)
   for cell, ul in dripped {
-    invariant dried.sum() + volume(moving) == dripped[..cell].sum()
+    invariant dried.sum() + moving.volume() == dripped[..cell].sum()
 
-    wet(survey, floor, winter, cell, ul, edit dried, edit moving)
+    if ul == 0 { continue }
+    leaving_ul = wet(survey, floor, winter, cell, ul, edit dried)
+    moving.add(Trickle { cell, leaving_ul }, survey.cells[cell].height_mm, floor.steps[cell])
   }
 
   var ponds = Ponds.new(survey)
   loop {
-    invariant dried.sum() + volume(moving) + drained + standing == dripped.sum()
+    invariant dried.sum() + moving.volume() + drained + standing == dripped.sum()
     invariant drained >= 0 and standing >= 0 and ponds.avoids_walls(survey)
     invariant drained == 0 or survey.cells.any(cell => cell.kind == :drain)
 
-    trickle = take_highest(edit moving, proof_only(survey)) else break
-    if survey.cells[trickle.cell].kind == :drain {
-      drained += trickle.ul
+    Trickle { cell, arriving_ul, leaving_ul } = moving.take_next(proof_only(survey)) else break
+    ul = leaving_ul + wet(survey, floor, winter, cell, arriving_ul, edit dried)
+    if ul == 0 { continue }
+    if survey.cells[cell].kind == :drain {
+      drained += ul
       continue
     }
 
-    match ponds.outlet(survey, floor, trickle.cell) {
-      :runs_to(next) => wet(survey, floor, winter, next, trickle.ul, edit dried, edit moving)
-      :floods(next) => {
-        wet(survey, floor, winter, next, trickle.ul, edit dried, edit moving, is_pond: true)
-        if dried[next] == drying_limit_ul(survey, winter) {
-          ponds.cover(survey, trickle.cell, next)
-        }
+    match ponds.outlet(survey, floor, cell) {
+      :runs_to(next) => {
+        trickle = arrive(survey, floor, winter, next, ul, edit dried)
+        moving.add(trickle, survey.cells[next].height_mm, floor.steps[next])
       }
-      :nowhere => standing += trickle.ul
+      :floods(next) => {
+        left = wet(survey, floor, winter, next, ul, edit dried, is_pond: true)
+        if dried[next] == drying_limit_ul(survey, winter) { ponds.cover(survey, cell, next) }
+        moving.add(
+          Trickle { cell: next, leaving_ul: left },
+          survey.cells[next].height_mm,
+          floor.steps[next],
+        )
+      }
+      :nowhere => standing += ul
     }
   }
 
@@ -83,12 +91,6 @@ pub fn run(survey: Survey, winter: Winter) -> Meltwater {
     drained_ul: drained,
     standing_ul: standing,
   }
-}
-
-spec fn volume(moving: Heap<Trickle>) -> Int { moving.items().sum(trickle => trickle.ul) }
-
-spec fn is_on_floor(moving: Heap<Trickle>, survey: Survey) -> Bool {
-  every trickle in moving.items() { trickle.ul > 0 and survey.has_floor(trickle.cell) }
 }
 
 // Returns the most that can dry on one cell in a day.
@@ -139,21 +141,32 @@ fn drips(survey: Survey, winter: Winter) -> List<Int> {
   dripped
 }
 
-// Brings water to a cell, where some dries. The rest keeps moving.
+// Brings water to a cell. It's gathered before it wets the floor, so that what dries is rounded
+// once. A drain passes nothing on, so it has no need to wait.
+fn arrive(
+  survey: Survey,
+  floor: Slopes,
+  winter: Winter,
+  cell: Size,
+  ul: Size,
+  edit dried: [Int],
+) -> Trickle {
+  if survey.cells[cell].kind != :drain { return Trickle { cell, arriving_ul: ul } }
+  Trickle { cell, leaving_ul: wet(survey, floor, winter, cell, ul, edit dried) }
+}
+
+// Dries some of the water that crosses a cell, and returns the rest.
 fn wet(
   survey: Survey,
   floor: Slopes,
   winter: Winter,
   cell: Size,
-  ul: Int,
+  ul: Size,
   edit dried: [Int],
-  edit moving: Heap<Trickle>,
   is_pond: Bool = false,
-) {
-  proved require ul == 0 or (ul > 0 and survey.has_floor(cell))
-  proved require can_dry(dried, survey, winter) and is_on_floor(moving, survey)
-  claim can_dry(dried, survey, winter) and is_on_floor(moving, survey)
-  claim dried.sum() + volume(moving) == old (dried.sum() + volume(moving)) + ul
+) -> Size {
+  proved require survey.has_floor(cell) and can_dry(dried, survey, winter)
+  claim can_dry(dried, survey, winter) and dried.sum() + result == old dried.sum() + ul
 
   is_sloping = floor.steps[cell] is not none
   lingering = if is_sloping and not is_pond {
@@ -165,37 +178,5 @@ fn wet(
 
   drying = min(lingering, drying_limit_ul(survey, winter) - dried[cell])
   dried[cell] += drying
-  if drying != ul {
-    (height_mm, steps) = (survey.cells[cell].height_mm, floor.steps[cell] else 0)
-    moving.push(Trickle { cell, height_mm, steps, ul: ul - drying }, is_higher)
-  }
-}
-
-// Removes the highest trickle, joined with the others on its cell. Working from the top down lets
-// a stream gather all of its water before it moves, so few cells are crossed twice.
-fn take_highest(edit moving: Heap<Trickle>, survey: ProofOnly<Survey>) -> Trickle? {
-  proved require is_on_floor(moving, survey)
-  claim is_on_floor(moving, survey)
-  claim if result is some(trickle) { trickle.ul > 0 and survey.has_floor(trickle.cell) }
-  claim match result {
-    some(trickle) => volume(moving) + trickle.ul == old volume(moving)
-    none => old volume(moving) == 0
-  }
-
-  var joined = try moving.pop(is_higher)
-  while moving.peek() is some(next) and next.cell == joined.cell {
-    invariant volume(moving) + joined.ul == old volume(moving)
-    invariant is_on_floor(moving, survey) and joined.ul > 0 and survey.has_floor(joined.cell)
-
-    joined.ul += next.ul
-    moving.pop(is_higher)
-  }
-
-  joined
-}
-
-// Level floor counts as higher where it's farther from its way down.
-fn is_higher(a: Trickle, b: Trickle) -> Bool {
-  if a.height_mm != b.height_mm { return a.height_mm > b.height_mm }
-  if a.steps != b.steps { a.steps > b.steps } else { a.cell < b.cell }
+  ul - drying
 }

@@ -1,0 +1,71 @@
+// The water that's still moving, and the order in which it moves. Working from the top down lets a
+// cell gather all of its water before it passes any on, so few cells are crossed twice.
+
+import ./survey { Survey }
+
+// Water on one cell. What's arriving has yet to wet the cell, and what's leaving already has.
+pub data Trickle { cell: Size, arriving_ul: Size = 0, leaving_ul: Size = 0 }
+
+pub type Trickles { arriving_ul: List<Size>, leaving_ul: List<Size>, turns: Heap<Turn> = Heap() }
+  claim @arriving_ul.size == @leaving_ul.size
+  // No water is left without a turn to move in.
+  claim every cell, ul in @arriving_ul {
+    ul + @leaving_ul[cell] == 0 or @turns.items().any(turn => turn.cell == cell)
+  }
+
+// `steps` is how far the cell is from a way down.
+type Turn { height_mm: F64, steps: Int, cell: Size }
+
+pub spec fn Trickles.volume(self) -> Int { @arriving_ul.sum() + @leaving_ul.sum() }
+
+pub spec fn Trickles.is_on_floor(self, survey: Survey) -> Bool {
+  every turn in @turns.items() { survey.has_floor(turn.cell) }
+}
+
+pub fn Trickles.new(survey: Survey) -> Trickles {
+  claim result.volume() == 0 and result.is_on_floor(survey)
+
+  dry = List<Size>.filled(survey.cells.size, 0)
+  Trickles { arriving_ul: dry, leaving_ul: dry }
+}
+
+// Joins a trickle to any water that's already on its cell.
+pub fn Trickles.add(edit self, trickle: Trickle, height_mm: F64, steps: Size?) {
+  claim @volume() == old @volume() + trickle.arriving_ul + trickle.leaving_ul
+  claim every survey: Survey {
+    if (old self).is_on_floor(survey) and survey.has_floor(trickle.cell) { @is_on_floor(survey) }
+  }
+
+  cell = trickle.cell
+  if trickle.arriving_ul + trickle.leaving_ul == 0 { return }
+  if @arriving_ul[cell] + @leaving_ul[cell] == 0 {
+    @turns.push(Turn { height_mm, steps: steps else 0, cell }, is_sooner)
+  }
+
+  @arriving_ul[cell] += trickle.arriving_ul
+  @leaving_ul[cell] += trickle.leaving_ul
+}
+
+// Removes all the water from the cell whose turn is next.
+pub fn Trickles.take_next(edit self, survey: ProofOnly<Survey>) -> Trickle? {
+  proved require @is_on_floor(survey)
+  claim @is_on_floor(survey)
+  claim match result {
+    some(trickle) => survey.has_floor(trickle.cell)
+      and @volume() + trickle.arriving_ul + trickle.leaving_ul == old @volume()
+    none => old @volume() == 0
+  }
+
+  cell = (try @turns.pop(is_sooner)).cell
+  Trickle {
+    cell,
+    arriving_ul: replace(edit @arriving_ul[cell], 0),
+    leaving_ul: replace(edit @leaving_ul[cell], 0),
+  }
+}
+
+// Level floor counts as higher where it's farther from its way down.
+fn is_sooner(a: Turn, b: Turn) -> Bool {
+  if a.height_mm != b.height_mm { return a.height_mm > b.height_mm }
+  if a.steps != b.steps { a.steps > b.steps } else { a.cell < b.cell }
+}
