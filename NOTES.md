@@ -26,9 +26,10 @@
 - A sealer also slows rust by keeping water out. No coat works on a damaged cell.
 - Each patch that's due is judged by the cell as the year began. Of those that apply, the deepest is cut, and the cell counts once in the patched area.
 - A patch cleans the steel, closes the crack, and removes all the coats and the loose salt. Salt below the cut stays, and can soak back up.
-- A sloping cell holds back `stride / (stride + run)` of the water that crosses it, rounded down to a microlitre. Its *stride* is the length of the step that the water takes from it, and a drain's is its side.
+- A sloping cell holds back `stride / (stride + run)` of the water that crosses it, rounded down to a microlitre, so the thinnest film runs on without drying. The rest is shared among its lower neighbors, each to the nearest microlitre.
+- A cell's *stride* is its water's average drop, divided by its slope. The slope is that of its steepest fall along the row and its steepest along the column taken together, or that of its steepest fall of all if that's more. With one way on, the stride is the length of that step, on level floor too. A drain's is its side.
 - A cell that isn't a way down, but reaches one through neighbors of exactly its own height, the way down included, counts as sloping. It holds back a slope's share, and passes the rest to a neighbor of that height that's one step nearer to the nearest way down. In finding that, a diagonal step counts as one. Among equally near neighbors, a straight step goes before a diagonal one, and then the lower cell number.
-- Level floor with no way down holds a puddle. A pond may cover any level floor as it grows.
+- Level floor with no way down holds a puddle. A pond may cover any level floor as it grows. A full pond spills at one place, and the water spreads from there.
 - Water can move diagonally, except between two walls that meet at a corner. So it crosses a diagonal curb that's one cell thick.
 - The deck's edges are curbed, so water leaves only by drains. Water that can neither dry nor drain is reported as standing, and adds no salt to floor that's already always wet.
 - Cracks, damage and repairs change neither where water runs nor how spaces are used. No water leaks to the floor below.

@@ -17,7 +17,7 @@ pub data Winter {
   months: WinterMonths = 4,
   slush_ml_per_car: Slush = 5000,
   salt_mg_per_l: Salinity = 2500,
-  // How far a trickle runs over sloping floor before it dries, on average.
+  // How far a trickle runs down the slope before it dries, on average, in any direction.
   run_mm: Distance = 10_000,
   // The depth of water that dries in a day from floor that's always wet.
   drying_um_per_day: Drying = 1000,

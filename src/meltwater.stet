@@ -2,6 +2,7 @@
 
 import ./conditions { Winter }
 import ./ponds { Ponds }
+import ./runoff { Runoff }
 import ./slopes { Slopes }
 import ./survey { Space, Survey }
 import ./trickles { Trickle, Trickles }
@@ -49,7 +50,7 @@ pub fn run(survey: Survey, winter: Winter) -> Meltwater {
     invariant dried.sum() + moving.volume() == dripped[..cell].sum()
 
     if ul == 0 { continue }
-    leaving_ul = wet(survey, floor, winter, cell, ul, edit dried)
+    leaving_ul = wet(survey, winter, cell, Runoff.new(survey, floor, cell), ul, edit dried)
     moving.add(Trickle { cell, leaving_ul }, survey.cells[cell].height_mm, floor.steps[cell])
   }
 
@@ -60,7 +61,8 @@ pub fn run(survey: Survey, winter: Winter) -> Meltwater {
     invariant drained == 0 or survey.cells.any(cell => cell.kind == :drain)
 
     Trickle { cell, arriving_ul, leaving_ul } = moving.take_next(proof_only(survey)) else break
-    ul = leaving_ul + wet(survey, floor, winter, cell, arriving_ul, edit dried)
+    runoff = if ponds.is_flooded[cell] { Runoff {} } else { Runoff.new(survey, floor, cell) }
+    ul = leaving_ul + wet(survey, winter, cell, runoff, arriving_ul, edit dried)
     if ul == 0 { continue }
     if survey.cells[cell].kind == :drain {
       drained += ul
@@ -68,12 +70,18 @@ pub fn run(survey: Survey, winter: Winter) -> Meltwater {
     }
 
     match ponds.outlet(survey, floor, cell) {
-      :runs_to(next) => {
+      :runs_off => {
+        for share in runoff.share(ul) {
+          trickle = arrive(survey, floor, winter, share.cell, share.ul, edit dried)
+          moving.add(trickle, survey.cells[share.cell].height_mm, floor.steps[share.cell])
+        }
+      }
+      :spills_to(next) => {
         trickle = arrive(survey, floor, winter, next, ul, edit dried)
         moving.add(trickle, survey.cells[next].height_mm, floor.steps[next])
       }
       :floods(next) => {
-        left = wet(survey, floor, winter, next, ul, edit dried, is_pond: true)
+        left = wet(survey, winter, next, Runoff {}, ul, edit dried)
         if dried[next] == drying_limit_ul(survey, winter) { ponds.cover(survey, cell, next) }
         moving.add(
           Trickle { cell: next, leaving_ul: left },
@@ -152,30 +160,25 @@ fn arrive(
   edit dried: [Int],
 ) -> Trickle {
   if survey.cells[cell].kind != :drain { return Trickle { cell, arriving_ul: ul } }
-  Trickle { cell, leaving_ul: wet(survey, floor, winter, cell, ul, edit dried) }
+  Trickle {
+    cell,
+    leaving_ul: wet(survey, winter, cell, Runoff.new(survey, floor, cell), ul, edit dried),
+  }
 }
 
 // Dries some of the water that crosses a cell, and returns the rest.
 fn wet(
   survey: Survey,
-  floor: Slopes,
   winter: Winter,
   cell: Size,
+  runoff: Runoff,
   ul: Size,
   edit dried: [Int],
-  is_pond: Bool = false,
 ) -> Size {
   proved require survey.has_floor(cell) and can_dry(dried, survey, winter)
   claim can_dry(dried, survey, winter) and dried.sum() + result == old dried.sum() + ul
 
-  is_sloping = floor.steps[cell] is not none
-  lingering = if is_sloping and not is_pond {
-    stride_um = floor.stride_um(survey, cell)
-    Int(i128(ul) * stride_um / (stride_um + 1000 * winter.run_mm))
-  } else {
-    ul
-  }
-
+  lingering = runoff.lingering_ul(ul, winter.run_mm)
   drying = min(lingering, drying_limit_ul(survey, winter) - dried[cell])
   dried[cell] += drying
   ul - drying

@@ -139,46 +139,88 @@ fn steps_to_way_down(survey: Survey, cell: Size) -> Int? {
   steps
 }
 
-// A plain model of where a cell sends its water, which is nowhere from a drain or a low spot.
+// Where level floor sends a cell's water, if it has a way down and isn't one itself.
 fn plain_next(survey: Survey, cell: Size) -> Size? {
-  if survey.cells[cell].kind == :drain { return none }
   steps = try steps_to_way_down(survey, cell)
-  if steps == 0 { return slopes.downhill(survey, cell) }
-
   columns = survey.grid.columns
   nearer = level_with(survey, cell).filter(other => steps_to_way_down(survey, other) == steps - 1)
   straight = nearer.filter(at => at / columns == cell / columns or at % columns == cell % columns)
   straight.min() else nearer.min()
 }
 
-// One litre never overflows a low spot, and a hundred soak the floor on their way to a drain.
-test "from any cell, water follows the plain model and puddles only at its end" (seed: u32) {
+// The share of a cell's water that lingers, and the share of the rest that each neighbor gets.
+data PlainCell { lingers: F64, sends: List<(Size, F64)> = [] }
+
+// A plain model of one cell of 1 m, under a run of 1 m.
+fn plain_cell(survey: Survey, cell: Size) -> PlainCell {
+  columns = survey.grid.columns
+  if survey.cells[cell].kind == :drain { return PlainCell { lingers: 0.5 } }
+
+  // Level floor is taken to fall a little toward its way down.
+  falls = if plain_next(survey, cell) is some(next) {
+    [(next, 1.0)]
+  } else {
+    slopes.neighbors(survey, cell)
+      .map(other => (other, survey.cells[cell].height_mm - survey.cells[other].height_mm))
+      .filter(((_, fall)) => fall > 0.0)
+  }
+
+  if falls.is_empty() { return PlainCell { lingers: 1.0 } }
+
+  var grades = List<F64>(), east_west = 0.0, north_south = 0.0
+  for (other, fall) in falls {
+    (east, south) = (other % columns - cell % columns, other / columns - cell / columns)
+    grades.push(fall / F64(east * east + south * south).sqrt())
+    if south == 0 { east_west = max(east_west, fall) }
+    if east == 0 { north_south = max(north_south, fall) }
+  }
+
+  var sends = List<(Size, F64)>(), drop = 0.0
+  var slope = (east_west.powi(2) + north_south.powi(2)).sqrt()
+  for at, (other, fall) in falls {
+    sends.push((other, grades[at] / grades.sum()))
+    drop += fall * grades[at] / grades.sum()
+    slope = max(slope, grades[at])
+  }
+
+  PlainCell { lingers: drop / (drop + slope), sends }
+}
+
+// One litre never overflows a low spot, and a hundred soak the floor on their way to a drain. The
+// model doesn't round, so it may differ by a microlitre for each cell of the floor.
+test "from any cell, water follows the plain model and puddles only at its ends" (seed: u32) {
   var bare = rough_floor(seed)
   bare.spaces = []
   for edit cell in bare.cells { cell.space = none }
-  next = List<Size?>.filled_by(bare.cells.size, cell => plain_next(bare, cell))
-  litres = each(1, 100)
-  for source in 0..bare.cells.size {
-    if bare.cells[source].kind == :wall { continue }
-
-    var dried = List.filled(bare.cells.size, 0), left = litres * 1_000_000, cell: Size = source
-    loop {
-      is_low_spot = next[cell] is none and bare.cells[cell].kind != :drain
-      columns = bare.grid.columns
-      is_diagonal =
-        next[cell] is some(to) and to / columns != cell / columns and to % columns != cell % columns
-      held = if is_diagonal { left * 1_414_214 / 2_414_214 } else { left / 2 }
-      dried[cell] = min(if is_low_spot { left } else { held }, 1_000_000)
-      left -= dried[cell]
-      cell = next[cell] else break
+  count = bare.cells.size
+  model = List.filled_by(count, cell => plain_cell(bare, cell))
+  top_down = List<Size>
+    .filled_by(count, cell => cell)
+    .filter(cell => bare.has_floor(cell))
+    .sorted_by(cell => (-bare.cells[cell].height_mm, -(steps_to_way_down(bare, cell) else 0)))
+  litres = each(1.0, 100.0)
+  for source in top_down {
+    var passing = List.filled(count, 0.0), dried = List.filled(count, 0.0)
+    var drained = 0.0, overflows = false
+    passing[source] = litres * 1e6
+    for cell in top_down {
+      dried[cell] = min(passing[cell] * model[cell].lingers, 1e6)
+      left = passing[cell] - dried[cell]
+      for (next, share) in model[cell].sends { passing[next] += left * share }
+      if bare.cells[cell].kind == :drain {
+        drained += left
+      } else if model[cell].sends.is_empty() and left > 0.0 {
+        overflows = true
+      }
     }
 
-    if left > 0 and bare.cells[cell].kind != :drain { continue }
+    if overflows { continue }
 
     var survey = copy bare
-    park(edit survey, [source], F64(litres))
+    park(edit survey, [source], litres)
     water = run(survey, winter)
-    expect water.dried_ul == dried and water.drained_ul == left
+    for cell, ul in water.dried_ul { expect (F64(ul) - dried[cell]).abs() <= F64(count) }
+    expect (F64(water.drained_ul) - drained).abs() <= F64(count)
   }
 }
 
@@ -216,7 +258,7 @@ fn expect_no_climbing(survey: Survey) {
     expect 0 <= ul <= if survey.cells[cell].kind == :wall { 0 } else { 1_000_000 }
     if ul == 0 or survey.cells[cell].space is not none { continue }
 
-    // A trickle never splits, so each source ends as at most one lone drop.
+    // Lone drops are rare, so no more than one for each source is let off.
     expect is_fed(survey, water, cell, ul <= sources)
   }
 }

@@ -7,7 +7,7 @@ import ./slopes { Slopes, neighbors }
 import ./survey { Survey }
 
 pub type Ponds {
-  is_flooded: List<Bool>,
+  pub readonly is_flooded: List<Bool>,
   joined: UnionFind = UnionFind.new(),
   by_root: Map<Size, Pond> = Map(),
   flooded_count: Int = 0,
@@ -19,8 +19,8 @@ type Pond { level_mm: F64, shore: Heap<Shore> }
 // On a level floor, the cell that was reached first floods first, so that a puddle spreads evenly.
 type Shore { cell: Size, height_mm: F64, reached: Int }
 
-// Where more water goes from a cell.
-pub type Outlet = runs_to(Size) | floods(Size) | nowhere
+// Where more water goes from a cell. It `runs_off` floor that no pond covers.
+pub type Outlet = runs_off | spills_to(Size) | floods(Size) | nowhere
 
 // No pond can spread over a wall, or spill onto one.
 pub spec fn Ponds.avoids_walls(self, survey: Survey) -> Bool {
@@ -43,24 +43,25 @@ pub fn Ponds.outlet(edit self, survey: Survey, floor: Slopes, cell: Size) -> Out
   proved require cell < survey.cells.size and survey.cells[cell].kind != :drain
   claim @avoids_walls(survey)
   claim match result {
-    :runs_to(next) | :floods(next) => survey.has_floor(next)
+    :spills_to(next) | :floods(next) => survey.has_floor(next)
+    :runs_off => floor.steps[cell] is not none and not old @is_flooded[cell]
     :nowhere => true
   }
 
   // **Level floor.** Water runs on from any floor that has a way down, unless a pond has covered
   // it.
   claim if floor.steps[cell] is not none and not old @is_flooded[cell] {
-    result is :runs_to(_) and @is_flooded == old @is_flooded
+    result is :runs_off and @is_flooded == old @is_flooded
   }
 
   if not @is_flooded[cell] {
-    if floor.next(survey, cell) is some(next) { return :runs_to(next) }
+    if floor.steps[cell] is not none { return :runs_off }
     @start(survey, cell)
   }
 
   next = @lowest_shore(cell, proof_only(survey)) else return :nowhere
   spills = @level_mm(survey, next) < @level_mm(survey, cell)
-  if spills or survey.cells[next].kind == :drain { :runs_to(next) } else { :floods(next) }
+  if spills or survey.cells[next].kind == :drain { :spills_to(next) } else { :floods(next) }
 }
 
 // Spreads the pond at `cell` over `shore`, which `outlet` said that it floods.

@@ -59,7 +59,8 @@ pub fn Slopes.new(survey: Survey) -> Slopes {
 
     invariant every at, count in steps { count is none or found.any(entry => entry.0 == at) }
 
-    if surveyed.kind == :drain or (surveyed.kind == :floor and downhill(survey, cell) is not none) {
+    is_sloping = surveyed.kind == :floor and not downhill(survey, cell).is_empty()
+    if is_sloping or surveyed.kind == :drain {
       steps[cell] = 0
       found.push_back((cell, 0))
     }
@@ -95,29 +96,15 @@ pub fn Slopes.new(survey: Survey) -> Slopes {
   Slopes { steps }
 }
 
-// Returns the neighbor that the floor sends a cell's water to, or none from a low spot.
-pub fn Slopes.next(self, survey: Survey, cell: Size) -> Size? {
+// Returns the neighbor that level floor sends its water to, which is a step nearer to a way down.
+pub fn Slopes.nearer(self, survey: Survey, cell: Size) -> Size {
   proved require @drains_level_floor(survey)
-  claim if result is some(next) { survey.has_floor(next) }
-  claim if result is none { @steps[cell] is none or survey.cells[cell].kind == :drain }
+  claim survey.has_floor(result)
 
-  steps = try @steps[cell]
-  if steps == 0 { return downhill(survey, cell) }
-
+  steps = @steps[cell] else panic("only floor that has a way down is asked")
   nearer = neighbors(survey, cell)
     .filter(other => @steps[other] == steps - 1 and is_level(survey, cell, other))
   nearer.first_where(other => not is_diagonal(survey.grid, cell, other)) else nearer[0]
-}
-
-// Returns how far water gets as it crosses a cell. On a drain, that's the cell's side.
-pub fn Slopes.stride_um(self, survey: Survey, cell: Size) -> Int {
-  proved require @drains_level_floor(survey)
-
-  is_across = survey.cells[cell].kind != :drain
-    and @next(survey, cell) is some(next)
-    and is_diagonal(survey.grid, cell, next)
-  sides = if is_across { F64(2).sqrt() } else { 1.0 }
-  (sides * F64(1000 * survey.grid.cell_mm)).round().to_int() else panic("a cell's size has a range")
 }
 
 // Returns the cells that water can reach from this one in a step, in rising order.
@@ -160,23 +147,20 @@ fn is_level(survey: Survey, a: Size, b: Size) -> Bool {
   survey.cells[a].height_mm == survey.cells[b].height_mm
 }
 
-fn is_diagonal(grid: Grid, a: Size, b: Size) -> Bool {
+pub fn is_diagonal(grid: Grid, a: Size, b: Size) -> Bool {
   grid.row_of(a) != grid.row_of(b) and grid.column_of(a) != grid.column_of(b)
 }
 
-// Returns the neighbor that the floor falls to most steeply, or none if no neighbor is lower.
-pub fn downhill(survey: Survey, cell: Size) -> Size? {
+// Returns the neighbors that are lower than a cell, in rising order.
+pub fn downhill(survey: Survey, cell: Size) -> List<Size> {
   require cell < survey.cells.size == survey.grid.cell_count()
-  claim (result is not none) == has_lower(survey, cell)
-  claim if result is some(next) {
+  claim result.is_empty() != has_lower(survey, cell)
+  claim every next in result {
     survey.has_floor(next) and survey.cells[next].height_mm < survey.cells[cell].height_mm
   }
 
   height_mm = survey.cells[cell].height_mm
   var lower = neighbors(survey, cell)
   lower.retain(other => survey.cells[other].height_mm < height_mm)
-  lower.max_by(other => {
-    fall = height_mm - survey.cells[other].height_mm
-    if is_diagonal(survey.grid, cell, other) { fall / F64(2).sqrt() } else { fall }
-  })
+  lower
 }
