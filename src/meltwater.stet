@@ -45,16 +45,15 @@ pub fn run(survey: Survey, winter: Winter) -> Meltwater {
   dripped = drips(survey, winter)
   floor = Slopes.new(survey)
   var dried = List.filled(survey.cells.size, 0), drained = 0, standing = 0
-  var moving = Trickles.new(survey)
+  var moving = Trickles.new(survey), ponds = Ponds.new(survey)
   for cell, ul in dripped {
     invariant dried.sum() + moving.volume() == dripped[..cell].sum()
 
     if ul == 0 { continue }
     leaving_ul = wet(survey, winter, cell, Runoff.new(survey, floor, cell), ul, edit dried)
-    moving.add(Trickle { cell, leaving_ul }, survey.cells[cell].height_mm, floor.steps[cell])
+    queue(survey, floor, Trickle { cell, leaving_ul }, edit ponds, edit moving)
   }
 
-  var ponds = Ponds.new(survey)
   loop {
     invariant dried.sum() + moving.volume() + drained + standing == dripped.sum()
     invariant drained >= 0 and standing >= 0 and ponds.avoids_walls(survey)
@@ -73,21 +72,17 @@ pub fn run(survey: Survey, winter: Winter) -> Meltwater {
       :runs_off => {
         for share in runoff.share(ul) {
           trickle = arrive(survey, floor, winter, share.cell, share.ul, edit dried)
-          moving.add(trickle, survey.cells[share.cell].height_mm, floor.steps[share.cell])
+          queue(survey, floor, trickle, edit ponds, edit moving)
         }
       }
       :spills_to(next) => {
         trickle = arrive(survey, floor, winter, next, ul, edit dried)
-        moving.add(trickle, survey.cells[next].height_mm, floor.steps[next])
+        queue(survey, floor, trickle, edit ponds, edit moving)
       }
       :floods(next) => {
         left = wet(survey, winter, next, Runoff {}, ul, edit dried)
         if dried[next] == drying_limit_ul(survey, winter) { ponds.cover(survey, cell, next) }
-        moving.add(
-          Trickle { cell: next, leaving_ul: left },
-          survey.cells[next].height_mm,
-          floor.steps[next],
-        )
+        queue(survey, floor, Trickle { cell: next, leaving_ul: left }, edit ponds, edit moving)
       }
       :nowhere => standing += ul
     }
@@ -147,6 +142,17 @@ fn drips(survey: Survey, winter: Winter) -> List<Int> {
   }
 
   dripped
+}
+
+// Water in a pond takes its turn at the pond's level, so that it spills in the same sweep.
+fn queue(
+  survey: Survey,
+  floor: Slopes,
+  trickle: Trickle,
+  edit ponds: Ponds,
+  edit moving: Trickles,
+) {
+  moving.add(trickle, ponds.level_mm(survey, trickle.cell), floor.steps[trickle.cell])
 }
 
 // Brings water to a cell. It's gathered before it wets the floor, so that what dries is rounded

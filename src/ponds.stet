@@ -108,9 +108,11 @@ fn Ponds.remove(edit self, cell: Size) -> Pond {
 }
 
 // Returns the height of the water on a cell, or of its floor if it isn't flooded.
-fn Ponds.level_mm(edit self, survey: Survey, cell: Size) -> F64 {
+pub fn Ponds.level_mm(edit self, survey: Survey, cell: Size) -> F64 {
+  if not @is_flooded[cell] { return survey.cells[cell].height_mm }
+
   root = @joined.find(cell)
-  @by_root.get(root)?.level_mm else survey.cells[cell].height_mm
+  @by_root.get(root)?.level_mm else panic("a flooded cell has a pond")
 }
 
 // Returns none if the pond covers all the floor that it can reach.

@@ -1,12 +1,23 @@
 // The water that's still moving, and the order in which it moves. Working from the top down lets a
 // cell gather all of its water before it passes any on, so few cells are crossed twice.
+//
+// A pond is only found to be full once the sweep has reached its bottom, so it may spill onto floor
+// that the sweep has passed. That water waits for the next sweep. If it moved at once, each pond's
+// spill would spread over the floor below on its own, which on a pitted slope takes minutes.
 
 import ./survey { Survey }
 
 // Water on one cell. What's arriving has yet to wet the cell, and what's leaving already has.
 pub data Trickle { cell: Size, arriving_ul: Size = 0, leaving_ul: Size = 0 }
 
-pub type Trickles { arriving_ul: List<Size>, leaving_ul: List<Size>, turns: Heap<Turn> = Heap() }
+pub type Trickles {
+  arriving_ul: List<Size>,
+  leaving_ul: List<Size>,
+  turns: Heap<Turn> = Heap(),
+  sweep: Int = 0,
+  // How far down this sweep has come.
+  reached_mm: F64 = F64.infinity(),
+}
   claim @arriving_ul.size == @leaving_ul.size
   // No water is left without a turn to move in.
   claim every cell, ul in @arriving_ul {
@@ -14,7 +25,7 @@ pub type Trickles { arriving_ul: List<Size>, leaving_ul: List<Size>, turns: Heap
   }
 
 // `steps` is how far the cell is from a way down.
-type Turn { height_mm: F64, steps: Int, cell: Size }
+type Turn { sweep: Int, height_mm: F64, steps: Int, cell: Size }
 
 pub spec fn Trickles.volume(self) -> Int { @arriving_ul.sum() + @leaving_ul.sum() }
 
@@ -39,7 +50,10 @@ pub fn Trickles.add(edit self, trickle: Trickle, height_mm: F64, steps: Size?) {
   cell = trickle.cell
   if trickle.arriving_ul + trickle.leaving_ul == 0 { return }
   if @arriving_ul[cell] + @leaving_ul[cell] == 0 {
-    @turns.push(Turn { height_mm, steps: steps else 0, cell }, is_sooner)
+    // A rising pond's water is never arriving, so it goes on filling in this sweep.
+    is_late = trickle.arriving_ul > 0 and height_mm > @reached_mm
+    sweep = if is_late { @sweep + 1 } else { @sweep }
+    @turns.push(Turn { sweep, height_mm, steps: steps else 0, cell }, is_sooner)
   }
 
   @arriving_ul[cell] += trickle.arriving_ul
@@ -56,7 +70,9 @@ pub fn Trickles.take_next(edit self, survey: ProofOnly<Survey>) -> Trickle? {
     none => old @volume() == 0
   }
 
-  cell = (try @turns.pop(is_sooner)).cell
+  Turn { sweep, height_mm, cell, .. } = try @turns.pop(is_sooner)
+  @reached_mm = if sweep == @sweep { min(@reached_mm, height_mm) } else { height_mm }
+  @sweep = sweep
   Trickle {
     cell,
     arriving_ul: replace(edit @arriving_ul[cell], 0),
@@ -66,6 +82,7 @@ pub fn Trickles.take_next(edit self, survey: ProofOnly<Survey>) -> Trickle? {
 
 // Level floor counts as higher where it's farther from its way down.
 fn is_sooner(a: Turn, b: Turn) -> Bool {
+  if a.sweep != b.sweep { return a.sweep < b.sweep }
   if a.height_mm != b.height_mm { return a.height_mm > b.height_mm }
   if a.steps != b.steps { a.steps > b.steps } else { a.cell < b.cell }
 }

@@ -21,3 +21,13 @@ test "the highest cell goes first, then the farthest from a way down, then the l
 
   for cell in [3, 2, 0, 1] { expect moving.next()?.cell == cell }
 }
+
+test "water that arrives above the sweep waits for the next, but a rising pond's doesn't" {
+  var moving = empty()
+  moving.add(Trickle { cell: 0, leaving_ul: 1 }, 5.0, 0)
+  moving.add(Trickle { cell: 1, leaving_ul: 1 }, 1.0, 0)
+  expect moving.next()?.cell == 0
+  moving.add(Trickle { cell: 2, arriving_ul: 1 }, 9.0, 0)
+  moving.add(Trickle { cell: 3, leaving_ul: 1 }, 7.0, 0)
+  for cell in [3, 1, 2] { expect moving.next()?.cell == cell }
+}

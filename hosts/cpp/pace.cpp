@@ -1,5 +1,5 @@
-// Checks that no detailed plan, wide repair rules, cap, level floor or inspection makes a forecast
-// much slower.
+// Checks that no detailed plan, wide repair rules, cap, level or rough floor or inspection makes a
+// forecast much slower.
 #include <ctime>
 #include <random>
 
@@ -197,6 +197,33 @@ void level_floors() {
   }
 }
 
+// Each hollow on a busy slope fills and spills, and what it spills spreads over the floor below.
+void rough_floors() {
+  std::mt19937 random(4);
+  const auto slope = [&](int one_in, int most_depth_mm) {
+    Survey survey = surveyed(330, 330, 250, [&](int column, int row) {
+      const double depth_mm = random() % one_in == 0 ? random() % 1000 / 1000.0 * most_depth_mm : 0;
+      saltdeck_Cell cell = floor_cell(-3 * row - column - depth_mm, 40);
+      if (row == 329) cell.kind = saltdeck_CellKind_drain;
+      cell.space = some(row);
+      return cell;
+    });
+
+    survey.spaces.assign(330, {.cars_per_day = 5});
+    return survey;
+  };
+
+  const auto open = [](const Survey &survey) { Deck(survey, saltdeck_typical_conditions()); };
+  const Survey smooth = slope(1, 0);
+  const auto check = [&](const char *name, const Survey &survey) {
+    check_pace(name, [&] { open(smooth); }, [&] { open(survey); });
+  };
+
+  check("a rough slope", slope(1, 30));
+  check("a slope with potholes", slope(20, 200));
+  check("a slope with deep pits", slope(100, 2000));
+}
+
 // Replaying the past for each plan would take about twenty times as long.
 void a_long_past() {
   const Survey survey = sample_garage(4, 250);
@@ -238,6 +265,7 @@ int main() {
   booking_each_repair();
   many_coats();
   level_floors();
+  rough_floors();
   a_long_past();
   many_findings();
 }
