@@ -31,10 +31,12 @@ fn deck(
   }
 }
 
+const four_spaces: List<List<Int>> = [[0, 1, 2], [3, 4, 5], [6, 7, 8], [9, 10, 11]]
+
 // Twelve damaged cells, in four spaces of three.
 fn row(max_closed_spaces: Int?, clearance_mm: Int = 1000) -> Deck {
   rules = RepairRules { clearance_mm, max_closed_spaces }
-  deck(12, 1, [[0, 1, 2], [3, 4, 5], [6, 7, 8], [9, 10, 11]], cells_in(0, 11), rules)
+  deck(12, 1, four_spaces, cells_in(0, 11), rules)
 }
 
 fn in_row(first_column: Size, last_column: Size, area_m2: F64, closed_spaces: [Size]) -> Repair {
@@ -60,19 +62,36 @@ test "with no clearance, a cap of 1 makes a repair for each space" {
     == List.filled_by(4, space => in_row(3 * space, 3 * space + 2, 3.0, [space]))
 }
 
-test "a cell that alone is over the cap is still repaired, and hides no space that it closes" {
+test "cells that alone are over the cap share a repair if they close the same spaces" {
   expect row(1).today().repairs == [
     in_row(0, 1, 2.0, [0]),
-    in_row(2, 2, 1.0, [0, 1]),
-    in_row(3, 3, 1.0, [0, 1]),
+    in_row(2, 3, 2.0, [0, 1]),
     in_row(4, 4, 1.0, [1]),
-    in_row(5, 5, 1.0, [1, 2]),
-    in_row(6, 6, 1.0, [1, 2]),
+    in_row(5, 6, 2.0, [1, 2]),
     in_row(7, 7, 1.0, [2]),
-    in_row(8, 8, 1.0, [2, 3]),
-    in_row(9, 9, 1.0, [2, 3]),
+    in_row(8, 9, 2.0, [2, 3]),
     in_row(10, 11, 2.0, [3]),
   ]
+}
+
+test "cells that are over the cap never share a repair with another job's" {
+  rules = RepairRules { clearance_mm: 20_000, max_closed_spaces: 1 }
+  expect deck(12, 1, four_spaces, [0, 1, 11], rules).today().repairs
+    == [in_row(0, 1, 2.0, [0, 1, 2, 3]), in_row(11, 11, 1.0, [0, 1, 2, 3])]
+}
+
+test "damage where four spaces meet is one repair" {
+  var survey = bare_floor(8, [0; 64])
+  survey.grid.cell_mm = 250
+  for corner in [0, 4, 32, 36] {
+    park(edit survey, List.filled_by(16, at => corner + at / 4 * 8 + at % 4), 0.0)
+  }
+
+  bounds = survey.grid.whole()
+  conditions = Conditions { repairs: RepairRules { max_closed_spaces: each(2, 3) } }
+  inspection = Inspection { findings: [Finding { zone: bounds, kind: :damaged }] }
+  expect Deck.with_inspection(survey, conditions, inspection).today().repairs
+    == [Repair { cells: cells_in(0, 63), bounds, area_m2: 4.0, closed_spaces: [0, 1, 2, 3] }]
 }
 
 const two_with_no_clearance = RepairRules { clearance_mm: 0, max_closed_spaces: 2 }
