@@ -190,3 +190,17 @@ test "a cap splits the jobs of any deck by the rule, and changes nothing else" (
     expect capped.cores(cell, plans[0], 3) == plain.cores(cell, plans[0], 3)
   }
 }
+
+// A second closing of just the same spaces would put drivers out again for nothing.
+test "no cap makes one job close the same spaces twice" (seed: u32) {
+  survey = rough_floor(seed)
+  rules = RepairRules {
+    join_gap_mm: 10_000,
+    clearance_mm: each(0, 1000, 2000, 10_000),
+    max_closed_spaces: each(1, 2, 3),
+  }
+
+  inspection = Inspection { findings: [Finding { zone: survey.grid.whole(), kind: :damaged }] }
+  repairs = Deck.with_inspection(survey, Conditions { repairs: rules }, inspection).today().repairs
+  expect Set.of(repairs.map(repair => repair.closed_spaces)).size == repairs.size
+}
