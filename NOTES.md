@@ -1,7 +1,7 @@
 # Notes
 
 ## Open questions
-**What should happen to a cell that alone closes more spaces than the cap?** With a cap of 1 and the typical clearance, any damage beside the line between two spaces does. No split can meet the cap then, short of leaving damage out of the repairs or hiding a closed space. So rule 3 wins: each such cell is a repair of its own, over the cap, and lists all that it closes. That follows the splitting rule to the letter, but can make very many one-cell repairs, and under a very wide clearance they make a forecast slow and large (README.md, Speed). Should those that close the same spaces share a repair instead?
+None.
 
 ## Rules that must always hold
 1. **Threshold.** Except on a cell that's found damaged, rust begins only where salt at the steel has passed the supplied threshold, and only rust breaks the surface.
@@ -13,7 +13,7 @@
 7. **Level floor.** Level floor with a way down never starts a puddle. A *way down* is a drain, or a cell with a lower neighbor.
 8. **Order.** The order in which a plan lists its patches and sealers changes no answer. Nor does the order of an inspection's findings.
 9. **The past.** Without findings, each year's report and cores go on exactly as from opening day under the same work.
-10. **Cap.** No repair closes more spaces than the cap, except a repair of one cell that alone closes more. A cap changes no rust date, core or ranking.
+10. **Cap.** A repair is over the cap only if each of its cells alone closes all the spaces that it lists. A cap changes no rust date, core or ranking.
 
 ## Other rules
 - A year is twelve 30-day months. It begins with patching and then sealing, then comes the winter, then any wash. Damage is reported at its end, so a patch mends what the year before proposed.
@@ -38,6 +38,7 @@
 - The gaps for joining repairs and closing spaces are measured straight through walls.
 - A cap is a whole number of spaces, 1 or more, and the typical conditions have none. It applies to today's report and to every year's, and has no say in what a plan patches.
 - Damage is grouped into jobs first, and only a job that's over the cap is split. Its cells are taken in rising order, and each goes in the earliest of its parts that would still be within the cap, or else opens a new one. A part's cells needn't touch.
+- Within one job, cells that are over the cap by themselves and close exactly the same spaces share one part, which takes no other cell.
 - Each part is a repair like any other, and all repairs are listed in the order of their first cells. The cap is on each repair, so a year's closed spaces are the same with it as without.
 
 ### Inspections

@@ -105,7 +105,7 @@ It has to be 1 or more, and the typical conditions have none. It applies to toda
 
 Damage is first grouped into jobs as usual, and a job that's within the cap stays as it is. One that's over it is split. Its cells are taken in rising order, and each goes in the earliest part that would still be within the cap, or else opens a new one. A part's cells needn't touch, and parts of different jobs are never mixed. Each part is a repair like any other, and repairs are listed in the order of their first cells. Parts may close the same space, so count from the year's list, which a cap doesn't change.
 
-**One cell can be over the cap by itself.** With a cap of 1 and the typical clearance, damage beside the line between two spaces closes both. Such a cell still has to be repaired, so it's a repair of its own, which lists all that it closes. No other repair is ever over the cap. If you get many of these, raise the cap or lower the clearance.
+**One cell can be over the cap by itself.** With a cap of 1 and the typical clearance, damage beside the line between two spaces closes both. Such cells still have to be repaired. Those in one job that close exactly the same spaces share one repair, even if they don't touch. It takes no other cell, and lists all that they close. No other repair is ever over the cap.
 
 So that code which leaves the cap out of `conditions.repairs = {…}` still compiles with `-Wextra -Werror`, saltdeck.hpp turns off `-Wmissing-field-initializers` in each file that includes it.
 

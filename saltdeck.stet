@@ -110,7 +110,7 @@ export fn Deck.today(self) -> YearEnd {
   }
 
   // **Cap.**
-  claim every repair in result.repairs { repair.keeps_to_the_cap(@conditions.repairs) }
+  claim every repair in result.repairs { repair.keeps_to_the_cap(@survey, @conditions.repairs) }
 
   @slab_today().year_end(0, Estimator.new(@survey, @conditions.repairs))
 }
@@ -179,7 +179,7 @@ export fn Deck.forecast(self, plan: Plan, years: Years) -> Forecast {
 
   // **Cap.**
   claim every year in result.years {
-    every repair in year.repairs { repair.keeps_to_the_cap(@conditions.repairs) }
+    every repair in year.repairs { repair.keeps_to_the_cap(@survey, @conditions.repairs) }
   }
 
   estimator = Estimator.new(@survey, @conditions.repairs)

@@ -47,7 +47,8 @@ pub data RepairRules {
   join_gap_mm: Distance = 1000,
   // A job closes the spaces that it's in, and those that are less than this away.
   clearance_mm: Distance = 1000,
-  // The cap. A job that closes more spaces is split. A cell that alone does is a repair of its own.
+  // The cap. A job that closes more spaces is split. Its cells that alone close more share one
+  // repair for each set of spaces.
   max_closed_spaces: Cap? = none,
 }
 

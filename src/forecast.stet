@@ -172,7 +172,7 @@ pub fn Slab.year_end(self, year: Age, estimator: Estimator) -> YearEnd {
   claim every repair in result.repairs {
     repair.closes_just_what_it_disturbs(estimator.survey, estimator.rules)
       and repair.measures_its_cells(estimator.survey.grid)
-      and repair.keeps_to_the_cap(estimator.rules)
+      and repair.keeps_to_the_cap(estimator.survey, estimator.rules)
       and repair.is_job_or_part(result.damaged_cells, estimator.survey, estimator.rules)
   }
 

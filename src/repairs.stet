@@ -86,10 +86,13 @@ pub spec fn Repair.is_job_or_part(
   }
 }
 
-// One cell can't be split, and has to be repaired whatever it closes.
-pub spec fn Repair.keeps_to_the_cap(self, rules: RepairRules) -> Bool {
+// A repair may be over the cap only if each of its cells alone closes all of its spaces, since
+// those have to be repaired, and no split would close fewer.
+pub spec fn Repair.keeps_to_the_cap(self, survey: Survey, rules: RepairRules) -> Bool {
   cap = rules.max_closed_spaces else return true
-  @closed_spaces.size <= cap or @cells.size == 1
+  @closed_spaces.size <= cap or every cell in @cells {
+    every space in @closed_spaces { disturbs(survey, rules, cell, space) }
+  }
 }
 
 type Splitter { cap: Cap, footprints: Footprints }
@@ -162,7 +165,7 @@ pub fn Estimator.propose(self, damaged: [Size]) -> List<Repair> {
   claim every repair in result { repair.closes_just_what_it_disturbs(@survey, @rules) }
 
   // **Cap.**
-  claim every repair in result { repair.keeps_to_the_cap(@rules) }
+  claim every repair in result { repair.keeps_to_the_cap(@survey, @rules) }
 
   jobs = @whole_jobs(damaged)
   splitter = @splitter else return jobs
@@ -188,7 +191,7 @@ fn Estimator.split(self, cells: [Size], splitter: Splitter) -> List<Repair> {
   claim every cell: Size { times_listed(result, cell) == cells.count_of(cell) }
   claim every repair in result { repair.cells.all(cell => cells.has(cell)) }
   claim every repair in result {
-    repair.is_described(@survey, @rules) and repair.keeps_to_the_cap(@rules)
+    repair.is_described(@survey, @rules) and repair.keeps_to_the_cap(@survey, @rules)
   }
 
   parts = splitting.split(cells, splitter.footprints, splitter.cap)

@@ -16,8 +16,16 @@ pub spec fn Part.closes_its_footprints(self, footprints: Footprints) -> Bool {
   }
 }
 
+// True if each of the cells alone closes all of the spaces, so that no split would close fewer.
+pub spec fn Part.is_indivisible(self, footprints: Footprints) -> Bool {
+  every cell in @cells {
+    every space in @spaces { footprints.closes(cell, space) }
+  }
+}
+
 // Puts each cell in the earliest part that would still be within the cap, or else in a new one.
-// A cell that alone is over the cap still has to be repaired, and is a part of its own.
+// Cells that alone are over the cap still have to be repaired. Those that close the same spaces
+// share a part, which takes no other cell.
 pub fn split(cells: [Size], footprints: Footprints, cap: Cap) -> List<Part> {
   proved require every index in footprints.by_cell {
     index < footprints.lists.size and is_distinct(footprints.lists[index])
@@ -32,7 +40,7 @@ pub fn split(cells: [Size], footprints: Footprints, cap: Cap) -> List<Part> {
   }
 
   claim every part in result { part.closes_its_footprints(footprints) }
-  claim every part in result { part.spaces.size <= cap or part.cells.size == 1 }
+  claim every part in result { part.spaces.size <= cap or part.is_indivisible(footprints) }
 
   var parts = List<Part>(), finder = Finder { cap }
 
@@ -44,20 +52,22 @@ pub fn split(cells: [Size], footprints: Footprints, cap: Cap) -> List<Part> {
     }
 
     invariant every part in parts { part.closes_its_footprints(footprints) }
+    invariant every part in parts { part.spaces.size <= cap or part.is_indivisible(footprints) }
     invariant finder.cap == cap and finder.knows(parts)
     invariant every index, at in homes {
       at < parts.size
         and index < footprints.lists.size
-        and parts[at].spaces.size <= cap
+        and (parts[at].spaces.size <= cap or parts[at].spaces == footprints.lists[index])
         and footprints.lists[index].all(space => parts[at].spaces.has(space))
     }
 
     footprint = footprints.by_cell[cell]
     spaces = footprints.lists[footprint]
-    if spaces.size > cap {
-      parts.push(Part { cells: [cell], spaces })
-    } else if homes.get(footprint) is some(home) {
+    if homes.get(footprint) is some(home) {
       parts[home].cells.push(cell)
+    } else if spaces.size > cap {
+      homes[footprint] = parts.size
+      parts.push(Part { cells: [cell], spaces })
     } else {
       home = finder.find(parts, spaces)
       if home == parts.size { parts.push(Part { cells: [], spaces: [] }) }

@@ -20,21 +20,22 @@ test "an earlier part with room beats a later one that already closes the cell's
   expect parts.map(part => (part.cells, part.spaces)) == [([0, 6], [0, 2]), ([3], [1, 2])]
 }
 
-test "a cell that's over the cap stays alone" {
+test "cells that are over the cap share a part, which takes no cell that closes fewer spaces" {
   parts = split([0, 1, 2, 3, 5], row_of([0, 1, 1, 1, none, none], 1), 1)
-  expect parts.map(part => (part.cells, part.spaces))
-    == [([0], [0, 1]), ([1], [0, 1]), ([2, 3, 5], [1])]
+  expect parts.map(part => (part.cells, part.spaces)) == [([0, 1], [0, 1]), ([2, 3, 5], [1])]
 }
 
 // Tries every part in turn, and works out afresh what it would close.
 fn plain_split(cells: [Size], closures: Closures, cap: Int) -> List<List<Size>> {
   var parts = List<List<Size>>()
   for cell in cells {
-    if parts.find_where(part => closures.for_cells(part + [cell]).size <= cap) is some(at) {
-      parts[at].push(cell)
-    } else {
-      parts.push([cell])
-    }
+    own = closures.for_cells([cell])
+    home = parts.find_where(part => {
+      if own.size > cap { return closures.for_cells(part) == own }
+      closures.for_cells(part + [cell]).size <= cap
+    })
+
+    if home is some(at) { parts[at].push(cell) } else { parts.push([cell]) }
   }
 
   parts

@@ -142,11 +142,14 @@ fn split_by_hand(jobs: [Repair], cap: Int, uncapped: Estimator) -> List<Repair> 
     var parts = List<Repair>()
     for cell in job.cells {
       grown = parts.map(part => uncapped.propose(part.cells + [cell])[0])
-      if grown.find_where(part => part.closed_spaces.size <= cap) is some(at) {
-        parts[at] = grown[at]
+      alone = uncapped.propose([cell])[0]
+      home = if alone.closed_spaces.size > cap {
+        parts.find_where(part => part.closed_spaces == alone.closed_spaces)
       } else {
-        parts.append(uncapped.propose([cell]))
+        grown.find_where(part => part.closed_spaces.size <= cap)
       }
+
+      if home is some(at) { parts[at] = grown[at] } else { parts.push(alone) }
     }
 
     parts
