@@ -34,6 +34,15 @@ pub fn Footprints.new(closures: Closures) -> Footprints {
       and footprints.agree_with(closures)
     invariant every spaces, index in indexes { footprints.lists.get(index) == spaces }
 
+    // Under a clearance that spans the floor, every row is like the first, and costly to work out.
+    if row > 0 and closures.by_space.all(region => region.repeats_in(row)) {
+      for _ in 0..closures.grid.columns {
+        footprints.by_cell.push(footprints.by_cell[footprints.by_cell.size - closures.grid.columns])
+      }
+
+      continue
+    }
+
     for spaces in along_row(closures, row) {
       prove footprints.by_cell.size / closures.grid.columns == row
       if not indexes.has(spaces) {

@@ -61,6 +61,17 @@ pub fn Region.columns_in(self, row: Size) -> List<Size> {
   columns
 }
 
+// If this is true, the region has the same columns in a row as in the row before.
+pub fn Region.repeats_in(self, row: Size) -> Bool {
+  claim if result {
+    every column: Int { @has(column, row) == @has(column, row - 1) }
+  }
+
+  bounds = @bounds else return true
+  if row < bounds.first_row or row > bounds.last_row + 1 { return true }
+  @zones.all(zone => zone.first_row != row and zone.last_row != row - 1)
+}
+
 // True if the region has any of the cells, which are in rising order and inside `bounds`.
 pub fn Region.has_any(self, grid: Grid, cells: [Size], bounds: Zone) -> Bool {
   proved require cells.is_sorted()

@@ -149,7 +149,8 @@ void any_cap() {
   const Deck plain(survey, saltdeck_typical_conditions(), ruined);
   const struct {
     int64_t cap, clearance_mm;
-  } cases[] = {{1, 1000}, {2, 1000}, {1000, 1000}, {40, 20'000}, {2000, 10'000'000}};
+  } cases[] = {{1, 1000}, {2, 1000}, {1000, 1000}, {40, 20'000}, {2000, 10'000'000},
+               {4, 10'000'000}};
 
   for (const auto &[cap, clearance_mm] : cases) {
     saltdeck_Conditions conditions = saltdeck_typical_conditions();
@@ -159,6 +160,26 @@ void any_cap() {
     const std::string name = "cap " + std::to_string(cap) + ", clearance " +
                              std::to_string(clearance_mm);
     check_pace(name.c_str(), [&] { plain.forecast({}, 4); }, [&] { deck.forecast({}, 4); });
+  }
+}
+
+// Every cell alone closes every space, so a small cap has nothing to split.
+void a_small_cap_on_a_closed_floor() {
+  const Survey survey = sample_garage(150, 500);
+  const saltdeck_Zone all{.first_column = 0, .first_row = 0, .last_column = survey.grid.columns - 1,
+                          .last_row = survey.grid.rows - 1};
+  const Inspection ruined{.findings = {found_damaged(all)}};
+  saltdeck_Conditions conditions = saltdeck_typical_conditions();
+  conditions.repairs.clearance_mm = 10'000'000;
+  const Deck plain(survey, conditions, ruined);
+  conditions.repairs.max_closed_spaces = some(4);
+  const Deck deck(survey, conditions, ruined);
+  check_pace("comparing under a small cap", [&] { plain.compare({Plan{}}, 2); },
+             [&] { deck.compare({Plan{}}, 2); });
+
+  const auto forecast = deck.forecast({}, 50);
+  for (const saltdeck_YearEnd &end : items(forecast->years)) {
+    CHECK(end.repairs.size == 1 && items(end.repairs)[0].closed_spaces.size == 1200);
   }
 }
 
@@ -261,6 +282,7 @@ int main() {
   any_repair_rules();
   closing_the_floor();
   any_cap();
+  a_small_cap_on_a_closed_floor();
   scattered_work();
   booking_each_repair();
   many_coats();
