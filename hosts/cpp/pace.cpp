@@ -37,8 +37,8 @@ void check_pace(const char *name, const Deck &plain, const Deck &deck, const Pla
 }
 
 // Real floors and their steel aren't even, so damage comes in many small spots.
-Survey uneven_garage() {
-  Survey survey = sample_garage(12, 250);
+Survey uneven_garage(int bays) {
+  Survey survey = sample_garage(bays, 250);
   std::mt19937 random(1);
   for (saltdeck_Cell &cell : survey.cells) {
     cell.cover_mm += int(random() % 17) - 8;
@@ -50,7 +50,7 @@ Survey uneven_garage() {
 
 // A planner books each proposed repair for the next year, as a patch with a zone of its own.
 void booking_each_repair() {
-  const Deck deck(uneven_garage(), saltdeck_typical_conditions());
+  const Deck deck(uneven_garage(20), saltdeck_typical_conditions());
   const Plan yearly{every(1, patch(20))};
   const auto proposed = deck.forecast(yearly, years);
   Plan booked;
@@ -70,7 +70,7 @@ void booking_each_repair() {
 // A plan's cost should be that of the work that it does, however that's cut up. Each of these has
 // thousands of random treatments, which between them cover the deck a few times a year at most.
 void scattered_work() {
-  const Survey survey = uneven_garage();
+  const Survey survey = uneven_garage(12);
   const Deck deck(survey, saltdeck_typical_conditions());
   const int64_t columns = survey.grid.columns, rows = survey.grid.rows;
   const struct {
