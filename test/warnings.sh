@@ -1,0 +1,14 @@
+#!/bin/sh
+set -eu
+# Checks that the header leaves a caller's warnings as they were set. It runs in the package's folder.
+
+out=dist/warned
+stet build saltdeck.stet --lib c -o "$out/c"
+
+careless() { c++ -std=c++20 -I"$out/c" "$@" hosts/cpp/careless.cpp; }
+
+careless -fsyntax-only -Wall -Wextra 2> "$out/warnings.txt"
+if ! grep -q 'careless.cpp.*join_gap_mm.*missing-.*field-initializers' "$out/warnings.txt"; then
+  echo "The compiler didn't warn of the fields that were left out." >&2
+  exit 1
+fi
