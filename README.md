@@ -107,7 +107,7 @@ Damage is first grouped into jobs as usual, and a job that's within the cap stay
 
 **One cell can be over the cap by itself.** With a cap of 1 and the typical clearance, damage beside the line between two spaces closes both. Such cells still have to be repaired. Those in one job that close exactly the same spaces share one repair, even if they don't touch. It takes no other cell, and lists all that they close. No other repair is ever over the cap.
 
-So that code which leaves the cap out of `conditions.repairs = {…}` still compiles with `-Wextra -Werror`, saltdeck.hpp turns off `-Wmissing-field-initializers` in each file that includes it.
+Set just that field, as above. `conditions.repairs = {…}` makes 0 of any field that it leaves out, so naming only the cap loses the gap and the clearance. g++ warns of that under `-Wextra`, and also of older code that leaves out the cap. To mend that code, add `.max_closed_spaces = {}`.
 
 ## The model
 - **Water** drips evenly over each space, and takes the steepest way down, or crosses level floor to the nearest one. Some dries as it goes and leaves its salt. A pond grows until it dries as fast as it's fed, or spills.

@@ -130,7 +130,8 @@ void any_repair_rules() {
     for (const int64_t join_gap_mm : {0, 20'000, 10'000'000}) {
       for (const int64_t clearance_mm : {0, 20'000, 10'000'000}) {
         saltdeck_Conditions conditions = saltdeck_typical_conditions();
-        conditions.repairs = {.join_gap_mm = join_gap_mm, .clearance_mm = clearance_mm};
+        conditions.repairs.join_gap_mm = join_gap_mm;
+        conditions.repairs.clearance_mm = clearance_mm;
         const std::string name = std::string(is_angled ? "angled" : "square") + ", gap " +
                                  std::to_string(join_gap_mm) + ", clearance " +
                                  std::to_string(clearance_mm);

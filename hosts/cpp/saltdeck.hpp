@@ -210,8 +210,3 @@ private:
 };
 
 }  // namespace saltdeck
-
-// A caller that writes `conditions.repairs = {.join_gap_mm = 0, .clearance_mm = 0}` rightly gets no
-// cap. The generated struct can't give that field a default, so -Wextra would warn of it, and
-// -Werror would then stop the caller's build.
-#pragma GCC diagnostic ignored "-Wmissing-field-initializers"

@@ -197,25 +197,24 @@ void age_plus_years_is_limited() {
 }
 
 // Twelve damaged cells, in four spaces of three.
-Deck damaged_row(const saltdeck_RepairRules &rules) {
+Deck damaged_row(int64_t join_gap_mm, saltdeck_IntOrNone cap) {
   Survey survey{.grid = {.columns = 12, .rows = 1, .cell_mm = 1000}, .thickness_mm = 180};
   survey.spaces.assign(4, {.cars_per_day = 0});
   survey.cells.assign(12, floor_cell(0, 40));
   for (int cell = 0; cell < 12; ++cell) survey.cells[cell].space = some(cell / 3);
   saltdeck_Conditions conditions = saltdeck_typical_conditions();
-  conditions.repairs = rules;
+  conditions.repairs = {.join_gap_mm = join_gap_mm, .clearance_mm = 1000, .max_closed_spaces = cap};
   return Deck(survey, conditions, {.findings = {found_damaged(columns(0, 11))}});
 }
 
-// Callers from before the cap leave it out, and still have to compile with -Wextra -Werror.
 void a_cap_is_optional() {
   CHECK(!saltdeck_typical_conditions().repairs.max_closed_spaces.is_some);
-  const auto today = damaged_row({.join_gap_mm = 1000, .clearance_mm = 1000}).today();
+  const auto today = damaged_row(1000, {}).today();
   CHECK(today->repairs.size == 1 && items(today->repairs)[0].closed_spaces.size == 4);
 }
 
 void a_cap_splits_a_job() {
-  const auto today = damaged_row({.clearance_mm = 1000, .max_closed_spaces = some(3)}).today();
+  const auto today = damaged_row(0, some(3)).today();
   const auto repairs = items(today->repairs);
   CHECK(repairs.size() == 2 && repairs[0].area_m2 == 8 && repairs[0].closed_spaces.size == 3);
   CHECK(repairs[1].area_m2 == 4 && repairs[1].closed_spaces.size == 2);
@@ -223,7 +222,7 @@ void a_cap_splits_a_job() {
 
 void a_cap_under_one_is_refused() {
   for (const int64_t cap : {0, -1}) {
-    CHECK_REFUSED(damaged_row({.max_closed_spaces = some(cap)}), "isn't a valid Cap");
+    CHECK_REFUSED(damaged_row(0, some(cap)), "isn't a valid Cap");
     saltdeck_Conditions conditions = saltdeck_typical_conditions();
     conditions.repairs.max_closed_spaces = some(cap);
     CHECK_REFUSED(Deck(bay(), conditions), "isn't a valid Cap");
