@@ -91,10 +91,18 @@ Give a Deck an inspection: its age, its past work and what you found. It replays
 Rust that's there today has its first rust in month 0. So on a rusted deck every plan ties on that, and they're ranked by rusted area. `newly_rusted_m2` says how much of the floor that's sound today goes on to rust.
 
 An inspection has these limits:
+- **A past patch cuts only what the replay has as damaged.** A record can't say whether all of its zone was cut or only the broken parts. So a plain `patch(25)` skips, with no warning, each cell that the replay hasn't broken by that year, and floor that you really patched can be reported damaged today. Record such a patch as shown below.
 - **Half gone is a guess.** It means half the rust that breaks the surface. Neither a core nor a sounding measures rust, so such a cell may really break much sooner or later.
 - **The last reading holds to the underside.** If your deepest reading is still salty, the whole slab below it is taken to be as salty. Likewise the first reading holds up to the surface.
 - **Findings correct only their own zones.** A core says nothing about the next cell, and doesn't calibrate the conditions. Give it a zone as large as the floor that it stands for.
 - **The past uses the same survey and conditions.** A surveyed crack is there from opening day, and stays closed if past work patches its cell.
+
+To record a patch that was really cut, give it the zone that was cut and a salt limit of 0.
+```cpp
+  const Inspection patched{.age_years = 30,
+                           .past_work = {within(cell(1), in_year(20, patch(25, some(0))))}};
+```
+That cuts each cell of the zone that has any salt at its steel, damaged or not. It still skips one where no salt had reached the steel by then.
 
 ## A cap on closed spaces
 The repair rules can take a *cap*, which is the most spaces that one job may close. Set it before you make the Deck.

@@ -149,6 +149,26 @@ void an_old_deck_is_forecast_from_today() {
   CHECK(ranked[1].plan == 1 && ranked[1].newly_rusted_m2 == 0);
 }
 
+// The replay doesn't have this cell damaged by year 20, so a plain patch then cuts nothing.
+void a_past_patch_can_be_recorded_as_cut() {
+  Survey survey{.grid = {.columns = 1, .rows = 1, .cell_mm = 1000}, .thickness_mm = 180};
+  survey.cells = {floor_cell(0, 40)};
+  survey.cells[0].space = some(0);
+  survey.spaces = {{.cars_per_day = 0.05}};
+  const auto after = [&](saltdeck_Work work) {
+    const Plan past_work{within(columns(0, 0), in_year(20, work))};
+    return Deck(survey, saltdeck_typical_conditions(), {.age_years = 30, .past_work = past_work});
+  };
+
+  const auto ignored = after(patch(25)).core_today(0);
+  CHECK(ignored->condition == saltdeck_Condition_damaged);
+
+  const Deck deck = after(patch(25, some(0)));
+  const auto cut = deck.core_today(0);
+  CHECK(cut->condition == saltdeck_Condition_sound);
+  CHECK(deck.compare({Plan{}}, 5)[0].first_rust_month.value == 22);
+}
+
 void findings_correct_today() {
   const Deck deck = short_bay({.age_years = 40,
                                .findings = {found_damaged(columns(0, 0)), found_whole(columns(0, 2)),
@@ -242,6 +262,7 @@ int main() {
   threads_share_a_deck(open(bay()));
   threads_share_a_deck(short_bay({.age_years = 10, .findings = {found_damaged(columns(0, 0))}}));
   an_old_deck_is_forecast_from_today();
+  a_past_patch_can_be_recorded_as_cut();
   findings_correct_today();
   bad_inspections_throw();
   age_plus_years_is_limited();
