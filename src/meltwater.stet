@@ -70,7 +70,13 @@ pub fn run(survey: Survey, winter: Winter) -> Meltwater {
 
     match ponds.outlet(survey, floor, cell) {
       :runs_off => {
-        for share in runoff.share(ul) {
+        shares = runoff.share(ul)
+        spec before = dried.sum() + moving.volume()
+        for done, share in shares {
+          invariant dried.sum() + moving.volume() == before + shares[..done].sum(sent => sent.ul)
+          invariant can_dry(dried, survey, winter) and moving.is_on_floor(survey)
+          invariant ponds.avoids_walls(survey)
+
           trickle = arrive(survey, floor, winter, share.cell, share.ul, edit dried)
           queue(survey, floor, trickle, edit ponds, edit moving)
         }
@@ -152,6 +158,11 @@ fn queue(
   edit ponds: Ponds,
   edit moving: Trickles,
 ) {
+  proved require survey.has_floor(trickle.cell) and moving.is_on_floor(survey)
+  proved require ponds.avoids_walls(survey)
+  claim moving.is_on_floor(survey) and ponds.avoids_walls(survey)
+  claim moving.volume() == old moving.volume() + trickle.arriving_ul + trickle.leaving_ul
+
   moving.add(trickle, ponds.level_mm(survey, trickle.cell), floor.steps[trickle.cell])
 }
 
@@ -165,6 +176,11 @@ fn arrive(
   ul: Size,
   edit dried: [Int],
 ) -> Trickle {
+  proved require floor.drains_level_floor(survey)
+  proved require survey.has_floor(cell) and can_dry(dried, survey, winter)
+  claim result.cell == cell and can_dry(dried, survey, winter)
+  claim dried.sum() + result.arriving_ul + result.leaving_ul == old dried.sum() + ul
+
   if survey.cells[cell].kind != :drain { return Trickle { cell, arriving_ul: ul } }
   Trickle {
     cell,
