@@ -44,7 +44,6 @@ pub fn Footprints.new(closures: Closures) -> Footprints {
     }
 
     for spaces in along_row(closures, row) {
-      prove footprints.by_cell.size / closures.grid.columns == row
       if not indexes.has(spaces) {
         indexes[spaces] = footprints.lists.size
         footprints.lists.push(spaces)

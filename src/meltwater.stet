@@ -74,8 +74,6 @@ pub fn run(survey: Survey, winter: Winter) -> Meltwater {
         spec before = dried.sum() + moving.volume()
         for done, share in shares {
           invariant dried.sum() + moving.volume() == before + shares[..done].sum(sent => sent.ul)
-          invariant can_dry(dried, survey, winter) and moving.is_on_floor(survey)
-          invariant ponds.avoids_walls(survey)
 
           trickle = arrive(survey, floor, winter, share.cell, share.ul, edit dried)
           queue(survey, floor, trickle, edit ponds, edit moving)

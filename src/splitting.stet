@@ -52,6 +52,8 @@ pub fn split(cells: [Size], footprints: Footprints, cap: Cap) -> List<Part> {
     }
 
     invariant every part in parts { part.closes_its_footprints(footprints) }
+
+    // A part that's over the cap only ever takes cells with its own footprint.
     invariant every part in parts { part.spaces.size <= cap or part.is_indivisible(footprints) }
     invariant finder.cap == cap and finder.knows(parts)
     invariant every index, at in homes {
