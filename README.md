@@ -11,7 +11,7 @@ dist/planner
 ```
 To ship it, write `release` in place of `build`. That proves the claims first, and only then does the header call them proved.
 
-The planner is a small caller that compares five plans for a sample floor, and prints [this report](hosts/cpp/planner.txt). `test/hosts.sh` runs the C++ tests, and `test/pace.sh` the checks on speed.
+The planner is a small caller that compares five plans for a sample floor, and prints [this report](hosts/cpp/planner.txt). `test/hosts.sh` runs the C++ tests, `test/pace.sh` the checks on speed, and `test/warnings.sh` those on your compiler's warnings.
 
 ## Calling it
 Compile this in place of planner.cpp.
@@ -56,7 +56,7 @@ int main() {
 A Deck is one floor. Results free themselves, and bad input throws `saltdeck::Error`. The generated dist/c/saltdeck.h gives each field's meaning, unit and range.
 
 Take care with these inputs:
-- **Heights.** They may be rounded, since level floor that leads to a drain or a drop counts as sloping. They aren't smoothed, and that has two limits: floor that's truly dead level is taken to drain, and a hollow that rounding erased is lost.
+- **Heights.** Give them as finely as you have them, since [rounding can move an answer](#how-far-the-survey-can-move-an-answer). Level floor that leads to a drain or a drop counts as sloping. Heights aren't smoothed, so floor that's truly dead level is taken to drain, and a hollow that rounding erased is lost.
 - **Diagonal curbs.** Water crosses a raised diagonal line that's one cell thick. Survey such a curb as walls, or two cells thick.
 - **Sealers.** A sealer's percentage is of the rate at which salt enters. A data sheet's percentage can mean more, such as a share of all the salt over years. On a lightly used cell, a 90% sealer that's renewed yearly keeps out 61% over ten years.
 
@@ -118,12 +118,27 @@ Damage is first grouped into jobs as usual, and a job that's within the cap stay
 Set just that field, as above. `conditions.repairs = {…}` makes 0 of any field that it leaves out, so naming only the cap loses the gap and the clearance. g++ warns of that under `-Wextra`, and also of older code that leaves out the cap. To mend that code, add `.max_closed_spaces = {}`.
 
 ## The model
-- **Water** drips evenly over each space, and takes the steepest way down, or crosses level floor to the nearest one. Some dries as it goes and leaves its salt. A pond grows until it dries as fast as it's fed, or spills.
+- **Water** drips evenly over each space. **Each cell shares its water among all the lower cells of the eight around it, in proportion to how steeply the floor falls to each.** So it spreads, and on average follows the true fall at any angle to the grid. Over level floor it heads for the nearest way down, without spreading. Some dries as it goes and leaves its salt, at the rate that gives the conditions' average run in every direction. A pond grows until it dries as fast as it's fed, or spills.
 - **Salt** lies loose on the surface until it soaks in, is tracked off or is washed away. Inside, it diffuses through 5 mm layers by Fick's law, faster under a crack.
 - **Rust** begins when salt at the steel passes the threshold, and grows faster under wetter floor. Deeper cover takes more rust to break.
 - **Work** may overlap. Each coat of sealer wears on its own, and the one that then blocks most protects the cell. Of the patches that apply to a cell in a year, the deepest is cut.
 
 The typical conditions are plausible round numbers, and haven't been fitted to a real garage. Calibrate them against your own cores before you budget by the dates. [NOTES.md](NOTES.md) has the finer rules.
+
+## How far the survey can move an answer
+These figures were measured under the typical conditions, and aren't bounds.
+
+**Rounding** makes the water uneven, so the first rust comes sooner and less floor is damaged later. This is the most that it moved any of 25 flat floors of 20 m by 12 m, with falls of 1 to 2% one way and 0.1 to 0.5% the other. With exact heights they first rust in about month 215.
+
+| Cells | Heights to 1 mm | To 2 mm | To 5 mm |
+|-|-|-|-|
+| 500 mm | 20 months sooner, 5% less damage in year 40 | 43 months, 17% | 58 months, 27% |
+| 250 mm | 45 months, 18% | 66 months, 25% | 131 months, 82% |
+| 100 mm | 71 months, 32% | 130 months, 82% | 130 months, 82% |
+
+Among 300 more such floors with random falls, on 250 mm cells, 1 mm moved the first rust by up to 57 months. Keep the rounding well under the fall across one cell. Once it's more than that, the floor becomes level terraces, and water crosses those in streaks. So with rounded heights, larger cells are safer. Where the first rust is in a pond or a soaked gutter, it barely moves: the planner's floor has month 76 with any of these roundings.
+
+**Cell size** matters little on open floor. With exact heights and cells from 500 mm down to 50 mm, a flat floor's first rust moved by 3 months, and its damage in year 40 by 9%. A dish's damage moved by 4% in year 25, and 12% in year 40. It matters more where water gathers in a line, along a curb or a gutter, since that stream is narrower on smaller cells. Along a curb that the floor falls toward at 0.5%, rust begins in month 138 on 500 mm cells, 105 on 250 mm and 88 on 100 mm. The planner's floor has gutters, and its damage in year 25 goes from 88 m2 on 500 mm cells to 71 m2 on 50 mm.
 
 ## What's proved
 These hold for every call that returns. That a call does return is only tested.
@@ -132,10 +147,10 @@ These hold for every call that returns. That a call does return is only tested.
 - **One repair.** Each report, for today or for a year, lists exactly the cells whose cores show damage, once each. Today's includes every floor cell that's found damaged. Each listed cell is in exactly one repair, and no other cell is in any. A repair's area and bounds are those of its cells.
 - **Jobs.** Two damaged cells share a job exactly when a chain of damaged cells links them, each within the joining gap of the next. Each repair is a whole job, or a part of one job that's over the cap.
 - **Counted once.** A repair closes exactly the spaces that it's in or that are less than the clearance away, and lists each once. A year lists once each space that any of its repairs closes, and no other.
-- **Cap.** No repair closes more spaces than the cap, unless it's a single cell. Which part a cell goes in is only tested, so it isn't proved that a job is cut no finer than the rule says. That a cap changes no rust date, core or ranking is also only tested.
+- **Cap.** A repair is over the cap only if each of its cells alone closes all the spaces that it lists. Which part a cell goes in is only tested, so it isn't proved that such cells do share a repair, or that a job is cut no finer than the rule says. That a cap changes no rust date, core or ranking is also only tested.
 - **Ranking.** `compare` returns each plan once, with the first rust, the totals and the newly rusted area of its own forecast. No rust comes before late rust, and late before early. A tie goes to less rust over the years, counted in whole cells, and then to the caller's order.
 - **The past.** A cell that no finding covers is today just as its past work has left it, with the same salt, rust, crack and coats. That it then goes on exactly as from opening day is only tested.
-- **Water.** The total that drips is what the cars bring, rounded to a microlitre for each space, and all of it dries, drains or stands. No amount is negative, none dries on a wall, no cell dries more than a day's depth (rounded up to a microlitre), and none drains from a deck without drains. Where it lands and which way it runs, and so how much dries, drains or stands, are only tested.
+- **Water.** The total that drips is what the cars bring, rounded to a microlitre for each space, and all of it dries, drains or stands. No amount is negative, none dries on a wall, no cell dries more than a day's depth (rounded up to a microlitre), and none drains from a deck without drains. Where it lands, which way it runs and how far, and so how much dries, drains or stands, are only tested.
 - **Surveys.** A survey whose numbers are in range is accepted exactly when it has a cell for each place in its grid, each floor cell's steel is inside the slab, and each space is listed, has a cell and has no wall.
 - **Inspections.** An inspection whose numbers are in range is accepted exactly when all of its zones are on the deck, and each salt finding has readings whose depths rise strictly and aren't below the slab.
 
@@ -153,13 +168,14 @@ The next four are each proved of one step of the work, and not of the answers th
 | The order of a plan's patches and sealers | The same cell under the shuffled plan, on random schedules |
 | Findings, and their order | The plain model on random inspections, shuffled findings, random decks and worked examples |
 | Going on from today without findings | The same deck from opening day under the same work, on random floors and plans |
-| Slopes and ponds | Worked examples, and a sample floor with rounded heights. On random floors, water takes the path that a plain model gives, crosses no wall, climbs only from soaked floor, and stands only where it can neither dry nor drain |
+| Slopes and ponds | Worked examples, and a sample floor with rounded heights. On random floors, water spreads as a plain model does, crosses no wall, climbs only from soaked floor, and stands only where it can neither dry nor drain |
+| Which way water runs, and how far | The true fall and the average run on planes at any angle, and the run on level floor. Forecasts of planes, a dish and a band of parking, with several roundings, cell sizes and angles |
 | The order of cells, repairs and spaces in their lists | Brute-force versions on random decks, and examples |
-| Which part each cell goes in, and that a cap changes nothing but the repairs | Trying every part in turn, and the same deck with no cap, on random decks. Worked examples |
+| Which part each cell goes in, and that a cap changes nothing but the repairs | Trying every part in turn, and the same deck with no cap, on random decks. No job closes the same spaces twice. Worked examples |
 | Calls return | Random conditions, the ends of the ranges, and decks of 100,000 cells |
-| Plans with many zones or coats, wide repair rules, caps and level floors stay quick | The time for the same deck with no plan, the typical rules and its slopes |
+| Plans with many zones or coats, wide repair rules, caps, and level or pitted floors stay quick | The time for the same deck with no plan, the typical rules and its slopes |
 | A long past and many findings stay quick | The time for the same plans on a new deck, and for the same deck with no findings |
-| The C++ header, and threads that share a Deck | The C++ tests |
+| The C++ header, and threads that share a Deck | The C++ tests. A careless caller is still warned, and no header changes its warnings |
 
 ## What's checked at run time
 The ranges of inputs, that a plan's zones are on the deck, that age plus years is at most 1,000, that a core is taken from floor, and indexes and overflow. A call that breaks one of those throws. Even a wall's unused height and cover have to be in range.
@@ -167,6 +183,8 @@ The ranges of inputs, that a plan's zones are on the deck, that age plus years i
 ## Speed
 On four cores, a 50-year forecast takes about 2 s for 100,000 cells, even with thousands of small zones in the plan or repair rules that span the floor. A million take 15 to 20 s and about 1 GB, or 200 MB more if they're all sealed. Each treatment that's due on a cell adds a little, so twenty coats or washes on every cell in every year take about twice as long as none.
 
-A cap adds little, even if one job spans a million cells. Wide clearances are the exception. At 20 m, splitting a floor that's damaged all over can take four times as long as the rest of the forecast. And each cell that's over the cap by itself has its own list of spaces in every year, so a small cap with a clearance that spans 1,200 spaces takes 20 s and 8 GB for 100,000 cells.
+Making a Deck takes 0.1 to 0.3 s for 100,000 cells, smooth or rough, and 2 to 6 s for a million.
+
+A cap adds little, even if one job spans a million cells or the clearance spans the floor. A wide clearance that falls short of that costs more, since it makes thousands of repairs that each have a long list of spaces in every year. On 100,000 cells that are all damaged, 50 m took twice the time and memory of no cap. On a million, lists of 10,000 spaces took 70 s and 18 GB. `compare` pays this too, though a cap changes none of its answers.
 
 An inspected Deck pays for its past once, when it's made, at about the cost of a forecast of as many years. Thousands of small findings add next to nothing. It keeps today's cells, so a million need about 2 GB during a forecast.
