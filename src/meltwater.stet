@@ -5,7 +5,7 @@ import ./ponds { Ponds }
 import ./runoff { Runoff }
 import ./slopes { Slopes }
 import ./survey { Space, Survey }
-import ./trickles { Trickle, Trickles }
+import ./trickles { Microlitres, Trickle, Trickles }
 
 // Where a winter day's meltwater ends up, in microlitres.
 pub data Meltwater {
@@ -171,7 +171,7 @@ fn arrive(
   floor: Slopes,
   winter: Winter,
   cell: Size,
-  ul: Size,
+  ul: Microlitres,
   edit dried: [Int],
 ) -> Trickle {
   proved require floor.drains_level_floor(survey)
@@ -192,9 +192,9 @@ fn wet(
   winter: Winter,
   cell: Size,
   runoff: Runoff,
-  ul: Size,
+  ul: Microlitres,
   edit dried: [Int],
-) -> Size {
+) -> Microlitres {
   proved require survey.has_floor(cell) and can_dry(dried, survey, winter)
   claim can_dry(dried, survey, winter) and dried.sum() + result == old dried.sum() + ul
 

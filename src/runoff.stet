@@ -5,6 +5,7 @@
 import ./grid { Grid }
 import ./slopes { Slopes, downhill, is_diagonal }
 import ./survey { Survey }
+import ./trickles { Microlitres }
 
 // The default is that of a puddle, which holds back all of its water.
 pub data Runoff {
@@ -17,7 +18,7 @@ pub data Runoff {
 // A neighbor that water runs to. Its weight is in proportion to the steepness of the fall.
 pub data Way { cell: Size, weight: Weight = full_weight }
 
-pub data Share { cell: Size, ul: Size }
+pub data Share { cell: Size, ul: Microlitres }
 
 type Weight = Int where 1 <= it <= full_weight
 
@@ -44,7 +45,7 @@ pub fn Runoff.new(survey: Survey, floor: Slopes, cell: Size) -> Runoff {
 
 // Returns how much of the water that crosses the cell it holds back. This share makes the average
 // run come out at `run_mm`, whatever the length of a stride.
-pub fn Runoff.lingering_ul(self, ul: Size, run_mm: Size) -> Size {
+pub fn Runoff.lingering_ul(self, ul: Microlitres, run_mm: Size) -> Microlitres {
   claim result <= ul
 
   stride_um = @stride_um else return ul
@@ -52,7 +53,7 @@ pub fn Runoff.lingering_ul(self, ul: Size, run_mm: Size) -> Size {
 }
 
 // Shares water among the ways, each to the nearest microlitre.
-pub fn Runoff.share(self, ul: Size) -> List<Share> {
+pub fn Runoff.share(self, ul: Microlitres) -> List<Share> {
   proved require not @ways.is_empty()
 
   // **Water.**
@@ -64,7 +65,12 @@ pub fn Runoff.share(self, ul: Size) -> List<Share> {
     invariant weight_left == @ways[done..].sum(other => other.weight)
     invariant shares.sum(share => share.ul) + left == ul and (done < @ways.size or left == 0)
 
-    share = Int((i128(left) * way.weight + weight_left / 2) / weight_left)
+    share = if done == @ways.size - 1 {
+      left
+    } else {
+      Int((i128(left) * way.weight + weight_left / 2) / weight_left)
+    }
+
     shares.push(Share { cell: way.cell, ul: share })
     left -= share
     weight_left -= way.weight

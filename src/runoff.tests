@@ -26,6 +26,11 @@ test "a drain passes nothing on, even to lower floor, and its stride is its side
   expect runoff(survey, 0) == Runoff { stride_um: 1_000_000 }
 }
 
+test "all the water that a deck can have is shared without overflow" {
+  most = Int.max_value()
+  expect runoff(bare_floor(2, [3, 2, 1, 0]), 0).share(most).sum(share => share.ul) == most
+}
+
 test "the slightest fall is a way down, alone or beside the greatest" {
   var survey = bare_floor(2, [0, 1, 1, 0])
   survey.cells[3].height_mm = -F64.from_bits(1)

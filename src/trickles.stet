@@ -7,12 +7,14 @@
 
 import ./survey { Survey }
 
+pub type Microlitres = Int where it >= 0
+
 // Water on one cell. What's arriving has yet to wet the cell, and what's leaving already has.
-pub data Trickle { cell: Size, arriving_ul: Size = 0, leaving_ul: Size = 0 }
+pub data Trickle { cell: Size, arriving_ul: Microlitres = 0, leaving_ul: Microlitres = 0 }
 
 pub type Trickles {
-  arriving_ul: List<Size>,
-  leaving_ul: List<Size>,
+  arriving_ul: List<Microlitres>,
+  leaving_ul: List<Microlitres>,
   turns: Heap<Turn> = Heap(),
   sweep: Int = 0,
   // How far down this sweep has come.
@@ -36,7 +38,7 @@ pub spec fn Trickles.is_on_floor(self, survey: Survey) -> Bool {
 pub fn Trickles.new(survey: Survey) -> Trickles {
   claim result.volume() == 0 and result.is_on_floor(survey)
 
-  dry = List<Size>.filled(survey.cells.size, 0)
+  dry = List<Microlitres>.filled(survey.cells.size, 0)
   Trickles { arriving_ul: dry, leaving_ul: dry }
 }
 
