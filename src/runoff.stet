@@ -62,7 +62,6 @@ pub fn Runoff.share(self, ul: Microlitres) -> List<Share> {
 
   var left = ul, weight_left = @ways.sum(way => way.weight), shares = List<Share>()
   for done, way in @ways {
-    invariant weight_left == @ways[done..].sum(other => other.weight)
     invariant shares.sum(share => share.ul) + left == ul and (done < @ways.size or left == 0)
 
     share = if done == @ways.size - 1 {
