@@ -74,6 +74,33 @@ fn one_litre(columns: Int, heights_mm: [Int], drains: [Int], space: Int) -> Melt
   run(survey, Winter {})
 }
 
+test "water is shared three ways" {
+  water = one_litre(2, [30, 20, 10, 0], [3], 0)
+  expect water.dried_ul == [90_276, 14_208, 36_177, 78_121] and water.drained_ul == 781_218
+}
+
+test "a full pond spills at one place, and the water spreads from there" {
+  var survey = bare_floor(3, [50, 0, 50, 50, 10, 50, 6, 5, 6, 0, 0, 0])
+  for cell in 9..12 { survey.cells[cell].kind = :drain }
+  park(edit survey, [1], 0.6)
+  water = run(survey, Winter {})
+  expect water.dried_ul[..9] == [0, 1_000_000, 0, 0, 1_000_000, 0, 0, 90_909, 0]
+  expect water.dried_ul[9..] == [24_206, 34_232, 24_206] and water.drained_ul == 826_447
+}
+
+test "water crosses a diagonal curb, but not a diagonal wall" {
+  var survey = bare_floor(2, [10, 150, 150, 0])
+  survey.cells[3].kind = :drain
+  park(edit survey, [0], 0.4)
+  curbed = run(survey, Winter {})
+  expect curbed.dried_ul == [247_798, 0, 0, 159_291] and curbed.drained_ul == 1_592_911
+
+  for cell in [1, 2] { survey.cells[cell].kind = :wall }
+  walled = run(survey, Winter {})
+  expect walled.dried_ul == [1_000_000, 0, 0, 0]
+  expect (walled.drained_ul, walled.standing_ul) == (0, 1_000_000)
+}
+
 test "level floor that leads to a drop drains just as a slope does" {
   water = one_litre(5, each([10, 10, 10, 10, 0], [40, 30, 20, 10, 0]), [4], 0)
   expect water.dried_ul == [90_909, 82_644, 75_131, 68_301, 62_092] and water.drained_ul == 620_923

@@ -80,6 +80,14 @@ test "cells that are over the cap never share a repair with another job's" {
     == [in_row(0, 1, 2.0, [0, 1, 2, 3]), in_row(11, 11, 1.0, [0, 1, 2, 3])]
 }
 
+test "cells that are over the cap needn't touch to share a repair" {
+  rules = RepairRules { clearance_mm: 20_000, max_closed_spaces: 1 }
+  expect deck(12, 1, four_spaces, [0, 2, 5], rules).today().repairs == [
+    Repair { ..in_row(0, 2, 2.0, [0, 1, 2, 3]), cells: [0, 2] },
+    in_row(5, 5, 1.0, [0, 1, 2, 3]),
+  ]
+}
+
 test "damage where four spaces meet is one repair" {
   var survey = bare_floor(8, [0; 64])
   survey.grid.cell_mm = 250

@@ -89,6 +89,32 @@ test "rust that's there today is in month 0, unless past work has cleared it" {
   expect low_spot.peak_steel_ppb == patched.cores(2, Plan {}, 1)[0].peak_steel_ppb
 }
 
+// One cracked cell that's five years old.
+fn cracked_cell(past_work: Plan) -> Deck {
+  var survey = row([0])
+  survey.cells[0].crack_um = 1000
+  park(edit survey, [0], 0.05)
+  inspect(survey, Inspection { age_years: 5, past_work })
+}
+
+fn cut_in(year: Int) -> Plan {
+  work = Work.patch(Patch { behind_steel_mm: 25, also_over_ppm: 0 })
+  only(Treatment { work, first_year: year, last_year: year, zone: columns(0, 0) })
+}
+
+test "a past patch with a salt limit of 0 skips steel that has no salt yet" {
+  (skipped, untouched) = (cracked_cell(cut_in(1)), cracked_cell(Plan {}))
+  expect skipped.today() == untouched.today() and skipped.core_today(0) == untouched.core_today(0)
+  expect skipped.forecast(Plan {}, 30) == untouched.forecast(Plan {}, 30)
+  expect skipped.cores(0, Plan {}, 30) == untouched.cores(0, Plan {}, 30)
+  expect (skipped.core_today(0).steel_ppb, skipped.core_today(0).condition) == (849_777, :rusting)
+  expect damaged_from(skipped, 0) == 6
+
+  cut = cracked_cell(cut_in(2))
+  expect (cut.core_today(0).steel_ppb, cut.core_today(0).condition) == (27_317, :sound)
+  expect first_rust(cut, Plan {}, 30) == [109] and damaged_from(cut, 0) == 17
+}
+
 test "today's report has the usual repairs and closed spaces" {
   today = inspect(short_bay(), Inspection { age_years: 15 }).today()
   expect (today.year, today.patched_m2, today.rusting_m2, today.damaged_m2) == (0, 0.0, 0.0, 1.0)
@@ -284,6 +310,26 @@ test "where salt findings overlap each layer takes the most, and sound steel is 
   expect core.layers_ppb[7..10] == [625_000, 575_000, 525_000]
   expect core.steel_ppb == 600_000 and core.condition == :rusting
   expect first_rust(deck, Plan {}, 30) == [0] and damaged_from(deck, 0) == 7
+}
+
+test "the steel's salt is read from the layers, and not from the reading at its depth" {
+  under = dry_cell([[(30, 2000), (40, 400), (50, 100)]])
+  expect (under.core_today(0).steel_ppb, under.core_today(0).condition) == (562_500, :rusting)
+  expect damaged_from(under, 0) == 7
+
+  over = dry_cell([[(30, 520), (40, 520), (50, 100)]])
+  expect (over.core_today(0).steel_ppb, over.core_today(0).condition) == (467_500, :sound)
+  expect first_rust(over, Plan {}, 100) == [none]
+}
+
+test "a core that stops short of the steel holds to the underside" {
+  short = dry_cell([[(10, 3000), (20, 1500)]])
+  expect (short.core_today(0).steel_ppb, short.core_today(0).condition) == (1_500_000, :rusting)
+  expect damaged_from(short, 0) == 7
+
+  deep = dry_cell([[(10, 3000), (20, 1500), (40, 100), (60, 0)]])
+  expect (deep.core_today(0).steel_ppb, deep.core_today(0).condition) == (181_250, :sound)
+  expect first_rust(deep, Plan {}, 30) == [40] and damaged_from(deep, 0) == 17
 }
 
 test "a sealer neither removes nor stops measured salt, but a patch cuts it out" {
