@@ -43,15 +43,15 @@ pub fn run(survey: Survey, winter: Winter) -> Meltwater {
   claim result.is_accounted_for(survey, winter)
 
   dripped = drips(survey, winter)
-  floor = Slopes.new(survey)
+  slopes = Slopes.new(survey)
   var dried = List.filled(survey.cells.size, 0), drained = 0, standing = 0
   var moving = Trickles.new(survey), ponds = Ponds.new(survey)
   for cell, ul in dripped {
     invariant dried.sum() + moving.volume() == dripped[..cell].sum()
 
     if ul == 0 { continue }
-    leaving_ul = wet(survey, winter, cell, Runoff.new(survey, floor, cell), ul, edit dried)
-    queue(survey, floor, Trickle { cell, leaving_ul }, edit ponds, edit moving)
+    leaving_ul = wet(survey, winter, cell, Runoff.new(survey, slopes, cell), ul, edit dried)
+    queue(survey, slopes, Trickle { cell, leaving_ul }, edit ponds, edit moving)
   }
 
   loop {
@@ -60,7 +60,7 @@ pub fn run(survey: Survey, winter: Winter) -> Meltwater {
     invariant drained == 0 or survey.cells.any(cell => cell.kind == :drain)
 
     Trickle { cell, arriving_ul, leaving_ul } = moving.take_next(proof_only(survey)) else break
-    runoff = if ponds.is_flooded[cell] { Runoff {} } else { Runoff.new(survey, floor, cell) }
+    runoff = if ponds.is_flooded[cell] { Runoff.puddle() } else { Runoff.new(survey, slopes, cell) }
     ul = leaving_ul + wet(survey, winter, cell, runoff, arriving_ul, edit dried)
     if ul == 0 { continue }
     if survey.cells[cell].kind == :drain {
@@ -68,25 +68,25 @@ pub fn run(survey: Survey, winter: Winter) -> Meltwater {
       continue
     }
 
-    match ponds.outlet(survey, floor, cell) {
+    match ponds.outlet(survey, slopes, cell) {
       :runs_off => {
         shares = runoff.share(ul)
         spec before = dried.sum() + moving.volume()
         for done, share in shares {
           invariant dried.sum() + moving.volume() == before + shares[..done].sum(sent => sent.ul)
 
-          trickle = arrive(survey, floor, winter, share.cell, share.ul, edit dried)
-          queue(survey, floor, trickle, edit ponds, edit moving)
+          trickle = arrive(survey, slopes, winter, share.cell, share.ul, edit dried)
+          queue(survey, slopes, trickle, edit ponds, edit moving)
         }
       }
       :spills_to(next) => {
-        trickle = arrive(survey, floor, winter, next, ul, edit dried)
-        queue(survey, floor, trickle, edit ponds, edit moving)
+        trickle = arrive(survey, slopes, winter, next, ul, edit dried)
+        queue(survey, slopes, trickle, edit ponds, edit moving)
       }
       :floods(next) => {
-        left = wet(survey, winter, next, Runoff {}, ul, edit dried)
+        left = wet(survey, winter, next, Runoff.puddle(), ul, edit dried)
         if dried[next] == drying_limit_ul(survey, winter) { ponds.cover(survey, cell, next) }
-        queue(survey, floor, Trickle { cell: next, leaving_ul: left }, edit ponds, edit moving)
+        queue(survey, slopes, Trickle { cell: next, leaving_ul: left }, edit ponds, edit moving)
       }
       :nowhere => standing += ul
     }
@@ -151,7 +151,7 @@ fn drips(survey: Survey, winter: Winter) -> List<Int> {
 // Water in a pond takes its turn at the pond's level, so that it spills in the same sweep.
 fn queue(
   survey: Survey,
-  floor: Slopes,
+  slopes: Slopes,
   trickle: Trickle,
   edit ponds: Ponds,
   edit moving: Trickles,
@@ -161,20 +161,24 @@ fn queue(
   claim moving.is_on_floor(survey) and ponds.avoids_walls(survey)
   claim moving.volume() == old moving.volume() + trickle.arriving_ul + trickle.leaving_ul
 
-  moving.add(trickle, ponds.level_mm(survey, trickle.cell), floor.steps[trickle.cell])
+  moving.add(
+    trickle,
+    ponds.level_mm(survey, trickle.cell),
+    slopes.by_cell[trickle.cell].level_steps(),
+  )
 }
 
 // Brings water to a cell. It's gathered before it wets the floor, so that what dries is rounded
 // once. A drain passes nothing on, so it has no need to wait.
 fn arrive(
   survey: Survey,
-  floor: Slopes,
+  slopes: Slopes,
   winter: Winter,
   cell: Size,
   ul: Microlitres,
   edit dried: [Int],
 ) -> Trickle {
-  proved require floor.drains_level_floor(survey)
+  proved require slopes.drains_level_floor(survey)
   proved require survey.has_floor(cell) and can_dry(dried, survey, winter)
   claim result.cell == cell and can_dry(dried, survey, winter)
   claim dried.sum() + result.arriving_ul + result.leaving_ul == old dried.sum() + ul
@@ -182,7 +186,7 @@ fn arrive(
   if survey.cells[cell].kind != :drain { return Trickle { cell, arriving_ul: ul } }
   Trickle {
     cell,
-    leaving_ul: wet(survey, winter, cell, Runoff.new(survey, floor, cell), ul, edit dried),
+    leaving_ul: wet(survey, winter, cell, Runoff.new(survey, slopes, cell), ul, edit dried),
   }
 }
 

@@ -38,24 +38,24 @@ pub fn Ponds.new(survey: Survey) -> Ponds {
 }
 
 // Returns where water that a cell can't dry goes next. At a low spot, this starts a pond.
-pub fn Ponds.outlet(edit self, survey: Survey, floor: Slopes, cell: Size) -> Outlet {
-  proved require @avoids_walls(survey) and floor.drains_level_floor(survey)
+pub fn Ponds.outlet(edit self, survey: Survey, slopes: Slopes, cell: Size) -> Outlet {
+  proved require @avoids_walls(survey) and slopes.drains_level_floor(survey)
   proved require cell < survey.cells.size and survey.cells[cell].kind != :drain
   claim @avoids_walls(survey)
   claim match result {
     :spills_to(next) | :floods(next) => survey.has_floor(next)
-    :runs_off => floor.steps[cell] is not none and not old @is_flooded[cell]
+    :runs_off => slopes.by_cell[cell] is not :hollow and not old @is_flooded[cell]
     :nowhere => true
   }
 
   // **Level floor.** Water runs on from any floor that has a way down, unless a pond has covered
   // it.
-  claim if floor.steps[cell] is not none and not old @is_flooded[cell] {
+  claim if slopes.by_cell[cell] is not :hollow and not old @is_flooded[cell] {
     result is :runs_off and @is_flooded == old @is_flooded
   }
 
   if not @is_flooded[cell] {
-    if floor.steps[cell] is not none { return :runs_off }
+    if slopes.by_cell[cell] is not :hollow { return :runs_off }
     @start(survey, cell)
   }
 

@@ -7,12 +7,11 @@ import ./slopes { Slopes, downhill, is_diagonal }
 import ./survey { Survey }
 import ./trickles { Microlitres }
 
-// The default is that of a puddle, which holds back all of its water.
 pub data Runoff {
-  // A drain has none.
-  ways: List<Way> = [],
-  // How far down the slope the water gets, on average, as it crosses the cell.
-  stride_um: Size? = none,
+  // The neighbors that share the water. A drain or a puddle has none.
+  ways: List<Way>,
+  // How far down the slope the water gets, on average, as it crosses the cell. A puddle has none.
+  stride_um: Size?,
 }
 
 // A neighbor that water runs to. Its weight is in proportion to the steepness of the fall.
@@ -24,22 +23,25 @@ type Weight = Int where 1 <= it <= full_weight
 
 const full_weight = 1 << 40
 
-pub fn Runoff.new(survey: Survey, floor: Slopes, cell: Size) -> Runoff {
-  proved require floor.drains_level_floor(survey)
+// The runoff of a cell that no pond covers.
+pub fn Runoff.new(survey: Survey, slopes: Slopes, cell: Size) -> Runoff {
+  proved require slopes.drains_level_floor(survey)
   claim every way in result.ways { survey.has_floor(way.cell) }
-  claim result.ways.is_empty() == (floor.steps[cell] is none or survey.cells[cell].kind == :drain)
+  claim result.ways.is_empty() == (slopes.by_cell[cell] is :hollow | :drain)
 
-  steps = floor.steps[cell] else return Runoff {}
-  side_um = 1000 * survey.grid.cell_mm
-  if survey.cells[cell].kind == :drain { return Runoff { stride_um: side_um } }
-
-  ways = if steps == 0 {
-    ways_down(survey, cell)
-  } else {
-    [Way { cell: floor.nearer(survey, cell) }]
+  match slopes.by_cell[cell] {
+    :drain => Runoff { ways: [], stride_um: 1000 * survey.grid.cell_mm }
+    :falling => Runoff.along(survey.grid, cell, ways_down(survey, cell))
+    :level(_) => Runoff.along(survey.grid, cell, [Way { cell: slopes.nearer(survey, cell) }])
+    :hollow => Runoff.puddle()
   }
+}
 
-  stride_um = (stride(survey.grid, cell, ways) * F64(side_um)).round().to_int()
+// A puddle holds back all of its water.
+pub fn Runoff.puddle() -> Runoff { Runoff { ways: [], stride_um: none } }
+
+fn Runoff.along(grid: Grid, cell: Size, take ways: List<Way>) -> Runoff {
+  stride_um = (stride(grid, cell, ways) * F64(1000 * grid.cell_mm)).round().to_int()
   Runoff { ways, stride_um: stride_um else panic("a stride is at most a cell's diagonal") }
 }
 

@@ -23,7 +23,7 @@ test "a diagonal gutter's stride is the cell's diagonal" {
 test "a drain passes nothing on, even to lower floor, and its stride is its side" {
   var survey = bare_floor(2, [5, 9, 9, 0])
   survey.cells[0].kind = :drain
-  expect runoff(survey, 0) == Runoff { stride_um: 1_000_000 }
+  expect runoff(survey, 0) == Runoff { ways: [], stride_um: 1_000_000 }
 }
 
 test "all the water that a deck can have is shared without overflow" {

@@ -3,11 +3,22 @@
 import ./grid { Grid }
 import ./survey { Survey }
 
-// A *way down* is a drain, or a cell with a lower neighbor. Level floor slopes to its nearest one.
-pub type Slopes {
-  // How many steps over level floor each cell is from a way down, or none if it reaches none.
-  pub readonly steps: List<Size?>,
+// How one cell's floor lies. A *way down* is a drain, or a cell with a lower neighbor.
+pub type Slope =
+  | drain
+  // It has a lower neighbor.
+  | falling
+  // It's level floor that leads to a way down, and the nearest is this many steps off.
+  | level(Size)
+  // It leads to no way down. A wall counts as this too.
+  | hollow
+
+// How many steps water takes over level floor from here.
+pub fn Slope.level_steps(self) -> Size {
+  if self is :level(steps) { steps } else { 0 }
 }
+
+pub type Slopes { pub readonly by_cell: List<Slope> }
 
 // True if the floor of `b` is a step from `a`, and that step isn't between two walls.
 spec fn are_neighbors(survey: Survey, a: Size, b: Size) -> Bool {
@@ -30,19 +41,24 @@ spec fn has_lower(survey: Survey, cell: Size) -> Bool {
   }
 }
 
-spec fn has_spread(steps: [Size?], survey: Survey, cell: Size) -> Bool {
+// True if the slope is right about whether its cell is a way down, and which kind.
+spec fn marks_way_down(slope: Slope, survey: Survey, cell: Size) -> Bool {
+  (slope is :drain | :falling) == is_way_down(survey, cell)
+    and (slope is :drain) == (survey.cells.get(cell)?.kind == :drain)
+}
+
+spec fn has_spread(by_cell: [Slope], survey: Survey, cell: Size) -> Bool {
   every other: Size {
     if are_neighbors(survey, cell, other) and is_level(survey, cell, other) {
-      steps[other] is not none
+      by_cell[other] is not :hollow
     }
   }
 }
 
-// True if every way down slopes, and so does every level neighbor of a cell that slopes.
+// True if no way down is a hollow, and nor is a level neighbor of any cell that isn't one.
 pub spec fn Slopes.drains_level_floor(self, survey: Survey) -> Bool {
-  @steps.size == survey.cells.size and every cell, steps in @steps {
-    (steps == 0) == is_way_down(survey, cell)
-      and (steps is none or has_spread(@steps, survey, cell))
+  @by_cell.size == survey.cells.size and every cell, slope in @by_cell {
+    marks_way_down(slope, survey, cell) and (slope is :hollow or has_spread(@by_cell, survey, cell))
   }
 }
 
@@ -51,49 +67,53 @@ pub fn Slopes.new(survey: Survey) -> Slopes {
   proved require survey.cells.size == survey.grid.cell_count()
   claim result.drains_level_floor(survey)
 
-  var steps = List<Size?>.filled(survey.cells.size, none), found = Deque<(Size, Size)>()
+  var by_cell = List.filled(survey.cells.size, Slope.hollow), found = Deque<Size>()
   for cell, surveyed in survey.cells {
-    invariant every at, count in steps {
-      count == if at < cell and is_way_down(survey, at) { some(0) } else { none }
+    invariant every at, slope in by_cell {
+      if at < cell { marks_way_down(slope, survey, at) } else { slope is :hollow }
     }
 
-    invariant every at, count in steps { count is none or found.any(entry => entry.0 == at) }
+    invariant every at, slope in by_cell { slope is :hollow or found.any(entry => entry == at) }
 
-    is_sloping = surveyed.kind == :floor and not downhill(survey, cell).is_empty()
-    if is_sloping or surveyed.kind == :drain {
-      steps[cell] = 0
-      found.push_back((cell, 0))
+    if surveyed.kind == :drain {
+      by_cell[cell] = :drain
+    } else if surveyed.kind == :floor and not downhill(survey, cell).is_empty() {
+      by_cell[cell] = :falling
+    } else {
+      continue
     }
+
+    found.push_back(cell)
   }
 
-  while found.pop_front() is some((cell, count)) {
-    invariant every at, known in steps { (known == 0) == is_way_down(survey, at) }
-    invariant every at, known in steps {
-      known is none or has_spread(steps, survey, at) or found.any(entry => entry.0 == at)
+  while found.pop_front() is some(cell) {
+    invariant every at, slope in by_cell { marks_way_down(slope, survey, at) }
+    invariant every at, slope in by_cell {
+      slope is :hollow or has_spread(by_cell, survey, at) or found.any(entry => entry == at)
     }
 
     around = neighbors(survey, cell)
     for done, other in around {
-      invariant every at, known in steps { (known == 0) == is_way_down(survey, at) }
-      invariant every at, known in steps {
-        known is none
+      invariant every at, slope in by_cell { marks_way_down(slope, survey, at) }
+      invariant every at, slope in by_cell {
+        slope is :hollow
           or at == cell
-          or has_spread(steps, survey, at)
-          or found.any(entry => entry.0 == at)
+          or has_spread(by_cell, survey, at)
+          or found.any(entry => entry == at)
       }
 
       invariant every seen in around[..done] {
-        if is_level(survey, cell, seen) { steps[seen] is not none }
+        if is_level(survey, cell, seen) { by_cell[seen] is not :hollow }
       }
 
-      if steps[other] is none and is_level(survey, cell, other) {
-        steps[other] = count + 1
-        found.push_back((other, count + 1))
+      if by_cell[other] is :hollow and is_level(survey, cell, other) {
+        by_cell[other] = :level(by_cell[cell].level_steps() + 1)
+        found.push_back(other)
       }
     }
   }
 
-  Slopes { steps }
+  Slopes { by_cell }
 }
 
 // Returns the neighbor that level floor sends its water to, which is a step nearer to a way down.
@@ -101,9 +121,9 @@ pub fn Slopes.nearer(self, survey: Survey, cell: Size) -> Size {
   proved require @drains_level_floor(survey)
   claim survey.has_floor(result)
 
-  steps = @steps[cell] else panic("only floor that has a way down is asked")
+  steps = @by_cell[cell].level_steps()
   nearer = neighbors(survey, cell)
-    .filter(other => @steps[other] == steps - 1 and is_level(survey, cell, other))
+    .filter(other => @by_cell[other].level_steps() == steps - 1 and is_level(survey, cell, other))
   nearer.first_where(other => not is_diagonal(survey.grid, cell, other)) else nearer[0]
 }
 

@@ -26,8 +26,7 @@ pub type Trickles {
     ul + @leaving_ul[cell] == 0 or @turns.items().any(turn => turn.cell == cell)
   }
 
-// `steps` is how far the cell is from a way down.
-type Turn { sweep: Int, height_mm: F64, steps: Int, cell: Size }
+type Turn { sweep: Int, height_mm: F64, level_steps: Size, cell: Size }
 
 pub spec fn Trickles.volume(self) -> Int { @arriving_ul.sum() + @leaving_ul.sum() }
 
@@ -43,7 +42,7 @@ pub fn Trickles.new(survey: Survey) -> Trickles {
 }
 
 // Joins a trickle to any water that's already on its cell.
-pub fn Trickles.add(edit self, trickle: Trickle, height_mm: F64, steps: Size?) {
+pub fn Trickles.add(edit self, trickle: Trickle, height_mm: F64, level_steps: Size) {
   claim @volume() == old @volume() + trickle.arriving_ul + trickle.leaving_ul
   claim every survey: Survey {
     if (old self).is_on_floor(survey) and survey.has_floor(trickle.cell) { @is_on_floor(survey) }
@@ -55,7 +54,7 @@ pub fn Trickles.add(edit self, trickle: Trickle, height_mm: F64, steps: Size?) {
     // A rising pond's water is never arriving, so it goes on filling in this sweep.
     is_late = trickle.arriving_ul > 0 and height_mm > @reached_mm
     sweep = if is_late { @sweep + 1 } else { @sweep }
-    @turns.push(Turn { sweep, height_mm, steps: steps else 0, cell }, is_sooner)
+    @turns.push(Turn { sweep, height_mm, level_steps, cell }, is_sooner)
   }
 
   @arriving_ul[cell] += trickle.arriving_ul
@@ -86,5 +85,5 @@ pub fn Trickles.take_next(edit self, survey: ProofOnly<Survey>) -> Trickle? {
 fn is_sooner(a: Turn, b: Turn) -> Bool {
   if a.sweep != b.sweep { return a.sweep < b.sweep }
   if a.height_mm != b.height_mm { return a.height_mm > b.height_mm }
-  if a.steps != b.steps { a.steps > b.steps } else { a.cell < b.cell }
+  if a.level_steps != b.level_steps { a.level_steps > b.level_steps } else { a.cell < b.cell }
 }
