@@ -5,7 +5,7 @@ import ./ponds { Ponds }
 import ./runoff { Runoff }
 import ./slopes { Slopes }
 import ./survey { Space, Survey }
-import ./trickles { Microlitres, Trickle, Trickles }
+import ./trickles { Microlitres, Trickle, Trickles, can_wait_on }
 
 // Where a winter day's meltwater ends up, in microlitres.
 pub data Meltwater {
@@ -43,61 +43,142 @@ pub fn run(survey: Survey, winter: Winter) -> Meltwater {
   claim result.is_accounted_for(survey, winter)
 
   dripped = drips(survey, winter)
-  slopes = Slopes.new(survey)
-  var dried = List.filled(survey.cells.size, 0), drained = 0, standing = 0
-  var moving = Trickles.new(survey), ponds = Ponds.new(survey)
+  var flow = Flow.new(survey, winter)
   for cell, ul in dripped {
-    invariant dried.sum() + moving.volume() == dripped[..cell].sum()
+    invariant flow.volume() == dripped[..cell].sum()
 
-    if ul == 0 { continue }
-    leaving_ul = wet(survey, winter, cell, Runoff.new(survey, slopes, cell), ul, edit dried)
-    queue(survey, slopes, Trickle { cell, leaving_ul }, edit ponds, edit moving)
+    if ul > 0 { flow.drip(cell, ul) }
   }
 
-  loop {
-    invariant dried.sum() + moving.volume() + drained + standing == dripped.sum()
-    invariant drained >= 0 and standing >= 0 and ponds.avoids_walls(survey)
-    invariant drained == 0 or survey.cells.any(cell => cell.kind == :drain)
+  while flow.take_next() is some(trickle) {
+    invariant flow.volume() == dripped.sum()
 
-    Trickle { cell, arriving_ul, leaving_ul } = moving.take_next(proof_only(survey)) else break
-    runoff = if ponds.is_flooded[cell] { Runoff.puddle() } else { Runoff.new(survey, slopes, cell) }
-    ul = leaving_ul + wet(survey, winter, cell, runoff, arriving_ul, edit dried)
-    if ul == 0 { continue }
-    if survey.cells[cell].kind == :drain {
-      drained += ul
-      continue
-    }
-
-    match ponds.outlet(survey, slopes, cell) {
-      :runs_off => {
-        shares = runoff.share(ul)
-        spec before = dried.sum() + moving.volume()
-        for done, share in shares {
-          invariant dried.sum() + moving.volume() == before + shares[..done].sum(sent => sent.ul)
-
-          trickle = arrive(survey, slopes, winter, share.cell, share.ul, edit dried)
-          queue(survey, slopes, trickle, edit ponds, edit moving)
-        }
-      }
-      :spills_to(next) => {
-        trickle = arrive(survey, slopes, winter, next, ul, edit dried)
-        queue(survey, slopes, trickle, edit ponds, edit moving)
-      }
-      :floods(next) => {
-        left = wet(survey, winter, next, Runoff.puddle(), ul, edit dried)
-        if dried[next] == drying_limit_ul(survey, winter) { ponds.cover(survey, cell, next) }
-        queue(survey, slopes, Trickle { cell: next, leaving_ul: left }, edit ponds, edit moving)
-      }
-      :nowhere => standing += ul
-    }
+    flow.move_on(trickle)
   }
 
   Meltwater {
     dripped_ul: dripped.sum(),
-    dried_ul: dried,
-    drained_ul: drained,
-    standing_ul: standing,
+    dried_ul: flow.dried_ul,
+    drained_ul: flow.drained_ul,
+    standing_ul: flow.standing_ul,
   }
+}
+
+// A day's water on its way over the floor.
+type Flow {
+  survey: read Survey,
+  winter: Winter,
+  slopes: Slopes,
+  ponds: Ponds,
+  moving: Trickles,
+  dried_ul: List<Int>,
+  drained_ul: Microlitres = 0,
+  standing_ul: Microlitres = 0,
+}
+  claim @slopes.drains_level_floor(@survey)
+  claim @ponds.avoids_walls(@survey) and @moving.is_on_floor(@survey)
+  claim can_dry(@dried_ul, @survey, @winter)
+  claim @drained_ul == 0 or @survey.cells.any(cell => cell.kind == :drain)
+  claim every method { identical(@survey, old @survey) and @winter == old @winter }
+
+// All the water that's moving, or has dried, drained or been left standing.
+spec fn Flow.volume(self) -> Int {
+  @moving.volume() + @dried_ul.sum() + @drained_ul + @standing_ul
+}
+
+fn Flow.new(survey: Survey, winter: Winter) -> Flow {
+  proved require survey.is_valid()
+
+  Flow {
+    survey,
+    winter,
+    slopes: Slopes.new(survey),
+    ponds: Ponds.new(survey),
+    moving: Trickles.new(survey),
+    dried_ul: List.filled(survey.cells.size, 0),
+  }
+}
+
+fn Flow.take_next(edit self) -> Trickle? { @moving.take_next(proof_only(@survey)) }
+
+// Wets a cell with what cars drip on it.
+fn Flow.drip(edit self, cell: Size, ul: Microlitres) {
+  proved require @survey.has_floor(cell)
+  claim @volume() == old @volume() + ul
+
+  @add(Trickle { cell, leaving_ul: @wet(cell, @runoff(cell), ul) })
+}
+
+// Wets a cell with the water that has gathered on it, and sends the rest on.
+fn Flow.move_on(edit self, trickle: Trickle) {
+  proved require can_wait_on(@survey, trickle.cell)
+  claim @volume() == old @volume() + trickle.arriving_ul + trickle.leaving_ul
+
+  cell = trickle.cell
+  runoff = @runoff(cell)
+  ul = trickle.leaving_ul + @wet(cell, runoff, trickle.arriving_ul)
+  if ul == 0 { return }
+
+  match @ponds.outlet(@survey, @slopes, cell) {
+    :runs_off => @run_off(runoff, ul)
+    :spills_to(next) => @add(Trickle { cell: next, arriving_ul: ul })
+    :floods(shore) => @flood(cell, shore, ul)
+    :nowhere => @standing_ul += ul
+  }
+}
+
+fn Flow.run_off(edit self, runoff: Runoff, ul: Microlitres) {
+  proved require not runoff.ways.is_empty() and runoff.ways.all(way => @survey.has_floor(way.cell))
+  claim @volume() == old @volume() + ul
+
+  shares = runoff.share(ul)
+  for done, share in shares {
+    invariant @volume() == old @volume() + shares[..done].sum(sent => sent.ul)
+
+    @add(Trickle { cell: share.cell, arriving_ul: share.ul })
+  }
+}
+
+// Wets a cell on the shore of the pond at `cell`. Once that's soaked, the pond covers it.
+fn Flow.flood(edit self, cell: Size, shore: Size, ul: Microlitres) {
+  proved require @survey.has_floor(shore)
+  claim @volume() == old @volume() + ul
+
+  leaving_ul = @wet(shore, Runoff.puddle(), ul)
+  if @dried_ul[shore] == drying_limit_ul(@survey, @winter) { @ponds.cover(@survey, cell, shore) }
+  @add(Trickle { cell: shore, leaving_ul })
+}
+
+// Leaves water on a cell until its turn. It's gathered before it wets the floor, so that what dries
+// is rounded once. A drain passes nothing on, so it takes its water without waiting.
+fn Flow.add(edit self, trickle: Trickle) {
+  proved require @survey.has_floor(trickle.cell)
+  claim @volume() == old @volume() + trickle.arriving_ul + trickle.leaving_ul
+
+  cell = trickle.cell
+  slope = @slopes.by_cell[cell]
+  if slope is :drain {
+    left_ul = @wet(cell, @runoff(cell), trickle.arriving_ul)
+    @drained_ul += trickle.leaving_ul + left_ul
+  } else {
+    // Water in a pond takes its turn at the pond's level, so that it spills in the same sweep.
+    @moving.add(trickle, @ponds.level_mm(@survey, cell), slope.level_steps())
+  }
+}
+
+fn Flow.runoff(self, cell: Size) -> Runoff {
+  if @ponds.is_flooded[cell] { Runoff.puddle() } else { Runoff.new(@survey, @slopes, cell) }
+}
+
+// Dries some of the water that crosses a cell, and returns the rest.
+fn Flow.wet(edit self, cell: Size, runoff: Runoff, ul: Microlitres) -> Microlitres {
+  proved require @survey.has_floor(cell)
+  claim @volume() + result == old @volume() + ul
+
+  lingering = runoff.lingering_ul(ul, @winter.run_mm)
+  drying = min(lingering, drying_limit_ul(@survey, @winter) - @dried_ul[cell])
+  @dried_ul[cell] += drying
+  ul - drying
 }
 
 // Returns the most that can dry on one cell in a day.
@@ -146,64 +227,4 @@ fn drips(survey: Survey, winter: Winter) -> List<Int> {
   }
 
   dripped
-}
-
-// Water in a pond takes its turn at the pond's level, so that it spills in the same sweep.
-fn queue(
-  survey: Survey,
-  slopes: Slopes,
-  trickle: Trickle,
-  edit ponds: Ponds,
-  edit moving: Trickles,
-) {
-  proved require survey.has_floor(trickle.cell) and moving.is_on_floor(survey)
-  proved require ponds.avoids_walls(survey)
-  claim moving.is_on_floor(survey) and ponds.avoids_walls(survey)
-  claim moving.volume() == old moving.volume() + trickle.arriving_ul + trickle.leaving_ul
-
-  moving.add(
-    trickle,
-    ponds.level_mm(survey, trickle.cell),
-    slopes.by_cell[trickle.cell].level_steps(),
-  )
-}
-
-// Brings water to a cell. It's gathered before it wets the floor, so that what dries is rounded
-// once. A drain passes nothing on, so it has no need to wait.
-fn arrive(
-  survey: Survey,
-  slopes: Slopes,
-  winter: Winter,
-  cell: Size,
-  ul: Microlitres,
-  edit dried: [Int],
-) -> Trickle {
-  proved require slopes.drains_level_floor(survey)
-  proved require survey.has_floor(cell) and can_dry(dried, survey, winter)
-  claim result.cell == cell and can_dry(dried, survey, winter)
-  claim dried.sum() + result.arriving_ul + result.leaving_ul == old dried.sum() + ul
-
-  if survey.cells[cell].kind != :drain { return Trickle { cell, arriving_ul: ul } }
-  Trickle {
-    cell,
-    leaving_ul: wet(survey, winter, cell, Runoff.new(survey, slopes, cell), ul, edit dried),
-  }
-}
-
-// Dries some of the water that crosses a cell, and returns the rest.
-fn wet(
-  survey: Survey,
-  winter: Winter,
-  cell: Size,
-  runoff: Runoff,
-  ul: Microlitres,
-  edit dried: [Int],
-) -> Microlitres {
-  proved require survey.has_floor(cell) and can_dry(dried, survey, winter)
-  claim can_dry(dried, survey, winter) and dried.sum() + result == old dried.sum() + ul
-
-  lingering = runoff.lingering_ul(ul, winter.run_mm)
-  drying = min(lingering, drying_limit_ul(survey, winter) - dried[cell])
-  dried[cell] += drying
-  ul - drying
 }

@@ -49,7 +49,8 @@ spec fn marks_way_down(slope: Slope, survey: Survey, cell: Size) -> Bool {
 
 spec fn has_spread(by_cell: [Slope], survey: Survey, cell: Size) -> Bool {
   every other: Size {
-    if are_neighbors(survey, cell, other) and is_level(survey, cell, other) {
+    if are_neighbors(survey, cell, other)
+        and survey.cells[other].height_mm == survey.cells[cell].height_mm {
       by_cell[other] is not :hollow
     }
   }

@@ -30,8 +30,13 @@ type Turn { sweep: Int, height_mm: F64, level_steps: Size, cell: Size }
 
 pub spec fn Trickles.volume(self) -> Int { @arriving_ul.sum() + @leaving_ul.sum() }
 
+// Water waits only on plain floor, and never on a wall or a drain.
+pub spec fn can_wait_on(survey: Survey, cell: Size) -> Bool {
+  survey.has_floor(cell) and survey.cells[cell].kind != :drain
+}
+
 pub spec fn Trickles.is_on_floor(self, survey: Survey) -> Bool {
-  every turn in @turns.items() { survey.has_floor(turn.cell) }
+  every turn in @turns.items() { can_wait_on(survey, turn.cell) }
 }
 
 pub fn Trickles.new(survey: Survey) -> Trickles {
@@ -45,7 +50,7 @@ pub fn Trickles.new(survey: Survey) -> Trickles {
 pub fn Trickles.add(edit self, trickle: Trickle, height_mm: F64, level_steps: Size) {
   claim @volume() == old @volume() + trickle.arriving_ul + trickle.leaving_ul
   claim every survey: Survey {
-    if (old self).is_on_floor(survey) and survey.has_floor(trickle.cell) { @is_on_floor(survey) }
+    if (old self).is_on_floor(survey) and can_wait_on(survey, trickle.cell) { @is_on_floor(survey) }
   }
 
   cell = trickle.cell
@@ -66,7 +71,7 @@ pub fn Trickles.take_next(edit self, survey: ProofOnly<Survey>) -> Trickle? {
   proved require @is_on_floor(survey)
   claim @is_on_floor(survey)
   claim match result {
-    some(trickle) => survey.has_floor(trickle.cell)
+    some(trickle) => can_wait_on(survey, trickle.cell)
       and @volume() + trickle.arriving_ul + trickle.leaving_ul == old @volume()
     none => old @volume() == 0
   }
