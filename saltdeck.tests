@@ -1,7 +1,6 @@
 import ./src/conditions { RepairRules, Winter }
-import ./src/grid { Zone }
 import ./src/plan { Patch, Treatment, Work }
-import ./src/samples { bare_floor, park, rough_floor }
+import ./src/samples { bare_floor, columns, park, rough_floor, short_bay }
 import ./src/spot { Sealer }
 
 const washing = Work.wash(80)
@@ -104,19 +103,16 @@ test "of two patches in one year the deeper is cut, if it applies" {
   expect low_cores(each([early, deep], [deep, early])) == low_cores([early])
 }
 
-// A space of two cells that slopes to a low spot, over 60 years.
-fn short_bay(treatments: [Treatment]) -> Outcome {
-  var survey = bare_floor(3, [20, 10, 0])
-  survey.thickness_mm = 180
-  park(edit survey, [0, 1], 0.2)
-  deck = Deck.new(survey, typical_conditions()) catch e { panic("{e}") }
+// How the short bay turns out over 60 years.
+fn outcome_of(treatments: [Treatment]) -> Outcome {
+  deck = Deck.new(short_bay(), typical_conditions()) catch e { panic("{e}") }
   deck.compare([Plan { treatments }], 60)[0]
 }
 
 test "a shallow patch doesn't hide a deep one" {
   shallow = Treatment { work: :patch(Patch { behind_steel_mm: 0 }) }
   deep = Treatment { work: :patch(Patch { behind_steel_mm: 100 }) }
-  for outcome in [short_bay([deep]), short_bay([deep, shallow]), short_bay([shallow, deep])] {
+  for outcome in [outcome_of([deep]), outcome_of([deep, shallow]), outcome_of([shallow, deep])] {
     expect (outcome.rusted_m2_years, outcome.patched_m2) == (37.0, 5.0)
   }
 }
@@ -127,14 +123,14 @@ fn coat(blocks_percent: Int, life_years: Int, every_years: Int) -> Treatment {
 
 test "a weak sealer doesn't wipe out a strong one" {
   (strong, weak) = (coat(95, 15, every_years: 5), coat(30, 2, every_years: 1))
-  expect short_bay(each([strong], [strong, weak], [weak, strong])).first_rust_month == 134
+  expect outcome_of(each([strong], [strong, weak], [weak, strong])).first_rust_month == 134
 }
 
 test "a lasting coat takes over from a stronger one, but coats never add up" {
   (strong, lasting) = (coat(100, 10, every_years: 1000), coat(90, 30, every_years: 1000))
-  expect short_bay([strong]).first_rust_month == 123
-  expect short_bay(each([lasting], [lasting, lasting])).first_rust_month == 130
-  expect short_bay(each([strong, lasting], [lasting, strong])).first_rust_month == 135
+  expect outcome_of([strong]).first_rust_month == 123
+  expect outcome_of(each([lasting], [lasting, lasting])).first_rust_month == 130
+  expect outcome_of(each([strong, lasting], [lasting, strong])).first_rust_month == 135
 }
 
 test "a neglected bay ends as one repair that closes its space" {
@@ -164,14 +160,13 @@ test "yearly patching makes just the repairs that the year before proposed" {
 }
 
 test "a membrane protects only its zone" {
-  zone = Zone { first_column: 2, first_row: 0, last_column: 2, last_row: 0 }
-  plan = Plan { treatments: [Treatment { work: membrane, zone }] }
+  plan = Plan { treatments: [Treatment { work: membrane, zone: columns(2, 2) }] }
   expect bay().forecast(plan, 60).years[59].damaged_cells == [3]
 }
 
 test "a patch in one zone leaves the salt under another's sealer" {
   seal = Treatment { work: sealing, first_year: 10, every_years: 12 }
-  plan = Plan { treatments: [seal, Treatment { work: patching, zone: column(2) }] }
+  plan = Plan { treatments: [seal, Treatment { work: patching, zone: columns(2, 2) }] }
   expect bay().cores(low_spot, plan, 60) == bay().cores(low_spot, Plan { treatments: [seal] }, 60)
   expect not bay().cores(2, plan, 60).map(core => core.layers_ppb.sum()).is_sorted()
 }
@@ -257,15 +252,11 @@ fn even_row(cell_mm: Int) -> Deck {
   Deck.new(survey, typical_conditions()) catch e { panic("{e}") }
 }
 
-fn column(index: Size) -> Zone {
-  Zone { first_column: index, first_row: 0, last_column: index, last_row: 0 }
-}
-
 // Replacing a cell's whole depth buys the same number of sound years, whenever it's done.
 test "plans that tie keep the caller's order, whatever the size of a cell" {
   work = Work.patch(Patch { behind_steel_mm: 500 })
   plans = [12, 15, 18, 21, 24, 27].map(year => Plan {
-    treatments: [Treatment { work, first_year: year, last_year: year, zone: column(0) }],
+    treatments: [Treatment { work, first_year: year, last_year: year, zone: columns(0, 0) }],
   })
 
   deck = even_row(each(1000, 10, 100, 300, 333, 1100))
@@ -276,7 +267,7 @@ test "plans that tie keep the caller's order, whatever the size of a cell" {
 }
 
 test "areas are in square metres, on cells of half a metre" {
-  plan = Plan { treatments: [Treatment { work: patching, first_year: 20, zone: column(1) }] }
+  plan = Plan { treatments: [Treatment { work: patching, first_year: 20, zone: columns(1, 1) }] }
   years = even_row(500).forecast(plan, 20).years
   expect (years[6].rusting_m2, years[7].rusting_m2) == (0.0, 0.75)
   expect (years[19].patched_m2, years[19].damaged_m2) == (0.25, 0.5)

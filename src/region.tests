@@ -1,16 +1,7 @@
-import random { Rng }
+import random
+import ./samples { random_zone }
 
 const floor = Grid { columns: 7, rows: 5, cell_mm: 500 }
-
-fn random_zone(edit rng: Rng) -> Zone {
-  (first_column, first_row) = (rng.below(7), rng.below(5))
-  Zone {
-    first_column,
-    first_row,
-    last_column: min(first_column + rng.below(3), 6),
-    last_row: min(first_row + rng.below(2), 4),
-  }
-}
 
 test "a row of zones that touch is kept as one" {
   var region = Region.new()
@@ -20,7 +11,8 @@ test "a row of zones that touch is kept as one" {
 
 test "a region has just the cells of its zones" (seed: u32) {
   var rng = random.new(seed), region = Region.new()
-  zones = List.filled_by(rng.below(6), _ => random_zone(edit rng))
+  zones =
+    List.filled_by(rng.below(6), _ => random_zone(edit rng, floor, max_columns: 3, max_rows: 2))
   for zone in zones { region.add(zone) }
   cells = List<Size>.filled_by(1 + rng.below(6), _ => rng.below(35)).sorted()
   expected = zones.any(zone => cells.any(cell => floor.is_in(cell, zone)))

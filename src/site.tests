@@ -3,12 +3,11 @@
 
 import random { Rng }
 import ./conditions { Concrete, Steel, Winter }
-import ./grid { Zone }
 import ./inspection { Finding, FindingKind, Inspection }
-import ./plan { Patch, Treatment, Work }
+import ./plan { Treatment, Work }
 import ./readings { Reading }
 import ./salt { Salt }
-import ./samples { bare_floor }
+import ./samples { bare_floor, columns, random_work }
 import ./spot { Sealer }
 
 // The first cell of a floor that has two, with all that decides how it ages.
@@ -23,21 +22,14 @@ data Trial {
 const trial_years = 20
 
 fn random_treatment(edit rng: Rng) -> Treatment {
-  work: Work = match rng.below(4) {
-    0 => :wash(rng.below(101))
-    1 => :seal(Sealer { blocks_percent: rng.below(101), life_years: 1 + rng.below(12) })
-    2 => :patch(Patch { behind_steel_mm: rng.below(40) })
-    else => :patch(Patch { behind_steel_mm: rng.below(40), also_over_ppm: rng.below(2000) })
-  }
-
+  work = random_work(edit rng, max_life_years: 12)
   (first_year, column) = (1 + rng.below(10), rng.below(2))
-  zone = Zone { first_column: column, first_row: 0, last_column: column, last_row: 0 }
   Treatment {
     work,
     first_year,
     last_year: first_year + rng.below(20),
     every_years: 1 + rng.below(4),
-    zone: if rng.below(2) == 0 { zone } else { none },
+    zone: if rng.below(2) == 0 { columns(column, column) } else { none },
   }
 }
 
@@ -82,7 +74,7 @@ fn random_finding(edit rng: Rng, thickness_mm: Int) -> Finding {
 
   first_column = rng.below(4) / 3
   last_column = max(first_column, rng.below(2))
-  Finding { zone: Zone { first_column, first_row: 0, last_column, last_row: 0 }, kind }
+  Finding { zone: columns(first_column, last_column), kind }
 }
 
 fn inspected_trial(seed: u32) -> Trial {

@@ -8,22 +8,11 @@ import /src/grid { Zone }
 import /src/inspection { Finding, Inspection }
 import /src/plan { Patch, Plan, Treatment }
 import /src/repairs { Estimator, Repair }
-import /src/samples { bare_floor, park, rough_floor }
-import /src/survey { Survey }
-
-fn cells_in(first: Size, last: Size) -> List<Size> {
-  List.filled_by(last - first + 1, at => first + at)
-}
+import /src/samples { bare_floor, columns, numbers, park, rough_floor }
 
 // A level deck with no cars, on which just these cells are found damaged.
-fn deck(
-  columns: Int,
-  rows: Int,
-  spaces: [List<Int>],
-  damaged: [Size],
-  repairs: RepairRules,
-) -> Deck {
-  var survey = Survey { ..bare_floor(columns, List.filled(columns * rows, 0)), thickness_mm: 180 }
+fn deck(width: Int, rows: Int, spaces: [List<Int>], damaged: [Size], repairs: RepairRules) -> Deck {
+  var survey = bare_floor(width, List.filled(width * rows, 0), thickness_mm: 180)
   for cells in spaces { park(edit survey, cells, 0.0) }
   findings = damaged.map(cell => Finding { zone: survey.grid.around(cell, 0), kind: :damaged })
   Deck.with_inspection(survey, Conditions { repairs }, Inspection { findings }) catch e {
@@ -36,12 +25,12 @@ const four_spaces: List<List<Int>> = [[0, 1, 2], [3, 4, 5], [6, 7, 8], [9, 10, 1
 // Twelve damaged cells, in four spaces of three.
 fn row(max_closed_spaces: Int?, clearance_mm: Int = 1000) -> Deck {
   rules = RepairRules { clearance_mm, max_closed_spaces }
-  deck(12, 1, four_spaces, cells_in(0, 11), rules)
+  deck(12, 1, four_spaces, numbers(0, 11), rules)
 }
 
 fn in_row(first_column: Size, last_column: Size, area_m2: F64, closed_spaces: [Size]) -> Repair {
-  bounds = Zone { first_column, first_row: 0, last_column, last_row: 0 }
-  Repair { cells: cells_in(first_column, last_column), bounds, area_m2, closed_spaces }
+  bounds = columns(first_column, last_column)
+  Repair { cells: numbers(first_column, last_column), bounds, area_m2, closed_spaces }
 }
 
 test "a job that's within the cap stays whole" {
@@ -99,16 +88,16 @@ test "damage where four spaces meet is one repair" {
   conditions = Conditions { repairs: RepairRules { max_closed_spaces: each(2, 3) } }
   inspection = Inspection { findings: [Finding { zone: bounds, kind: :damaged }] }
   expect Deck.with_inspection(survey, conditions, inspection).today().repairs
-    == [Repair { cells: cells_in(0, 63), bounds, area_m2: 4.0, closed_spaces: [0, 1, 2, 3] }]
+    == [Repair { cells: numbers(0, 63), bounds, area_m2: 4.0, closed_spaces: [0, 1, 2, 3] }]
 }
 
 const two_with_no_clearance = RepairRules { clearance_mm: 0, max_closed_spaces: 2 }
 
 test "an aisle's cells go in the earliest part" {
   spaces: List<List<Int>> = [[0, 1, 6, 7], [2, 3, 8, 9], [4, 5, 10, 11]]
-  expect deck(6, 3, spaces, cells_in(0, 17), two_with_no_clearance).today().repairs == [
+  expect deck(6, 3, spaces, numbers(0, 17), two_with_no_clearance).today().repairs == [
     Repair {
-      cells: cells_in(0, 3) + cells_in(6, 9) + cells_in(12, 17),
+      cells: numbers(0, 3) + numbers(6, 9) + numbers(12, 17),
       bounds: Zone { first_column: 0, first_row: 0, last_column: 5, last_row: 2 },
       area_m2: 14.0,
       closed_spaces: [0, 1],

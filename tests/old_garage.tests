@@ -7,20 +7,11 @@ import /src/grid { Grid, Zone }
 import /src/inspection { Finding, Inspection }
 import /src/plan { Patch, Plan, Treatment, Work }
 import /src/readings { Reading }
-import /src/samples { bare_floor, park, rough_floor }
+import /src/samples { bare_floor, columns, park, random_work, random_zone, rough_floor, short_bay }
 import /src/spot { Condition, Sealer }
 import /src/survey { Survey }
 
-fn row(heights_mm: [Int]) -> Survey {
-  Survey { ..bare_floor(heights_mm.size, heights_mm), thickness_mm: 180 }
-}
-
-// A space of two cells that slopes to a low spot.
-fn short_bay() -> Survey {
-  var survey = row([20, 10, 0])
-  park(edit survey, [0, 1], 0.2)
-  survey
-}
+fn row(heights_mm: [Int]) -> Survey { bare_floor(heights_mm.size, heights_mm, thickness_mm: 180) }
 
 fn inspect(survey: Survey, inspection: Inspection) -> Deck {
   Deck.with_inspection(survey, typical_conditions(), inspection) catch e { panic("{e}") }
@@ -32,10 +23,6 @@ fn refusal(inspection: Inspection) -> Text? {
   }
 
   none
-}
-
-fn columns(first_column: Size, last_column: Size) -> Zone {
-  Zone { first_column, first_row: 0, last_column, last_row: 0 }
 }
 
 fn only(treatment: Treatment) -> Plan { Plan { treatments: [treatment] } }
@@ -150,26 +137,9 @@ test "a deck without an inspection is new today" {
   expect unused.forecast(Plan {}, 30) == new.forecast(Plan {}, 30)
 }
 
-fn random_zone(edit rng: Rng, grid: Grid) -> Zone {
-  (first_column, first_row) = (rng.below(grid.columns), rng.below(grid.rows))
-  last_column = first_column + rng.below(grid.columns - first_column)
-  Zone {
-    first_column,
-    first_row,
-    last_column,
-    last_row: first_row + rng.below(grid.rows - first_row),
-  }
-}
-
 fn random_plan(edit rng: Rng, grid: Grid) -> Plan {
   treatments = List.filled_by(rng.below(5), _ => {
-    work: Work = match rng.below(4) {
-      0 => :wash(rng.below(101))
-      1 => :seal(Sealer { blocks_percent: rng.below(101), life_years: 1 + rng.below(20) })
-      2 => :patch(Patch { behind_steel_mm: rng.below(40) })
-      else => :patch(Patch { behind_steel_mm: rng.below(40), also_over_ppm: rng.below(2000) })
-    }
-
+    work = random_work(edit rng, max_life_years: 20)
     (first_year, every_years) = (1 + rng.below(8), 1 + rng.below(4))
     Treatment { work, first_year, every_years, zone: random_zone(edit rng, grid) }
   })
