@@ -4,22 +4,20 @@
 #include <numbers>
 
 #include "check.hpp"
-#include "garage.hpp"
+#include "samples.hpp"
 
 using namespace saltdeck;
 
 namespace {
 
-Deck open(const Survey &survey) { return Deck(survey, saltdeck_typical_conditions()); }
-
 int64_t first_rust_month(const Survey &survey) {
-  const saltdeck_IntOrNone month = open(survey).compare({Plan{}}, 25)[0].first_rust_month;
+  const saltdeck_IntOrNone month = typical_deck(survey).compare({Plan{}}, 25)[0].first_rust_month;
   CHECK(month.is_some);
   return month.value;
 }
 
 double damaged_m2(const Survey &survey, int year) {
-  const auto forecast = open(survey).forecast({}, year);
+  const auto forecast = typical_deck(survey).forecast({}, year);
   return items(forecast->years).back().damaged_m2;
 }
 
@@ -43,7 +41,7 @@ void a_plane_has_no_streaks() {
   for (const Survey &survey : {plane(1.5, 0.5), with_rounded_heights(plane(1.5, 0.5), 1)}) {
     CHECK(is_between(170, first_rust_month(survey), 230));
     CHECK(damaged_m2(survey, 20) < 10 && is_between(115, damaged_m2(survey, 40), 165));
-    const auto water = open(survey).meltwater();
+    const auto water = typical_deck(survey).meltwater();
     for (int64_t ul : items(water->dried_ul).subspan(36 * 80, 79)) CHECK(ul > 0);
   }
 }

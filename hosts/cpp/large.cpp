@@ -8,7 +8,7 @@
 #include <set>
 
 #include "check.hpp"
-#include "garage.hpp"
+#include "samples.hpp"
 
 using namespace saltdeck;
 
@@ -43,7 +43,7 @@ using Seconds = std::chrono::duration<double>;
 
 void run(const char *name, const Survey &survey, int years, bool has_drains = true) {
   const auto started = Clock::now();
-  const Deck deck(survey, saltdeck_typical_conditions());
+  const Deck deck = typical_deck(survey);
   const auto opened = Clock::now();
   const auto forecast = deck.forecast({every(1, wash(50)), every(15, patch(20))}, years);
   std::printf("%-28s %zu cells: water %.2f s, %d years %.2f s\n", name, survey.cells.size(),
@@ -58,8 +58,7 @@ void run(const char *name, const Survey &survey, int years, bool has_drains = tr
 // Half of the years are past. Every cell has a core, and one in twenty is found damaged.
 void run_inspected(const Survey &survey, int years) {
   const int64_t columns = survey.grid.columns;
-  const saltdeck_Zone all{.first_column = 0, .first_row = 0, .last_column = columns - 1,
-                          .last_row = survey.grid.rows - 1};
+  const saltdeck_Zone all = whole_floor(survey);
   Inspection inspection{.age_years = years / 2,
                         .past_work = {every(1, wash(50))},
                         .findings = {found_salt(all, {{10, 2000}, {40, 400}, {70, 0}})}};
@@ -72,7 +71,7 @@ void run_inspected(const Survey &survey, int years) {
 
   inspection.findings.push_back(found_whole(all));
   const auto started = Clock::now();
-  const Deck deck(survey, saltdeck_typical_conditions(), inspection);
+  const Deck deck = typical_deck(survey, inspection);
   const auto opened = Clock::now();
   const auto forecast = deck.forecast({every(15, patch(20))}, years / 2);
   std::printf("%-28s %zu cells: past %.2f s, %d years %.2f s\n", "inspected", survey.cells.size(),

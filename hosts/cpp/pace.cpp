@@ -4,7 +4,7 @@
 #include <random>
 
 #include "check.hpp"
-#include "garage.hpp"
+#include "samples.hpp"
 
 using namespace saltdeck;
 
@@ -36,6 +36,11 @@ void check_pace(const char *name, const Deck &plain, const Deck &deck, const Pla
   check_pace(name, [&] { plain.forecast({}, years); }, [&] { deck.forecast(plan, years); });
 }
 
+// Times making a deck, which is when its water runs, against making a plain one.
+void check_water_pace(const char *name, const Survey &plain, const Survey &survey) {
+  check_pace(name, [&] { typical_deck(plain); }, [&] { typical_deck(survey); });
+}
+
 // Real floors and their steel aren't even, so damage comes in many small spots.
 Survey uneven_garage(int bays) {
   Survey survey = sample_garage(bays, 250);
@@ -50,7 +55,7 @@ Survey uneven_garage(int bays) {
 
 // A planner books each proposed repair for the next year, as a patch with a zone of its own.
 void booking_each_repair() {
-  const Deck deck(uneven_garage(20), saltdeck_typical_conditions());
+  const Deck deck = typical_deck(uneven_garage(20));
   const Plan yearly{every(1, patch(20))};
   const auto proposed = deck.forecast(yearly, years);
   Plan booked;
@@ -71,7 +76,7 @@ void booking_each_repair() {
 // thousands of random treatments, which between them cover the deck a few times a year at most.
 void scattered_work() {
   const Survey survey = uneven_garage(12);
-  const Deck deck(survey, saltdeck_typical_conditions());
+  const Deck deck = typical_deck(survey);
   const int64_t columns = survey.grid.columns, rows = survey.grid.rows;
   const struct {
     const char *name;
@@ -126,7 +131,7 @@ void any_repair_rules() {
       }
     }
 
-    const Deck plain(survey, saltdeck_typical_conditions());
+    const Deck plain = typical_deck(survey);
     for (const int64_t join_gap_mm : {0, 20'000, 10'000'000}) {
       for (const int64_t clearance_mm : {0, 20'000, 10'000'000}) {
         saltdeck_Conditions conditions = saltdeck_typical_conditions();
@@ -141,23 +146,25 @@ void any_repair_rules() {
   }
 }
 
-// The whole floor is one job that closes thousands of spaces, so it may have thousands of parts.
+// A deck whose whole floor is found damaged, so that it's one job.
+Deck ruined(const Survey &survey, int64_t clearance_mm, saltdeck_IntOrNone cap) {
+  saltdeck_Conditions conditions = saltdeck_typical_conditions();
+  conditions.repairs.clearance_mm = clearance_mm;
+  conditions.repairs.max_closed_spaces = cap;
+  return Deck(survey, conditions, {.findings = {found_damaged(whole_floor(survey))}});
+}
+
+// The job closes thousands of spaces, so it may have thousands of parts.
 void any_cap() {
   const Survey survey = sample_garage(250, 500);
-  const saltdeck_Zone all{.first_column = 0, .first_row = 0, .last_column = survey.grid.columns - 1,
-                          .last_row = survey.grid.rows - 1};
-  const Inspection ruined{.findings = {found_damaged(all)}};
-  const Deck plain(survey, saltdeck_typical_conditions(), ruined);
+  const Deck plain = ruined(survey, saltdeck_typical_conditions().repairs.clearance_mm, {});
   const struct {
     int64_t cap, clearance_mm;
   } cases[] = {{1, 1000}, {2, 1000}, {1000, 1000}, {40, 20'000}, {2000, 10'000'000},
                {4, 10'000'000}};
 
   for (const auto &[cap, clearance_mm] : cases) {
-    saltdeck_Conditions conditions = saltdeck_typical_conditions();
-    conditions.repairs.clearance_mm = clearance_mm;
-    conditions.repairs.max_closed_spaces = some(cap);
-    const Deck deck(survey, conditions, ruined);
+    const Deck deck = ruined(survey, clearance_mm, some(cap));
     const std::string name = "cap " + std::to_string(cap) + ", clearance " +
                              std::to_string(clearance_mm);
     check_pace(name.c_str(), [&] { plain.forecast({}, 4); }, [&] { deck.forecast({}, 4); });
@@ -167,14 +174,7 @@ void any_cap() {
 // Every cell alone closes every space, so a small cap has nothing to split.
 void a_small_cap_on_a_closed_floor() {
   const Survey survey = sample_garage(150, 500);
-  const saltdeck_Zone all{.first_column = 0, .first_row = 0, .last_column = survey.grid.columns - 1,
-                          .last_row = survey.grid.rows - 1};
-  const Inspection ruined{.findings = {found_damaged(all)}};
-  saltdeck_Conditions conditions = saltdeck_typical_conditions();
-  conditions.repairs.clearance_mm = 10'000'000;
-  const Deck plain(survey, conditions, ruined);
-  conditions.repairs.max_closed_spaces = some(4);
-  const Deck deck(survey, conditions, ruined);
+  const Deck plain = ruined(survey, 10'000'000, {}), deck = ruined(survey, 10'000'000, some(4));
   check_pace("comparing under a small cap", [&] { plain.compare({Plan{}}, 2); },
              [&] { deck.compare({Plan{}}, 2); });
 
@@ -186,7 +186,7 @@ void a_small_cap_on_a_closed_floor() {
 
 // Each of these sealers is weaker than the last and outlives it, so none makes another useless.
 void many_coats() {
-  const Deck deck(sample_garage(4, 250), saltdeck_typical_conditions());
+  const Deck deck = typical_deck(sample_garage(4, 250));
   Plan at_once, yearly;
   for (int i = 0; i < 100; ++i) at_once.push_back(in_year(1, seal(100 - i, 10 + 10 * i)));
   for (int i = 0; i < 20; ++i) yearly.push_back(every(1, seal(100 - i, 10 + 50 * i)));
@@ -194,16 +194,11 @@ void many_coats() {
   check_pace("twenty coats every year", deck, deck, yearly);
 }
 
-// Water runs when a deck is opened. Here it may cross 3,000 cells to the only drain.
+// The water may cross 3,000 cells to the only drain.
 void level_floors() {
   const Survey sloping = sample_garage(150, 500);
   const int64_t columns = sloping.grid.columns;
-  const auto open = [](const Survey &survey) { Deck(survey, saltdeck_typical_conditions()); };
-  const auto check = [&](const char *name, const Survey &survey) {
-    check_pace(name, [&] { open(sloping); }, [&] { open(survey); });
-  };
-
-  check("rounded heights", with_rounded_heights(sloping, 20));
+  check_water_pace("rounded heights", sloping, with_rounded_heights(sloping, 20));
   for (const int64_t drain_column : {int64_t{1}, columns - 1}) {
     for (const int64_t terrace_columns : {int64_t{50}, columns}) {
       Survey survey = sloping;
@@ -214,7 +209,7 @@ void level_floors() {
       }
 
       survey.cells[drain_column].kind = saltdeck_CellKind_drain;
-      check(terrace_columns == columns ? "dead level" : "level terraces", survey);
+      check_water_pace(terrace_columns == columns ? "dead level" : "level terraces", sloping, survey);
     }
   }
 }
@@ -235,15 +230,10 @@ void rough_floors() {
     return survey;
   };
 
-  const auto open = [](const Survey &survey) { Deck(survey, saltdeck_typical_conditions()); };
   const Survey smooth = slope(1, 0);
-  const auto check = [&](const char *name, const Survey &survey) {
-    check_pace(name, [&] { open(smooth); }, [&] { open(survey); });
-  };
-
-  check("a rough slope", slope(1, 30));
-  check("a slope with potholes", slope(20, 200));
-  check("a slope with deep pits", slope(100, 2000));
+  check_water_pace("a rough slope", smooth, slope(1, 30));
+  check_water_pace("a slope with potholes", smooth, slope(20, 200));
+  check_water_pace("a slope with deep pits", smooth, slope(100, 2000));
 }
 
 // Replaying the past for each plan would take about twenty times as long.

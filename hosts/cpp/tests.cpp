@@ -5,7 +5,7 @@
 #include <string_view>
 
 #include "check.hpp"
-#include "garage.hpp"
+#include "samples.hpp"
 
 using namespace saltdeck;
 
@@ -24,47 +24,59 @@ void check_refused(int line, auto call, std::string_view words) {
   fail(line, "the call wasn't refused");
 }
 
+// A row of 1 m cells with these heights. One space covers the cells from `first` to `last`.
+Survey row_with_space(const std::vector<double> &heights_mm, int first, int last,
+                      double cars_per_day) {
+  Survey survey = surveyed(std::ssize(heights_mm), 1, 1000, [&](int column, int) {
+    saltdeck_Cell cell = floor_cell(heights_mm[column], 40);
+    if (first <= column && column <= last) cell.space = some(0);
+    return cell;
+  });
+
+  survey.spaces = {{.cars_per_day = cars_per_day}};
+  return survey;
+}
+
+saltdeck_Zone columns(int64_t first, int64_t last) {
+  return {.first_column = first, .first_row = 0, .last_column = last, .last_row = 0};
+}
+
 // A dry ridge, and then a space of two cells that slopes to a low spot.
 Survey bay() {
-  Survey survey{.grid = {.columns = 4, .rows = 1, .cell_mm = 1000}, .thickness_mm = 120};
-  for (double height_mm : {30, 20, 10, 0}) survey.cells.push_back(floor_cell(height_mm, 40));
-  survey.cells[1].space = survey.cells[2].space = some(0);
-  survey.spaces = {{.cars_per_day = 0.2}};
+  Survey survey = row_with_space({30, 20, 10, 0}, 1, 2, 0.2);
+  survey.thickness_mm = 120;
   return survey;
 }
 
 const int64_t low_spot = 3;
 
-Deck open(const Survey &survey) { return Deck(survey, saltdeck_typical_conditions()); }
-
 void results_outlive_their_deck() {
-  const auto water = open(bay()).meltwater();
+  const auto water = typical_deck(bay()).meltwater();
   CHECK(water->dripped_ul == 1'000'000 && items(water->dried_ul)[0] == 0);
 
-  const auto forecast = open(bay()).forecast({}, 60);
+  const auto forecast = typical_deck(bay()).forecast({}, 60);
   const saltdeck_YearEnd &last = items(forecast->years).back();
   CHECK(last.year == 60 && last.damaged_m2 == 2 && last.repairs.size == 1);
   CHECK(last.closed_spaces.size == 1 && items(last.repairs)[0].bounds.last_column == low_spot);
 }
 
 void plans_are_ranked() {
-  const auto ranked = open(bay()).compare(
+  const auto ranked = typical_deck(bay()).compare(
       {{}, {every(1, patch(20))}, {every(1, wash(80))}, {every(1, seal(100, 1000))}}, 60);
   CHECK(ranked.size() == 4 && !ranked[0].first_rust_month.is_some);
   for (int place = 0; place < 4; ++place) CHECK(ranked[place].plan == 3 - place);
-  CHECK(open(bay()).compare({}, 60).empty());
+  CHECK(typical_deck(bay()).compare({}, 60).empty());
 }
 
 void a_zone_limits_a_patch() {
-  const saltdeck_Zone zone{.first_column = low_spot, .first_row = 0, .last_column = low_spot,
-                           .last_row = 0};
-  const auto forecast = open(bay()).forecast({within(zone, in_year(60, patch(20)))}, 60);
+  const saltdeck_Zone zone = columns(low_spot, low_spot);
+  const auto forecast = typical_deck(bay()).forecast({within(zone, in_year(60, patch(20)))}, 60);
   const saltdeck_YearEnd &last = items(forecast->years).back();
   CHECK(last.patched_m2 == 1 && last.damaged_cells.size == 1 && items(last.damaged_cells)[0] == 2);
 }
 
 void the_supplied_threshold_decides() {
-  const auto cores = open(bay()).cores(low_spot, {}, 10);
+  const auto cores = typical_deck(bay()).cores(low_spot, {}, 10);
   const int64_t reached_ppm = items(*cores).back().peak_steel_ppb / 1000;
   for (int64_t threshold_ppm : {reached_ppm - 1, reached_ppm + 1}) {
     saltdeck_Conditions conditions = saltdeck_typical_conditions();
@@ -77,7 +89,7 @@ void the_supplied_threshold_decides() {
 // With exact heights, this floor first rusts in month 111.
 void rounded_heights_barely_move_the_first_rust() {
   for (const auto &[cell_mm, step_mm] : {std::pair{50, 1}, {100, 5}}) {
-    const Deck deck = open(with_rounded_heights(sample_garage(2, cell_mm), step_mm));
+    const Deck deck = typical_deck(with_rounded_heights(sample_garage(2, cell_mm), step_mm));
     const saltdeck_IntOrNone month = deck.compare({Plan{}}, 25)[0].first_rust_month;
     CHECK(month.is_some && std::abs(month.value - 111) <= 6);
   }
@@ -86,19 +98,18 @@ void rounded_heights_barely_move_the_first_rust() {
 void bad_surveys_throw() {
   Survey survey = bay();
   survey.cells[2].cover_mm = 120;
-  CHECK_REFUSED(open(survey), "the steel of cell 2 isn't inside the slab");
+  CHECK_REFUSED(typical_deck(survey), "the steel of cell 2 isn't inside the slab");
   survey.cells[2].cover_mm = -1;
-  CHECK_REFUSED(open(survey), "isn't a valid Depth");
+  CHECK_REFUSED(typical_deck(survey), "isn't a valid Depth");
   survey.cells[2] = floor_cell(NAN, 40);
-  CHECK_REFUSED(open(survey), "isn't a valid Height");
+  CHECK_REFUSED(typical_deck(survey), "isn't a valid Height");
   survey.cells.clear();
-  CHECK_REFUSED(open(survey), "the number of cells");
+  CHECK_REFUSED(typical_deck(survey), "the number of cells");
 }
 
 void a_deck_survives_bad_calls() {
-  const Deck deck = open(bay());
-  const saltdeck_Zone too_wide{.first_column = 0, .first_row = 0, .last_column = 4, .last_row = 0};
-  const Plan off_deck{within(too_wide, every(1, wash(80)))};
+  const Deck deck = typical_deck(bay());
+  const Plan off_deck{within(columns(0, 4), every(1, wash(80)))};
   CHECK_REFUSED(deck.forecast({}, 0), "isn't a valid Years");
   CHECK_REFUSED(deck.forecast({every(0, wash(80))}, 5), "isn't a valid Years");
   CHECK_REFUSED(deck.forecast({every(1, wash(101))}, 5), "isn't a valid Percent");
@@ -123,15 +134,7 @@ void threads_share_a_deck(const Deck &deck) {
 
 // A space of two cells that slopes to a low spot. The inspection is gone once the deck is made.
 Deck short_bay(Inspection inspection) {
-  Survey survey{.grid = {.columns = 3, .rows = 1, .cell_mm = 1000}, .thickness_mm = 180};
-  for (double height_mm : {20, 10, 0}) survey.cells.push_back(floor_cell(height_mm, 40));
-  survey.cells[0].space = survey.cells[1].space = some(0);
-  survey.spaces = {{.cars_per_day = 0.2}};
-  return Deck(survey, saltdeck_typical_conditions(), inspection);
-}
-
-saltdeck_Zone columns(int64_t first, int64_t last) {
-  return {.first_column = first, .first_row = 0, .last_column = last, .last_row = 0};
+  return typical_deck(row_with_space({20, 10, 0}, 0, 1, 0.2), inspection);
 }
 
 void an_old_deck_is_forecast_from_today() {
@@ -151,13 +154,10 @@ void an_old_deck_is_forecast_from_today() {
 
 // The replay doesn't have this cell damaged by year 20, so a plain patch then cuts nothing.
 void a_past_patch_can_be_recorded_as_cut() {
-  Survey survey{.grid = {.columns = 1, .rows = 1, .cell_mm = 1000}, .thickness_mm = 180};
-  survey.cells = {floor_cell(0, 40)};
-  survey.cells[0].space = some(0);
-  survey.spaces = {{.cars_per_day = 0.05}};
+  const Survey survey = row_with_space({0}, 0, 0, 0.05);
   const auto after = [&](saltdeck_Work work) {
     const Plan past_work{within(columns(0, 0), in_year(20, work))};
-    return Deck(survey, saltdeck_typical_conditions(), {.age_years = 30, .past_work = past_work});
+    return typical_deck(survey, {.age_years = 30, .past_work = past_work});
   };
 
   const auto ignored = after(patch(25)).core_today(0);
@@ -198,7 +198,7 @@ void bad_inspections_throw() {
   CHECK_REFUSED(measured({{-1, 0}}), "isn't a valid ReadingDepth");
   CHECK_REFUSED(short_bay({.age_years = -1}), "isn't a valid Age");
   CHECK_REFUSED(short_bay({.age_years = 1001}), "isn't a valid Age");
-  CHECK_REFUSED(Deck(Survey{bay().grid, 120}, saltdeck_typical_conditions(), {}), "number of cells");
+  CHECK_REFUSED(typical_deck(Survey{bay().grid, 120}, {}), "number of cells");
   measured({{0, 10'000}, {180, 0}});
 }
 
@@ -218,13 +218,16 @@ void age_plus_years_is_limited() {
 
 // Twelve damaged cells, in four spaces of three.
 Deck damaged_row(int64_t join_gap_mm, saltdeck_IntOrNone cap) {
-  Survey survey{.grid = {.columns = 12, .rows = 1, .cell_mm = 1000}, .thickness_mm = 180};
+  Survey survey = surveyed(12, 1, 1000, [](int column, int) {
+    saltdeck_Cell cell = floor_cell(0, 40);
+    cell.space = some(column / 3);
+    return cell;
+  });
+
   survey.spaces.assign(4, {.cars_per_day = 0});
-  survey.cells.assign(12, floor_cell(0, 40));
-  for (int cell = 0; cell < 12; ++cell) survey.cells[cell].space = some(cell / 3);
   saltdeck_Conditions conditions = saltdeck_typical_conditions();
   conditions.repairs = {.join_gap_mm = join_gap_mm, .clearance_mm = 1000, .max_closed_spaces = cap};
-  return Deck(survey, conditions, {.findings = {found_damaged(columns(0, 11))}});
+  return Deck(survey, conditions, {.findings = {found_damaged(whole_floor(survey))}});
 }
 
 void a_cap_is_optional() {
@@ -259,7 +262,7 @@ int main() {
   rounded_heights_barely_move_the_first_rust();
   bad_surveys_throw();
   a_deck_survives_bad_calls();
-  threads_share_a_deck(open(bay()));
+  threads_share_a_deck(typical_deck(bay()));
   threads_share_a_deck(short_bay({.age_years = 10, .findings = {found_damaged(columns(0, 0))}}));
   an_old_deck_is_forecast_from_today();
   a_past_patch_can_be_recorded_as_cut();
