@@ -1,3 +1,6 @@
+// The library's calls on a deck that's new today. Old garages and the cap have their tests in
+// test/.
+
 import ./src/conditions { RepairRules, Winter }
 import ./src/plan { Patch, Treatment, Work }
 import ./src/samples { bare_floor, columns, park, rough_floor, short_bay }
