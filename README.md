@@ -105,7 +105,7 @@ To record a patch that was really cut, give it the zone that was cut and a salt 
 That cuts each cell of the zone that has any salt at its steel, damaged or not. It still skips one where no salt had reached the steel by then.
 
 ## A cap on closed spaces
-The repair rules can take a *cap*, which is the most spaces that one job may close. Set it before you make the Deck.
+The repair rules can take a *cap*, which is the most spaces that one repair may close. Set it before you make the Deck.
 ```cpp
   conditions.repairs.max_closed_spaces = some(4);
 ```

@@ -5,8 +5,9 @@ import ./src/forecast { Forecast, Slab, YearEnd, opening_site }
 import ./src/inspection { Inspection, covers, finds }
 import ./src/meltwater { Meltwater }
 import ./src/plan { Plan }
+import ./src/proposer { Proposer }
 import ./src/ranking { Outcome }
-import ./src/repairs { Estimator, times_listed }
+import ./src/repairs { times_listed }
 import ./src/salt { is_salt_at }
 import ./src/site { Core, Outlook, Site, aged }
 import ./src/spot { Years, max_years }
@@ -112,7 +113,7 @@ export fn Deck.today(self) -> YearEnd {
   // **Cap.**
   claim every repair in result.repairs { repair.keeps_to_the_cap(@survey, @conditions.repairs) }
 
-  @slab_today().year_end(0, Estimator.new(@survey, @conditions.repairs))
+  @slab_today().year_end(0, Proposer.new(@survey, @conditions.repairs))
 }
 
 // Returns what a core that's drilled from a cell today would show.
@@ -182,7 +183,7 @@ export fn Deck.forecast(self, plan: Plan, years: Years) -> Forecast {
     every repair in year.repairs { repair.keeps_to_the_cap(@survey, @conditions.repairs) }
   }
 
-  estimator = Estimator.new(@survey, @conditions.repairs)
+  proposer = Proposer.new(@survey, @conditions.repairs)
   var slab = @slab_today(), year_ends = List<YearEnd>()
   for done in 0..years {
     invariant identical(slab.sites, @sites_after(plan, done)) and slab.grid == @survey.grid
@@ -211,7 +212,7 @@ export fn Deck.forecast(self, plan: Plan, years: Years) -> Forecast {
 
     slab.pass_year(plan, done + 1)
     prove identical(slab.sites, @sites_after(plan, done + 1))
-    year_ends.push(slab.year_end(done + 1, estimator))
+    year_ends.push(slab.year_end(done + 1, proposer))
   }
 
   Forecast { years: year_ends, cells: slab.outlooks() }

@@ -1,7 +1,9 @@
 // Which parking spaces have to close for work on some cells.
 
+import ./conditions { RepairRules }
 import ./grid { Grid }
 import ./region { Region }
+import ./repairs { disturbs }
 import ./survey { Survey }
 
 // For each space, the part of the deck in which work would close it.
@@ -67,18 +69,11 @@ pub spec fn Closures.closes(self, cell: Size, space: Size) -> Bool {
   space < @by_space.size and @by_space[space].has(cell % @grid.columns, cell / @grid.columns)
 }
 
-// True if the cells are on the deck, and `spaces` lists once each space that they close.
-pub spec fn Closures.are_closed_by(self, spaces: [Size], cells: [Size]) -> Bool {
-  cells.all(cell => cell < @grid.cell_count()) and every space: Size {
-    spaces.count_of(space) == if cells.any(cell => @closes(cell, space)) { 1 } else { 0 }
+// True if work on any cell of the deck closes just the spaces that the rules say it disturbs.
+pub spec fn Closures.keep_to(self, survey: Survey, rules: RepairRules) -> Bool {
+  @grid == survey.grid and every cell: Size {
+    every space: Size {
+      if cell < @grid.cell_count() { @closes(cell, space) == disturbs(survey, rules, cell, space) }
+    }
   }
-}
-
-pub fn in_order(spaces: Set<Size>) -> List<Size> {
-  // **Counted once.**
-  claim every space: Size {
-    result.count_of(space) == if spaces.has(space) { 1 } else { 0 }
-  }
-
-  spaces.keys().sorted()
 }

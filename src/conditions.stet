@@ -45,10 +45,10 @@ pub data Steel {
 pub data RepairRules {
   // Damaged cells with no more than this between them are repaired in one job.
   join_gap_mm: Distance = 1000,
-  // A job closes the spaces that it's in, and those that are less than this away.
+  // A repair closes the spaces that it's in, and those that are less than this away.
   clearance_mm: Distance = 1000,
-  // The cap. A job that closes more spaces is split. Its cells that alone close more share one
-  // repair for each set of spaces.
+  // The cap, which is the most spaces that one repair may close. A job that closes more is split.
+  // Its cells that alone close more share one repair for each set of spaces.
   max_closed_spaces: Cap? = none,
 }
 

@@ -4,7 +4,8 @@ import ./conditions { Conditions, Steel }
 import ./grid { Grid }
 import ./meltwater { Meltwater }
 import ./plan { Plan, Work }
-import ./repairs { Estimator, Repair, closed_by_any, times_listed }
+import ./proposer { Proposer }
+import ./repairs { Repair, times_listed }
 import ./site { Outlook, Site, a_year_older, aged }
 import ./spot { Age, Found, Years }
 import ./survey { Survey }
@@ -31,6 +32,26 @@ pub data YearEnd {
 // `cells` has an item for each cell of the survey.
 pub data Forecast { years: List<YearEnd>, cells: List<Outlook> }
 
+// Returns the spaces that would close if all of the repairs were made, in rising order.
+pub fn closed_by_any(repairs: [Repair]) -> List<Size> {
+  // **Counted once.**
+  claim every space: Size {
+    result.count_of(space)
+      == if repairs.any(repair => repair.closed_spaces.has(space)) { 1 } else { 0 }
+  }
+
+  var spaces = Set<Size>()
+  for index, repair in repairs {
+    invariant every space: Size {
+      spaces.has(space) == repairs[..index].any(done => done.closed_spaces.has(space))
+    }
+
+    spaces.extend(repair.closed_spaces)
+  }
+
+  spaces.keys().sorted()
+}
+
 pub spec fn YearEnd.has_one_repair_per_cell(self) -> Bool {
   every cell: Size {
     times_listed(@repairs, cell) == if @damaged_cells.has(cell) { 1 } else { 0 }
@@ -39,7 +60,7 @@ pub spec fn YearEnd.has_one_repair_per_cell(self) -> Bool {
 
 pub spec fn YearEnd.counts_spaces_once(self) -> Bool {
   every space: Size {
-    is_closed = @repairs.any(job => job.closed_spaces.has(space))
+    is_closed = @repairs.any(repair => repair.closed_spaces.has(space))
     @closed_spaces.count_of(space) == (if is_closed { 1 } else { 0 })
       and every repair in @repairs { repair.closed_spaces.count_of(space) <= 1 }
   }
@@ -167,20 +188,20 @@ pub fn Slab.cells_where(self, passes: fn(Site) -> Bool) -> List<Size> {
   cells
 }
 
-pub fn Slab.year_end(self, year: Age, estimator: Estimator) -> YearEnd {
+pub fn Slab.year_end(self, year: Age, proposer: Proposer) -> YearEnd {
   claim result.has_one_repair_per_cell() and result.counts_spaces_once()
   claim every repair in result.repairs {
-    repair.closes_just_what_it_disturbs(estimator.survey, estimator.rules)
-      and repair.measures_its_cells(estimator.survey.grid)
-      and repair.keeps_to_the_cap(estimator.survey, estimator.rules)
-      and repair.is_job_or_part(result.damaged_cells, estimator.survey, estimator.rules)
+    repair.closes_just_what_it_disturbs(proposer.survey, proposer.rules)
+      and repair.measures_its_cells(proposer.survey.grid)
+      and repair.keeps_to_the_cap(proposer.survey, proposer.rules)
+      and repair.is_job_or_part(result.damaged_cells, proposer.survey, proposer.rules)
   }
 
   // No damage goes unreported, and no whole surface is sent for repair.
   claim result.year == year and result.reports_on(@sites, @grid)
 
   damaged = @cells_where(site => site.spot.condition() == :damaged)
-  repairs = estimator.propose(damaged)
+  repairs = proposer.propose(damaged)
   patched_count = @cells_where(site => site.was_patched_this_year).size
   rusting_count = @cells_where(site => site.spot.condition() == :rusting).size
   YearEnd {

@@ -1,15 +1,113 @@
-// Splits a job into parts that each close no more spaces than a cap.
+// Splits each job that's over the cap into parts. Each part is within the cap, unless every one of
+// its cells is over the cap by itself.
 
-import ./conditions { Cap }
+import ./closures { Closures }
+import ./conditions { Cap, RepairRules }
 import ./footprints { Footprints }
+import ./grid { Grid }
+import ./repairs { Repair, disturbs, times_listed }
+import ./survey { Survey }
 
-pub data Part { cells: List<Size>, spaces: List<Size> }
+pub type Splitter {
+  grid: Grid,
+  cap: Cap,
+  footprints: Footprints,
+  pub readonly survey: ProofOnly<Survey>,
+  pub readonly rules: ProofOnly<RepairRules>,
+}
+  claim @grid == @survey.grid and @rules.max_closed_spaces == @cap
+  claim every index in @footprints.by_cell {
+    index < @footprints.lists.size and is_distinct(@footprints.lists[index])
+  }
+  claim @footprints.by_cell.size == @grid.cell_count()
+  claim every cell: Size {
+    every space: Size {
+      if cell < @grid.cell_count() {
+        @footprints.closes(cell, space) == disturbs(@survey, @rules, cell, space)
+      }
+    }
+  }
+
+// Returns none if there's no cap, or the deck has too few spaces for a job to be over it.
+pub fn Splitter.if_needed(survey: Survey, rules: RepairRules, closures: Closures) -> Splitter? {
+  proved require closures.keep_to(survey, rules)
+  claim if result is some(splitter) {
+    identical(splitter.survey, survey) and splitter.rules == rules
+  } else {
+    if rules.max_closed_spaces is some(cap) { survey.spaces.size <= cap }
+  }
+
+  cap = try rules.max_closed_spaces
+  if survey.spaces.size <= cap { return none }
+
+  Splitter {
+    grid: survey.grid,
+    cap,
+    footprints: Footprints.new(closures),
+    survey: proof_only(survey),
+    rules: proof_only(rules),
+  }
+}
+
+// Returns the repairs for the jobs of the `damaged` cells, in the order of their first cells.
+pub fn Splitter.fit_to_cap(self, jobs: [Repair], damaged: ProofOnly<List<Size>>) -> List<Repair> {
+  proved require every job in jobs {
+    job.joins_just_what_is_near(damaged, @survey.grid, @rules) and job.is_described(@survey, @rules)
+  }
+
+  claim every cell: Size { times_listed(result, cell) == times_listed(jobs, cell) }
+  claim every repair in result { repair.is_job_or_part(damaged, @survey, @rules) }
+  claim every repair in result {
+    repair.is_described(@survey, @rules) and repair.keeps_to_the_cap(@survey, @rules)
+  }
+
+  var repairs = List<Repair>()
+  for done, job in jobs {
+    invariant every cell: Size {
+      times_listed(repairs, cell) == times_listed(jobs[..done], cell)
+    }
+
+    if job.closed_spaces.size > @cap {
+      repairs.append(@split(job.cells))
+    } else {
+      repairs.push(job)
+    }
+  }
+
+  repairs.sort_by_int(repair => repair.cells[0])
+  repairs
+}
+
+fn Splitter.split(self, cells: [Size]) -> List<Repair> {
+  claim every cell: Size { times_listed(result, cell) == cells.count_of(cell) }
+  claim every repair in result { repair.cells.all(cell => cells.has(cell)) }
+  claim every repair in result {
+    repair.is_described(@survey, @rules) and repair.keeps_to_the_cap(@survey, @rules)
+  }
+
+  parts = parts_of(cells, @footprints, @cap)
+  var repairs = List<Repair>()
+  for done, part in parts {
+    invariant every cell: Size {
+      times_listed(repairs, cell) == parts[..done].sum(other => other.cells.count_of(cell))
+    }
+
+    repair = Repair.new(@grid, part.cells, part.spaces.sorted())
+    prove repair.is_described(@survey, @rules)
+    prove repair.keeps_to_the_cap(@survey, @rules)
+    repairs.push(repair)
+  }
+
+  repairs
+}
+
+data Part { cells: List<Size>, spaces: List<Size> }
 
 spec fn is_distinct(spaces: [Size]) -> Bool {
   every space: Size { spaces.count_of(space) <= 1 }
 }
 
-pub spec fn Part.closes_its_footprints(self, footprints: Footprints) -> Bool {
+spec fn Part.closes_its_footprints(self, footprints: Footprints) -> Bool {
   every space: Size {
     @spaces.count_of(space)
       == if @cells.any(cell => footprints.closes(cell, space)) { 1 } else { 0 }
@@ -17,7 +115,7 @@ pub spec fn Part.closes_its_footprints(self, footprints: Footprints) -> Bool {
 }
 
 // True if each of the cells alone closes all of the spaces, so that no split would close fewer.
-pub spec fn Part.is_indivisible(self, footprints: Footprints) -> Bool {
+spec fn Part.is_indivisible(self, footprints: Footprints) -> Bool {
   every cell in @cells {
     every space in @spaces { footprints.closes(cell, space) }
   }
@@ -26,7 +124,7 @@ pub spec fn Part.is_indivisible(self, footprints: Footprints) -> Bool {
 // Puts each cell in the earliest part that would still be within the cap, or else in a new one.
 // Cells that alone are over the cap still have to be repaired. Those that close the same spaces
 // share a part, which takes no other cell.
-pub fn split(cells: [Size], footprints: Footprints, cap: Cap) -> List<Part> {
+fn parts_of(cells: [Size], footprints: Footprints, cap: Cap) -> List<Part> {
   proved require every index in footprints.by_cell {
     index < footprints.lists.size and is_distinct(footprints.lists[index])
   }

@@ -1,5 +1,4 @@
 import random
-import ./closures { Closures }
 import ./samples { bare_floor, park }
 
 // One row of cells, each in one of three spaces or in an aisle.
@@ -11,17 +10,17 @@ fn row_of(spaces: [Size?], reach: Size) -> Footprints {
 }
 
 test "a cell goes back to the earliest part that can take it" {
-  parts = split([0, 1, 2, 3, 4], row_of([0, 1, 2, none, 1], 0), 2)
+  parts = parts_of([0, 1, 2, 3, 4], row_of([0, 1, 2, none, 1], 0), 2)
   expect parts == [Part { cells: [0, 1, 3, 4], spaces: [0, 1] }, Part { cells: [2], spaces: [2] }]
 }
 
 test "an earlier part with room beats a later one that already closes the cell's space" {
-  parts = split([0, 3, 6], row_of([0, none, 1, 2, none, none, none, 2], 1), 2)
+  parts = parts_of([0, 3, 6], row_of([0, none, 1, 2, none, none, none, 2], 1), 2)
   expect parts.map(part => (part.cells, part.spaces)) == [([0, 6], [0, 2]), ([3], [1, 2])]
 }
 
 test "cells that are over the cap share a part, which takes no cell that closes fewer spaces" {
-  parts = split([0, 1, 2, 3, 5], row_of([0, 1, 1, 1, none, none], 1), 1)
+  parts = parts_of([0, 1, 2, 3, 5], row_of([0, 1, 1, 1, none, none], 1), 1)
   expect parts.map(part => (part.cells, part.spaces)) == [([0, 1], [0, 1]), ([2, 3, 5], [1])]
 }
 
@@ -54,7 +53,7 @@ test "the parts are those found by trying each one, among many scattered spaces"
 
   for space in spaces { park(edit survey, space, 0.0) }
   (closures, cap) = (Closures.new(survey, rng.below(3)), 1 + rng.below(8))
-  parts = split(cells, Footprints.new(closures), cap)
+  parts = parts_of(cells, Footprints.new(closures), cap)
   expect parts.map(part => part.cells) == plain_split(cells, closures, cap)
   for part in parts {
     expect part.spaces.sorted() == closures.for_cells(part.cells)

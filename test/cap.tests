@@ -7,7 +7,8 @@ import /src/forecast { YearEnd }
 import /src/grid { Zone }
 import /src/inspection { Finding, Inspection }
 import /src/plan { Patch, Plan, Treatment }
-import /src/repairs { Estimator, Repair }
+import /src/proposer { Proposer }
+import /src/repairs { Repair }
 import /src/samples { bare_floor, columns, numbers, park, rough_floor }
 
 // A level deck with no cars, on which just these cells are found damaged.
@@ -134,7 +135,7 @@ test "every year's repairs are capped, and a plan patches as it would with no ca
 }
 
 // Splits the repairs of a deck with no cap, by trying every part. `uncapped` has to join any cells.
-fn split_by_hand(jobs: [Repair], cap: Int, uncapped: Estimator) -> List<Repair> {
+fn split_by_hand(jobs: [Repair], cap: Int, uncapped: Proposer) -> List<Repair> {
   repairs = jobs.flat_map(job => {
     var parts = List<Repair>()
     for cell in job.cells {
@@ -177,7 +178,7 @@ test "a cap splits the jobs of any deck by the rule, and changes nothing else" (
     Plan { treatments: [Treatment { work: :wash(80) }] },
   ]
   (before, after) = (plain.forecast(plans[0], 3), capped.forecast(plans[0], 3))
-  uncapped = Estimator.new(survey, RepairRules { ..rules, join_gap_mm: 10_000 })
+  uncapped = Proposer.new(survey, RepairRules { ..rules, join_gap_mm: 10_000 })
   expect [capped.today()] + after.years == ([plain.today()] + before.years).map(year => {
     YearEnd { ..year, repairs: split_by_hand(year.repairs, cap, uncapped) }
   })

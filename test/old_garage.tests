@@ -219,7 +219,8 @@ test "damage that's found is repaired once, and no salt is made up to explain it
   deck = inspect(survey, Inspection { findings })
   today = deck.today()
   expect today.damaged_m2 == 3.0 and today.closed_spaces == [0, 1]
-  expect today.repairs.map(job => (job.cells, job.closed_spaces)) == [([0], [0]), ([3, 4], [0, 1])]
+  expect today.repairs.map(repair => (repair.cells, repair.closed_spaces))
+    == [([0], [0]), ([3, 4], [0, 1])]
 
   expect deck.forecast(Plan {}, 10).cells.all(cell => cell.peak_steel_ppb == 0)
   for cell in 0..7 {
