@@ -1,5 +1,6 @@
 // Forecasts where and when road salt will damage a parking deck. C++ makes the calls in this file.
 
+import ./src/calendar { Years, max_years }
 import ./src/conditions { Conditions }
 import ./src/forecast { Forecast, Slab, YearEnd, opening_site }
 import ./src/inspection { Inspection, covers, finds }
@@ -10,7 +11,6 @@ import ./src/ranking { Outcome }
 import ./src/repairs { times_listed }
 import ./src/salt { is_salt_at }
 import ./src/site { Core, Outlook, Site, aged }
-import ./src/spot { Years, max_years }
 import ./src/survey { BadSurvey, Survey }
 
 // One floor of a garage. No call changes it, so several threads may use it at once.

@@ -1,10 +1,10 @@
 // The library's calls on a deck that's new today. Old garages and the cap have their tests in
 // test/.
 
+import ./src/coats { Sealer }
 import ./src/conditions { RepairRules, Winter }
 import ./src/plan { Patch, Treatment, Work }
 import ./src/samples { bare_floor, columns, park, rough_floor, short_bay }
-import ./src/spot { Sealer }
 
 const washing = Work.wash(80)
 const sealing = Work.seal(Sealer { blocks_percent: 98, life_years: 8 })

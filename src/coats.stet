@@ -1,7 +1,11 @@
 // The coats of sealer on one cell. Each wears on its own, and the one that blocks most protects it.
 
+import ./calendar { Years, max_years }
 import ./salt { Percent }
-import ./spot { Sealer, Years, max_years }
+
+// When it's new, a sealer blocks this share of the salt that would enter. It wears evenly to
+// nothing over its life. Of a cell's coats, only the one that then blocks most counts.
+pub data Sealer { blocks_percent: Percent, life_years: Years }
 
 type Month = Int where 0 <= it <= 12 * max_years
 

@@ -1,5 +1,6 @@
 // Ages a whole deck under a plan, and reports on each year.
 
+import ./calendar { Age, Years }
 import ./conditions { Conditions, Steel }
 import ./grid { Grid }
 import ./meltwater { Meltwater }
@@ -7,7 +8,7 @@ import ./plan { Plan, Work }
 import ./proposer { Proposer }
 import ./repairs { Repair, times_listed }
 import ./site { Outlook, Site, a_year_older, aged }
-import ./spot { Age, Found, Years }
+import ./spot { Found }
 import ./survey { Survey }
 
 // The deck at the end of a year. Lists of cells and spaces are in rising order.

@@ -1,9 +1,11 @@
 // The upkeep that an operator is thinking of buying.
 
+import ./calendar { Years, max_years }
+import ./coats { Sealer }
 import ./conditions { Distance, Ppm }
 import ./grid { Grid, Zone }
 import ./salt { Percent }
-import ./spot { Condition, Sealer, Spot, Years, max_years }
+import ./spot { Condition, Spot }
 
 // Patches the damaged cells. If several patches apply to a cell in one year, the deepest is cut.
 pub data Patch {

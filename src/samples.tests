@@ -1,9 +1,9 @@
 // Small decks, zones and work for the other tests.
 
 import random { Rng }
+import ./coats { Sealer }
 import ./grid { Grid, Zone }
 import ./plan { Patch, Work }
-import ./spot { Sealer }
 import ./survey { Cell, Space, Survey }
 
 // The numbers from `first` to `last`, inclusive.

@@ -6,7 +6,7 @@ import ./grid { Grid }
 import ./meltwater
 import ./plan { Plan, Work }
 import ./salt { Percent, Ppb, is_salt_at, layer_mm, ug_per_m2_in_ppb }
-import ./spot { Condition, Found, Spot, Years }
+import ./spot { Condition, Found, Spot }
 import ./survey { Survey }
 
 const days_per_month = 30

@@ -2,13 +2,13 @@
 // The two share only `Salt`, which salt.tests checks against Fick's law.
 
 import random { Rng }
+import ./coats { Sealer }
 import ./conditions { Concrete, Steel, Winter }
 import ./inspection { Finding, FindingKind, Inspection }
 import ./plan { Treatment, Work }
 import ./readings { Reading }
 import ./salt { Salt }
 import ./samples { bare_floor, columns, random_work }
-import ./spot { Sealer }
 
 // The first cell of a floor that has two, with all that decides how it ages.
 data Trial {

@@ -1,21 +1,12 @@
 // One cell of the slab as it ages: its salt, its steel's rust and the work that's done on it.
 
-import ./coats { Coat, Coats }
+import ./coats { Coat, Coats, Sealer }
 import ./conditions { Concrete, Steel }
 import ./salt { Percent, Ppb, Salt, is_salt_at }
 import ./survey { Cell, CrackWidth, Depth }
 
 // A cell is `damaged` once rust has broken its surface away.
 pub type Condition = sound | rusting | damaged
-
-export const max_years = 1000
-
-pub type Years = Int where 1 <= it <= max_years
-pub type Age = Int where 0 <= it <= max_years
-
-// When it's new, a sealer blocks this share of the salt that would enter. It wears evenly to
-// nothing over its life. Of a cell's coats, only the one that then blocks most counts.
-pub data Sealer { blocks_percent: Percent, life_years: Years }
 
 // All that an inspection found on one cell.
 pub data Found {
