@@ -2,15 +2,16 @@
 
 import ./src/calendar { Years, max_years }
 import ./src/conditions { Conditions }
-import ./src/forecast { Forecast, Slab, YearEnd, opening_site }
 import ./src/inspection { Inspection, covers, finds }
 import ./src/meltwater { Meltwater }
 import ./src/plan { Plan }
 import ./src/proposer { Proposer }
 import ./src/ranking { Outcome }
 import ./src/repairs { times_listed }
+import ./src/reports { Forecast, YearEnd }
 import ./src/salt { is_salt_at }
 import ./src/site { Core, Outlook, Site, aged }
+import ./src/slab { Slab, opening_site }
 import ./src/survey { BadSurvey, Survey }
 
 // One floor of a garage. No call changes it, so several threads may use it at once.

@@ -1,5 +1,5 @@
-import ./forecast { closed_by_any }
 import ./grid { Zone }
+import ./reports { closed_by_any }
 import ./samples { bare_floor, park }
 
 // Two rows of nine 1 m cells. The first row is three spaces, and the second is an aisle.

@@ -1,7 +1,7 @@
 // Compares plans by when the steel begins to rust.
 
-import ./forecast { Forecast }
 import ./grid { Grid }
+import ./reports { Forecast }
 
 // How one plan turns out.
 pub data Outcome {

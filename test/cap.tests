@@ -3,12 +3,12 @@
 import random
 import /saltdeck { Deck }
 import /src/conditions { Conditions, RepairRules }
-import /src/forecast { YearEnd }
 import /src/grid { Zone }
 import /src/inspection { Finding, Inspection }
 import /src/plan { Patch, Plan, Treatment }
 import /src/proposer { Proposer }
 import /src/repairs { Repair }
+import /src/reports { YearEnd }
 import /src/samples { bare_floor, columns, numbers, park, rough_floor }
 
 // A level deck with no cars, on which just these cells are found damaged.

@@ -3,11 +3,11 @@
 import random { Rng }
 import /saltdeck { Deck, explain, typical_conditions }
 import /src/coats { Sealer }
-import /src/forecast { YearEnd }
 import /src/grid { Grid, Zone }
 import /src/inspection { Finding, Inspection }
 import /src/plan { Patch, Plan, Treatment, Work }
 import /src/readings { Reading }
+import /src/reports { YearEnd }
 import /src/samples { bare_floor, columns, park, random_work, random_zone, rough_floor, short_bay }
 import /src/spot { Condition }
 import /src/survey { Survey }

@@ -1,4 +1,4 @@
-// Ages a whole deck under a plan, and reports on each year.
+// Ages all the cells of a deck together, and reports on them.
 
 import ./calendar { Age, Years }
 import ./conditions { Conditions, Steel }
@@ -6,80 +6,10 @@ import ./grid { Grid }
 import ./meltwater { Meltwater }
 import ./plan { Plan, Work }
 import ./proposer { Proposer }
-import ./repairs { Repair, times_listed }
+import ./reports { YearEnd, closed_by_any }
 import ./site { Outlook, Site, a_year_older, aged }
 import ./spot { Found }
 import ./survey { Survey }
-
-// The deck at the end of a year. Lists of cells and spaces are in rising order.
-pub data YearEnd {
-  // Years count from today, which is year 0.
-  year: Age,
-  // The area that the plan patched when this year began.
-  patched_m2: F64,
-  // The area whose steel is rusting under a surface that's still whole.
-  rusting_m2: F64,
-  damaged_m2: F64,
-  damaged_cells: List<Size>,
-  // Each damaged cell is in exactly one of these. They're proposed again until they're patched.
-  repairs: List<Repair>,
-  // The spaces that the repairs would close between them, each listed once.
-  closed_spaces: List<Size>,
-  // The numbers of cells in `patched_m2` and `rusting_m2`. Unlike areas, they add up exactly.
-  patched_count: Size,
-  rusting_count: Size,
-}
-
-// `cells` has an item for each cell of the survey.
-pub data Forecast { years: List<YearEnd>, cells: List<Outlook> }
-
-// Returns the spaces that would close if all of the repairs were made, in rising order.
-pub fn closed_by_any(repairs: [Repair]) -> List<Size> {
-  // **Counted once.**
-  claim every space: Size {
-    result.count_of(space)
-      == if repairs.any(repair => repair.closed_spaces.has(space)) { 1 } else { 0 }
-  }
-
-  var spaces = Set<Size>()
-  for index, repair in repairs {
-    invariant every space: Size {
-      spaces.has(space) == repairs[..index].any(done => done.closed_spaces.has(space))
-    }
-
-    spaces.extend(repair.closed_spaces)
-  }
-
-  spaces.keys().sorted()
-}
-
-pub spec fn YearEnd.has_one_repair_per_cell(self) -> Bool {
-  every cell: Size {
-    times_listed(@repairs, cell) == if @damaged_cells.has(cell) { 1 } else { 0 }
-  }
-}
-
-pub spec fn YearEnd.counts_spaces_once(self) -> Bool {
-  every space: Size {
-    is_closed = @repairs.any(repair => repair.closed_spaces.has(space))
-    @closed_spaces.count_of(space) == (if is_closed { 1 } else { 0 })
-      and every repair in @repairs { repair.closed_spaces.count_of(space) <= 1 }
-  }
-}
-
-// True if the year lists and counts the cells that it should, when they're in these states.
-pub spec fn YearEnd.reports_on(self, sites: [Site?], grid: Grid) -> Bool {
-  (every cell in @damaged_cells { cell < sites.size and @damaged_cells.count_of(cell) == 1 })
-    and (every cell, place in sites {
-      @damaged_cells.has(cell) == (place is some(site) and site.spot.condition() == :damaged)
-    })
-    and @rusting_count
-      == sites.count(place => place is some(site) and site.spot.condition() == :rusting)
-    and @patched_count == sites.count(place => place is some(site) and site.was_patched_this_year)
-    and grid.is_area_of(@damaged_m2, @damaged_cells.size)
-    and grid.is_area_of(@rusting_m2, @rusting_count)
-    and grid.is_area_of(@patched_m2, @patched_count)
-}
 
 // Every cell of a deck as it ages. A wall has no site.
 pub type Slab {
