@@ -1,5 +1,6 @@
 // Forecasts where and when road salt will damage a parking deck. C++ makes the calls in this file.
 
+import ./src/aging_cell { AgingCell, Core, Outlook, aged }
 import ./src/calendar { Years, max_years }
 import ./src/conditions { Conditions }
 import ./src/inspection { Inspection, covers, finds }
@@ -10,8 +11,7 @@ import ./src/ranking { Outcome }
 import ./src/repairs { times_listed }
 import ./src/reports { Forecast, YearEnd }
 import ./src/salt { is_salt_at }
-import ./src/site { Core, Outlook, Site, aged }
-import ./src/slab { Slab, opening_site }
+import ./src/slab { Slab, opening_cell }
 import ./src/survey { BadSurvey, Survey }
 
 // One floor of a garage. No call changes it, so several threads may use it at once.
@@ -29,10 +29,10 @@ pub type Deck {
   claim if @inspected is some(slab) {
     slab.grid == @survey.grid
       and slab.steel == @conditions.steel
-      and every cell, place in slab.sites {
+      and every cell, place in slab.cells {
         is_today(
           place,
-          opening_site(@survey, @conditions, @water, cell),
+          opening_cell(@survey, @conditions, @water, cell),
           @survey,
           @inspection,
           cell,
@@ -92,7 +92,7 @@ export fn Deck.meltwater(self) -> Meltwater {
 // Reports on the deck as it is today, in the form of a year's end.
 export fn Deck.today(self) -> YearEnd {
   claim result.year == 0 and result.patched_count == 0
-  claim result.reports_on(@sites_after(Plan {}, 0), @survey.grid)
+  claim result.reports_on(@cells_after(Plan {}, 0), @survey.grid)
 
   // **One repair.**
   claim result.has_one_repair_per_cell()
@@ -121,7 +121,7 @@ export fn Deck.today(self) -> YearEnd {
 export fn Deck.core_today(self, cell: Size) -> Core {
   require @survey.has_floor(cell)
 
-  claim @site_today(cell) is some(site) and result == site.core()
+  claim @cell_today(cell) is some(aging) and result == aging.core()
   claim is_salt_at(result.steel_ppb, result.layers_ppb, @survey.cells[cell].cover_mm)
 
   // **Threshold.**
@@ -159,7 +159,7 @@ export fn Deck.forecast(self, plan: Plan, years: Years) -> Forecast {
 
   // Each year reports on the cells as they are at its end, which is also what their cores show.
   claim every index, year in result.years {
-    year.year == index + 1 and year.reports_on(@sites_after(plan, index + 1), @survey.grid)
+    year.year == index + 1 and year.reports_on(@cells_after(plan, index + 1), @survey.grid)
   }
 
   // **One repair.**
@@ -187,32 +187,32 @@ export fn Deck.forecast(self, plan: Plan, years: Years) -> Forecast {
   proposer = Proposer.new(@survey, @conditions.repairs)
   var slab = @slab_today(), year_ends = List<YearEnd>()
   for done in 0..years {
-    invariant identical(slab.sites, @sites_after(plan, done)) and slab.grid == @survey.grid
+    invariant identical(slab.cells, @cells_after(plan, done)) and slab.grid == @survey.grid
     invariant year_ends.size == done
     invariant every index, year in year_ends {
-      year.year == index + 1 and year.reports_on(@sites_after(plan, index + 1), @survey.grid)
+      year.year == index + 1 and year.reports_on(@cells_after(plan, index + 1), @survey.grid)
     }
 
     invariant every year in year_ends {
       every cell in year.damaged_cells {
-        cell < slab.sites.size
-          and slab.sites[cell] is some(site)
-          and site.outlook.has_rusted_by(year.year)
+        cell < slab.cells.size
+          and slab.cells[cell] is some(aging)
+          and aging.outlook.has_rusted_by(year.year)
       }
     }
 
-    invariant every cell, place in slab.sites { (place is not none) == @survey.has_floor(cell) }
-    invariant every cell, place in slab.sites {
-      if place is some(site) {
-        site.months_passed == 12 * done
-          and site.spot.cover_mm == @survey.cells[cell].cover_mm
-          and @site_today(cell) is some(today)
-          and site.start == today.start
+    invariant every cell, place in slab.cells { (place is not none) == @survey.has_floor(cell) }
+    invariant every cell, place in slab.cells {
+      if place is some(aging) {
+        aging.months_passed == 12 * done
+          and aging.state.cover_mm == @survey.cells[cell].cover_mm
+          and @cell_today(cell) is some(today)
+          and aging.start == today.start
       }
     }
 
     slab.pass_year(plan, done + 1)
-    prove identical(slab.sites, @sites_after(plan, done + 1))
+    prove identical(slab.cells, @cells_after(plan, done + 1))
     year_ends.push(slab.year_end(done + 1, proposer))
   }
 
@@ -255,7 +255,7 @@ export fn Deck.cores(self, cell: Size, plan: Plan, years: Years) -> List<Core> {
 
   claim result.size == years
   claim every index, core in result {
-    @site_after(cell, plan, index + 1) is some(site) and core == site.core()
+    @cell_after(cell, plan, index + 1) is some(aging) and core == aging.core()
   }
 
   // **Threshold.** Damage that was found lasts until a patch is due, and then the rule is as usual.
@@ -279,33 +279,33 @@ export fn Deck.cores(self, cell: Size, plan: Plan, years: Years) -> List<Core> {
     result[done].keeps_salt_of(result[done - 1], plan, @survey.grid, cell, done + 1)
   }
 
-  var site = @floor_today(cell), cores = List<Core>()
+  var aging = @floor_today(cell), cores = List<Core>()
   for passed in 0..years {
-    invariant cores.size == passed and site.months_passed == 12 * passed
-    invariant identical(@site_after(cell, plan, passed), some(site))
+    invariant cores.size == passed and aging.months_passed == 12 * passed
+    invariant identical(@cell_after(cell, plan, passed), some(aging))
 
-    invariant site.spot.is_found_damaged
+    invariant aging.state.is_found_damaged
       == (@finds_damage(cell) and not plan.patches_by(@survey.grid, cell, passed))
 
     invariant if @core_today(cell) returns today {
       if passed > 0 { cores[0].keeps_salt_of(today, plan, @survey.grid, cell, 1) }
     }
 
-    invariant if cores.last() is some(last) { last == site.core() }
+    invariant if cores.last() is some(last) { last == aging.core() }
     invariant every done in 1..passed {
       cores[done].keeps_salt_of(cores[done - 1], plan, @survey.grid, cell, done + 1)
     }
 
-    spec before = site
-    site.pass_year(plan.work_on(@survey.grid, cell, passed + 1))
-    core = site.core()
+    spec before = aging
+    aging.pass_year(plan.work_on(@survey.grid, cell, passed + 1))
+    core = aging.core()
     prove if before.core() returns last {
       core.keeps_salt_of(last, plan, @survey.grid, cell, passed + 1)
     }
 
-    prove site.spot.is_found_damaged
+    prove aging.state.is_found_damaged
       == (@finds_damage(cell) and not plan.patches_by(@survey.grid, cell, passed + 1))
-    prove core.agrees_with(@conditions.steel.threshold_ppm, site.spot.is_found_damaged)
+    prove core.agrees_with(@conditions.steel.threshold_ppm, aging.state.is_found_damaged)
     cores.push(core)
   }
 
@@ -314,58 +314,58 @@ export fn Deck.cores(self, cell: Size, plan: Plan, years: Years) -> List<Core> {
 
 fn Deck.slab_today(self) -> Slab {
   claim result.grid == @survey.grid and result.steel == @conditions.steel
-  claim every cell, place in result.sites {
-    identical(place, @site_today(cell)) and @has_today(place, cell)
+  claim every cell, place in result.cells {
+    identical(place, @cell_today(cell)) and @has_today(place, cell)
   }
 
   @inspected else Slab.new(@survey, @conditions, @water)
 }
 
-fn Deck.site_today(self, cell: Size) -> Site? {
+fn Deck.cell_today(self, cell: Size) -> AgingCell? {
   if @inspected is some(slab) {
-    try slab.sites.get(cell)
+    try slab.cells.get(cell)
   } else {
-    opening_site(@survey, @conditions, @water, cell)
+    opening_cell(@survey, @conditions, @water, cell)
   }
 }
 
-fn Deck.floor_today(self, cell: Size) -> Site {
+fn Deck.floor_today(self, cell: Size) -> AgingCell {
   proved require @survey.has_floor(cell)
-  claim identical(@site_today(cell), some(result)) and @has_today(result, cell)
-  claim result.spot.steel == @conditions.steel
+  claim identical(@cell_today(cell), some(result)) and @has_today(result, cell)
+  claim result.state.steel == @conditions.steel
 
-  @site_today(cell) else panic("every floor cell has a site")
+  @cell_today(cell) else panic("every floor cell ages")
 }
 
 // **The past.** A cell that no finding covers is today just as its past work has left it.
 spec fn is_today(
-  place: Site?,
-  opening: Site?,
+  place: AgingCell?,
+  opening: AgingCell?,
   survey: Survey,
   inspection: Inspection,
   cell: Size,
 ) -> Bool {
-  site = place else return not survey.has_floor(cell)
+  aging = place else return not survey.has_floor(cell)
   past = aged(opening, survey.grid, cell, inspection.past_work, inspection.age_years)
   survey.has_floor(cell)
-    and site.is_at_start()
-    and site.spot.cover_mm == survey.cells[cell].cover_mm
-    and site.spot.is_found_damaged == finds(inspection.findings, :damaged, survey.grid, cell)
+    and aging.is_at_start()
+    and aging.state.cover_mm == survey.cells[cell].cover_mm
+    and aging.state.is_found_damaged == finds(inspection.findings, :damaged, survey.grid, cell)
     and (covers(inspection.findings, survey.grid, cell)
-      or (past is some(replayed) and site.goes_on_from(replayed)))
+      or (past is some(replayed) and aging.goes_on_from(replayed)))
 }
 
-spec fn Deck.has_today(self, place: Site?, cell: Size) -> Bool {
-  is_today(place, opening_site(@survey, @conditions, @water, cell), @survey, @inspection, cell)
+spec fn Deck.has_today(self, place: AgingCell?, cell: Size) -> Bool {
+  is_today(place, opening_cell(@survey, @conditions, @water, cell), @survey, @inspection, cell)
 }
 
 spec fn Deck.finds_damage(self, cell: Size) -> Bool {
   @survey.has_floor(cell) and finds(@inspection.findings, :damaged, @survey.grid, cell)
 }
 
-// A cell as it is after some years of a plan. A wall has no site.
-spec fn Deck.site_after(self, cell: Size, plan: Plan, years: Int) -> Site? {
-  aged(@site_today(cell), @survey.grid, cell, plan, years)
+// A cell as it is after some years of a plan. A wall is none.
+spec fn Deck.cell_after(self, cell: Size, plan: Plan, years: Int) -> AgingCell? {
+  aged(@cell_today(cell), @survey.grid, cell, plan, years)
 }
 
 // Only a wall is let off. That's spelled out, so that a slip in `has_floor` can't hide a cell.
@@ -373,14 +373,14 @@ spec fn Deck.is_outlook_of(self, outlook: Outlook, cell: Size, plan: Plan, years
   surveyed = @survey.cells.get(cell) else return false
   if surveyed.kind == :wall { return outlook == Outlook {} }
 
-  today = @site_today(cell) else return false
-  site = @site_after(cell, plan, years) else return false
-  site.start.starts_from(today.spot)
-    and site.history.size == 12 * years
-    and site.history.all(month => is_salt_at(month.steel_ppb, month.layers_ppb, surveyed.cover_mm))
-    and outlook.sums_up(site.start, site.history, @conditions.steel.threshold_ppm)
+  today = @cell_today(cell) else return false
+  aging = @cell_after(cell, plan, years) else return false
+  aging.start.starts_from(today.state)
+    and aging.history.size == 12 * years
+    and aging.history.all(month => is_salt_at(month.steel_ppb, month.layers_ppb, surveyed.cover_mm))
+    and outlook.sums_up(aging.start, aging.history, @conditions.steel.threshold_ppm)
 }
 
-spec fn Deck.sites_after(self, plan: Plan, years: Int) -> List<Site?> {
-  range_list(0, @survey.cells.size).map(cell => @site_after(cell, plan, years))
+spec fn Deck.cells_after(self, plan: Plan, years: Int) -> List<AgingCell?> {
+  range_list(0, @survey.cells.size).map(cell => @cell_after(cell, plan, years))
 }

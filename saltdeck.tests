@@ -41,9 +41,9 @@ test "if none is tracked off, the salt that cars bring is all on or in the concr
   deck = bay(conditions)
   var ug = 0
   for cell in 0..4 {
-    var site = deck.floor_today(cell)
-    site.pass_year([])
-    ug += 12 * (site.spot.salt.loose + site.core().layers_ppb.sum())
+    var aging = deck.floor_today(cell)
+    aging.pass_year([])
+    ug += 12 * (aging.state.salt.loose + aging.core().layers_ppb.sum())
   }
 
   expect 11_999_800 <= ug <= 12_000_000

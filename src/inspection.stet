@@ -1,10 +1,10 @@
 // What the operator knows about a deck that isn't new.
 
 import ./calendar { Age }
+import ./cell_state { Found }
 import ./grid { Grid, Zone }
 import ./plan { Plan }
 import ./readings { Reading, are_in_order, depths_rise, layers }
-import ./spot { Found }
 import ./survey { BadSurvey, Survey }
 
 // `salt` has one or more readings, whose depths rise strictly and end inside the slab or at its

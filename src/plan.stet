@@ -1,11 +1,11 @@
 // The upkeep that an operator is thinking of buying.
 
 import ./calendar { Years, max_years }
+import ./cell_state { CellState, Condition }
 import ./coats { Sealer }
 import ./conditions { Distance, Ppm }
 import ./grid { Grid, Zone }
 import ./salt { Percent }
-import ./spot { Condition, Spot }
 
 // Patches the damaged cells. If several patches apply to a cell in one year, the deepest is cut.
 pub data Patch {
@@ -112,7 +112,7 @@ fn book(edit by_cell: [List<Work>], grid: Grid, zone: Zone, work: Work) {
   }
 }
 
-pub fn Patch.applies_to(self, spot: Spot) -> Bool {
-  if spot.condition() == :damaged { return true }
-  @also_over_ppm is some(ppm) and spot.salt.at_depth(spot.cover_mm) > 1000 * ppm
+pub fn Patch.applies_to(self, state: CellState) -> Bool {
+  if state.condition() == :damaged { return true }
+  @also_over_ppm is some(ppm) and state.salt.at_depth(state.cover_mm) > 1000 * ppm
 }

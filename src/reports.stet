@@ -1,9 +1,9 @@
 // The reports on a whole deck that callers read, and the rules that they keep.
 
+import ./aging_cell { AgingCell, Outlook }
 import ./calendar { Age }
 import ./grid { Grid }
 import ./repairs { Repair, times_listed }
-import ./site { Outlook, Site }
 
 // The deck at the end of a year. Lists of cells and spaces are in rising order.
 pub data YearEnd {
@@ -62,14 +62,14 @@ pub spec fn YearEnd.counts_spaces_once(self) -> Bool {
 }
 
 // True if the year lists and counts the cells that it should, when they're in these states.
-pub spec fn YearEnd.reports_on(self, sites: [Site?], grid: Grid) -> Bool {
-  (every cell in @damaged_cells { cell < sites.size and @damaged_cells.count_of(cell) == 1 })
-    and (every cell, place in sites {
-      @damaged_cells.has(cell) == (place is some(site) and site.spot.condition() == :damaged)
+pub spec fn YearEnd.reports_on(self, cells: [AgingCell?], grid: Grid) -> Bool {
+  (every cell in @damaged_cells { cell < cells.size and @damaged_cells.count_of(cell) == 1 })
+    and (every cell, place in cells {
+      @damaged_cells.has(cell) == (place is some(aging) and aging.state.condition() == :damaged)
     })
     and @rusting_count
-      == sites.count(place => place is some(site) and site.spot.condition() == :rusting)
-    and @patched_count == sites.count(place => place is some(site) and site.was_patched_this_year)
+      == cells.count(place => place is some(aging) and aging.state.condition() == :rusting)
+    and @patched_count == cells.count(place => place is some(aging) and aging.was_patched_this_year)
     and grid.is_area_of(@damaged_m2, @damaged_cells.size)
     and grid.is_area_of(@rusting_m2, @rusting_count)
     and grid.is_area_of(@patched_m2, @patched_count)

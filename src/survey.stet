@@ -11,6 +11,7 @@ pub type CarsPerDay = F64 where 0.0 <= it <= 1440.0
 // out, such as a column or a curbed stairwell.
 pub type CellKind = floor | drain | wall
 
+// One cell as it was surveyed.
 pub data Cell {
   kind: CellKind = :floor,
   // The height of the surface above any datum. Slopes are the differences between cells.

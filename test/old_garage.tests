@@ -2,6 +2,7 @@
 
 import random { Rng }
 import /saltdeck { Deck, explain, typical_conditions }
+import /src/cell_state { Condition }
 import /src/coats { Sealer }
 import /src/grid { Grid, Zone }
 import /src/inspection { Finding, Inspection }
@@ -9,7 +10,6 @@ import /src/plan { Patch, Plan, Treatment, Work }
 import /src/readings { Reading }
 import /src/reports { YearEnd }
 import /src/samples { bare_floor, columns, park, random_work, random_zone, rough_floor, short_bay }
-import /src/spot { Condition }
 import /src/survey { Survey }
 
 fn row(heights_mm: [Int]) -> Survey { bare_floor(heights_mm.size, heights_mm, thickness_mm: 180) }

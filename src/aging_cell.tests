@@ -1,5 +1,5 @@
-// Compares a Site with a plain model of the rules in NOTES.md, on random materials and schedules.
-// The two share only `Salt`, which salt.tests checks against Fick's law.
+// Compares an AgingCell with a plain model of the rules in README.md and NOTES.md, on random
+// materials and schedules. The two share only `Salt`, which salt.tests checks against Fick's law.
 
 import random { Rng }
 import ./coats { Sealer }
@@ -227,15 +227,15 @@ fn plain_cores(trial: Trial) -> List<Core> {
 
 fn real_cores(trial: Trial) -> List<Core> {
   Trial { survey, inspection, .. } = trial
-  var site = Site.new(survey, trial.conditions, 0, trial.dried_ul)
+  var aging = AgingCell.new(survey, trial.conditions, 0, trial.dried_ul)
   for done in 0..inspection.age_years {
-    site.pass_year(inspection.past_work.work_on(survey.grid, 0, done + 1))
+    aging.pass_year(inspection.past_work.work_on(survey.grid, 0, done + 1))
   }
 
-  site.begin_today(inspection.by_cell(survey)[0])
-  [site.core()] + List.filled_by(trial_years, done => {
-    site.pass_year(trial.plan.work_on(survey.grid, 0, done + 1))
-    site.core()
+  aging.begin_today(inspection.by_cell(survey)[0])
+  [aging.core()] + List.filled_by(trial_years, done => {
+    aging.pass_year(trial.plan.work_on(survey.grid, 0, done + 1))
+    aging.core()
   })
 }
 

@@ -1,4 +1,5 @@
-// One cell of the slab as it ages: its salt, its steel's rust and the work that's done on it.
+// What's in one cell at one moment: its salt, its steel's rust, its crack and its coats. It begins
+// from the survey's `Cell`, which never changes, and an `AgingCell` takes it through the years.
 
 import ./coats { Coat, Coats, Sealer }
 import ./conditions { Concrete, Steel }
@@ -37,7 +38,7 @@ const open_crack_um = 1000
 // Steel under dry floor rusts at this share of the rate under a pond, on the damp in the air.
 const dry_rust_percent = 25
 
-pub type Spot {
+pub type CellState {
   pub readonly salt: Salt,
   pub readonly cover_mm: Depth,
   pub readonly steel: Steel,
@@ -67,22 +68,27 @@ pub type Spot {
   // **Coats.** Only a patch removes a coat.
   claim every method except [patch] { (old @coats.applied).is_prefix_of(@coats.applied) }
 
-pub fn Spot.new(cell: Cell, thickness_mm: Depth, concrete: Concrete, steel: Steel) -> Spot {
+pub fn CellState.new(
+  cell: Cell,
+  thickness_mm: Depth,
+  concrete: Concrete,
+  steel: Steel,
+) -> CellState {
   salt = Salt.new(thickness_mm)
-  Spot { salt, cover_mm: cell.cover_mm, steel, concrete, crack_um: cell.crack_um }
+  CellState { salt, cover_mm: cell.cover_mm, steel, concrete, crack_um: cell.crack_um }
 }
 
-pub fn Spot.condition(self) -> Condition {
+pub fn CellState.condition(self) -> Condition {
   claim (result == :sound) == (@rust_nm == 0)
 
   if @rust_nm == 0 { return :sound }
   if @rust_nm < @breaking_rust_nm() { :rusting } else { :damaged }
 }
 
-fn Spot.breaking_rust_nm(self) -> Size { 1000 * @steel.breaking_rust_um_per_mm * @cover_mm }
+fn CellState.breaking_rust_nm(self) -> Size { 1000 * @steel.breaking_rust_um_per_mm * @cover_mm }
 
-// Brings the spot into line with what an inspection found.
-pub fn Spot.correct(edit self, found: Found) {
+// Brings the cell into line with what an inspection found.
+pub fn CellState.correct(edit self, found: Found) {
   proved require not @is_found_damaged
   claim @is_found_damaged == found.is_damaged
   claim if found == Found {} { identical(self, old self) }
@@ -120,8 +126,8 @@ pub fn Spot.correct(edit self, found: Found) {
   @is_found_damaged = proof_only(found.is_damaged)
 }
 
-// Ages the spot by a month in which cars leave `new_salt` on it. `wetness` is 100 in a pond.
-pub fn Spot.pass_month(edit self, new_salt: Size, wetness: Percent) {
+// Ages the cell by a month in which cars leave `new_salt` on it. `wetness` is 100 in a pond.
+pub fn CellState.pass_month(edit self, new_salt: Size, wetness: Percent) {
   // **Threshold.** Sound steel begins to rust exactly when the salt at its depth passes it.
   claim if old @rust_nm == 0 {
     (@rust_nm > 0) == (@salt.at_depth(@cover_mm) > 1000 * @steel.threshold_ppm)
@@ -148,25 +154,25 @@ fn monthly_rust_nm(steel: Steel, wetness: Percent) -> Size {
   (1000 * steel.rust_um_per_year * percent).ceil_div(12 * 100)
 }
 
-fn Spot.diffusion(self) -> Size {
+fn CellState.diffusion(self) -> Size {
   opening = min(@crack_um, open_crack_um)
   @concrete.diffusion_mm2_per_year
     + @concrete.crack_diffusion_mm2_per_year * opening / open_crack_um
 }
 
 // A surface that has broken away holds no sealer.
-fn Spot.blocked_percent(self) -> Percent {
+fn CellState.blocked_percent(self) -> Percent {
   if @condition() == :damaged { 0 } else { @coats.blocked_percent() }
 }
 
-pub fn Spot.wash(edit self, removes: Percent) {
+pub fn CellState.wash(edit self, removes: Percent) {
   claim @salt.layers == old @salt.layers and @rust_nm == old @rust_nm
 
   @salt.sweep(removes)
 }
 
 // Puts on a new coat, over any old ones.
-pub fn Spot.seal(edit self, sealer: Sealer) {
+pub fn CellState.seal(edit self, sealer: Sealer) {
   // **Sealing.**
   claim @salt.layers == old @salt.layers and @rust_nm == old @rust_nm
   claim @coats.applied == old @coats.applied + [Coat { sealer, since: @coats.month }]
@@ -175,7 +181,7 @@ pub fn Spot.seal(edit self, sealer: Sealer) {
 }
 
 // Cleans the steel, and replaces the concrete around it with some that's uncracked and unsealed.
-pub fn Spot.patch(edit self, behind_steel_mm: Size) {
+pub fn CellState.patch(edit self, behind_steel_mm: Size) {
   claim @rust_nm == 0 and @coats.applied.is_empty() and not @is_found_damaged
 
   @salt.cut_out(@cover_mm + behind_steel_mm)
