@@ -94,25 +94,11 @@ export fn Deck.today(self) -> YearEnd {
   claim result.year == 0 and result.patched_count == 0
   claim result.reports_on(@cells_after(Plan {}, 0), @survey.grid)
 
-  // **One repair.**
-  claim result.has_one_repair_per_cell()
+  // **One repair**, **Counted once** and **Cap.** Damage that was found is repaired too.
+  claim result.keeps_repair_rules(@survey, @conditions.repairs)
   claim every cell in 0..@survey.cells.size {
     if @finds_damage(cell) { times_listed(result.repairs, cell) == 1 }
   }
-
-  claim every repair in result.repairs {
-    repair.is_job_or_part(result.damaged_cells, @survey, @conditions.repairs)
-      and repair.measures_its_cells(@survey.grid)
-  }
-
-  // **Counted once.**
-  claim result.counts_spaces_once()
-  claim every repair in result.repairs {
-    repair.closes_just_what_it_disturbs(@survey, @conditions.repairs)
-  }
-
-  // **Cap.**
-  claim every repair in result.repairs { repair.keeps_to_the_cap(@survey, @conditions.repairs) }
 
   @slab_today().year_end(0, Proposer.new(@survey, @conditions.repairs))
 }
@@ -162,27 +148,8 @@ export fn Deck.forecast(self, plan: Plan, years: Years) -> Forecast {
     year.year == index + 1 and year.reports_on(@cells_after(plan, index + 1), @survey.grid)
   }
 
-  // **One repair.**
-  claim every year in result.years { year.has_one_repair_per_cell() }
-  claim every year in result.years {
-    every repair in year.repairs {
-      repair.is_job_or_part(year.damaged_cells, @survey, @conditions.repairs)
-        and repair.measures_its_cells(@survey.grid)
-    }
-  }
-
-  // **Counted once.**
-  claim every year in result.years { year.counts_spaces_once() }
-  claim every year in result.years {
-    every repair in year.repairs {
-      repair.closes_just_what_it_disturbs(@survey, @conditions.repairs)
-    }
-  }
-
-  // **Cap.**
-  claim every year in result.years {
-    every repair in year.repairs { repair.keeps_to_the_cap(@survey, @conditions.repairs) }
-  }
+  // **One repair**, **Counted once** and **Cap.**
+  claim every year in result.years { year.keeps_repair_rules(@survey, @conditions.repairs) }
 
   proposer = Proposer.new(@survey, @conditions.repairs)
   var slab = @slab_today(), year_ends = List<YearEnd>()

@@ -2,8 +2,10 @@
 
 import ./aging_cell { AgingCell, Outlook }
 import ./calendar { Age }
+import ./conditions { RepairRules }
 import ./grid { Grid }
 import ./repairs { Repair, times_listed }
+import ./survey { Survey }
 
 // The deck at the end of a year. Lists of cells and spaces are in rising order.
 pub data YearEnd {
@@ -47,13 +49,26 @@ pub fn closed_by_any(repairs: [Repair]) -> List<Size> {
   spaces.keys().sorted()
 }
 
-pub spec fn YearEnd.has_one_repair_per_cell(self) -> Bool {
+// All the rules about a report's repairs, whether it's for today or for a year's end.
+pub spec fn YearEnd.keeps_repair_rules(self, survey: Survey, rules: RepairRules) -> Bool {
+  // **One repair.**
+  @has_one_repair_per_cell()
+    and @repairs.all(repair => repair.is_job_or_part(@damaged_cells, survey, rules))
+    and @repairs.all(repair => repair.measures_its_cells(survey.grid))
+    // **Counted once.**
+    and @counts_spaces_once()
+    and @repairs.all(repair => repair.closes_just_what_it_disturbs(survey, rules))
+    // **Cap.**
+    and @repairs.all(repair => repair.keeps_to_the_cap(survey, rules))
+}
+
+spec fn YearEnd.has_one_repair_per_cell(self) -> Bool {
   every cell: Size {
     times_listed(@repairs, cell) == if @damaged_cells.has(cell) { 1 } else { 0 }
   }
 }
 
-pub spec fn YearEnd.counts_spaces_once(self) -> Bool {
+spec fn YearEnd.counts_spaces_once(self) -> Bool {
   every space: Size {
     is_closed = @repairs.any(repair => repair.closed_spaces.has(space))
     @closed_spaces.count_of(space) == (if is_closed { 1 } else { 0 })

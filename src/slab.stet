@@ -125,13 +125,7 @@ pub fn Slab.cells_where(self, passes: fn(AgingCell) -> Bool) -> List<Size> {
 }
 
 pub fn Slab.year_end(self, year: Age, proposer: Proposer) -> YearEnd {
-  claim result.has_one_repair_per_cell() and result.counts_spaces_once()
-  claim every repair in result.repairs {
-    repair.closes_just_what_it_disturbs(proposer.survey, proposer.rules)
-      and repair.measures_its_cells(proposer.survey.grid)
-      and repair.keeps_to_the_cap(proposer.survey, proposer.rules)
-      and repair.is_job_or_part(result.damaged_cells, proposer.survey, proposer.rules)
-  }
+  claim result.keeps_repair_rules(proposer.survey, proposer.rules)
 
   // No damage goes unreported, and no whole surface is sent for repair.
   claim result.year == year and result.reports_on(@cells, @grid)
