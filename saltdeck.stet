@@ -30,13 +30,7 @@ pub type Deck {
     slab.grid == @survey.grid
       and slab.steel == @conditions.steel
       and every cell, place in slab.cells {
-        is_today(
-          place,
-          opening_cell(@survey, @conditions, @water, cell),
-          @survey,
-          @inspection,
-          cell,
-        )
+        is_as_inspected(place, @survey, @conditions, @water, @inspection, cell)
       }
   } else {
     @inspection == Inspection {}
@@ -113,7 +107,7 @@ export fn Deck.core_today(self, cell: Size) -> Core {
   // **Threshold.**
   claim result.agrees_with(@conditions.steel.threshold_ppm, @finds_damage(cell))
 
-  @floor_today(cell).core()
+  @cell_today(cell)?.core() else panic("only a wall is none")
 }
 
 // Ages the deck from today under a plan, and returns each year's damage and repairs.
@@ -246,7 +240,8 @@ export fn Deck.cores(self, cell: Size, plan: Plan, years: Years) -> List<Core> {
     result[done].keeps_salt_of(result[done - 1], plan, @survey.grid, cell, done + 1)
   }
 
-  var aging = @floor_today(cell), cores = List<Core>()
+  var aging = @cell_today(cell) else panic("only a wall is none")
+  var cores = List<Core>()
   for passed in 0..years {
     invariant cores.size == passed and aging.months_passed == 12 * passed
     invariant identical(@cell_after(cell, plan, passed), some(aging))
@@ -279,16 +274,19 @@ export fn Deck.cores(self, cell: Size, plan: Plan, years: Years) -> List<Core> {
   cores
 }
 
+// Every cell as it is today.
 fn Deck.slab_today(self) -> Slab {
   claim result.grid == @survey.grid and result.steel == @conditions.steel
-  claim every cell, place in result.cells {
-    identical(place, @cell_today(cell)) and @has_today(place, cell)
-  }
+  claim every cell, place in result.cells { identical(place, @cell_today(cell)) }
 
   @inspected else Slab.new(@survey, @conditions, @water)
 }
 
+// One cell as it is today, for a call that has no need of the whole slab. A wall is none.
 fn Deck.cell_today(self, cell: Size) -> AgingCell? {
+  claim is_as_inspected(result, @survey, @conditions, @water, @inspection, cell)
+  claim if result is some(aging) { aging.state.steel == @conditions.steel }
+
   if @inspected is some(slab) {
     try slab.cells.get(cell)
   } else {
@@ -296,23 +294,18 @@ fn Deck.cell_today(self, cell: Size) -> AgingCell? {
   }
 }
 
-fn Deck.floor_today(self, cell: Size) -> AgingCell {
-  proved require @survey.has_floor(cell)
-  claim identical(@cell_today(cell), some(result)) and @has_today(result, cell)
-  claim result.state.steel == @conditions.steel
-
-  @cell_today(cell) else panic("every floor cell ages")
-}
-
+// True if this is how a cell can be today, given the deck's inspection.
 // **The past.** A cell that no finding covers is today just as its past work has left it.
-spec fn is_today(
+spec fn is_as_inspected(
   place: AgingCell?,
-  opening: AgingCell?,
   survey: Survey,
+  conditions: Conditions,
+  water: Meltwater,
   inspection: Inspection,
   cell: Size,
 ) -> Bool {
   aging = place else return not survey.has_floor(cell)
+  opening = opening_cell(survey, conditions, water, cell)
   past = aged(opening, survey.grid, cell, inspection.past_work, inspection.age_years)
   survey.has_floor(cell)
     and aging.is_at_start()
@@ -320,10 +313,6 @@ spec fn is_today(
     and aging.state.is_found_damaged == finds(inspection.findings, :damaged, survey.grid, cell)
     and (covers(inspection.findings, survey.grid, cell)
       or (past is some(replayed) and aging.goes_on_from(replayed)))
-}
-
-spec fn Deck.has_today(self, place: AgingCell?, cell: Size) -> Bool {
-  is_today(place, opening_cell(@survey, @conditions, @water, cell), @survey, @inspection, cell)
 }
 
 spec fn Deck.finds_damage(self, cell: Size) -> Bool {

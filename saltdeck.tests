@@ -41,7 +41,7 @@ test "if none is tracked off, the salt that cars bring is all on or in the concr
   deck = bay(conditions)
   var ug = 0
   for cell in 0..4 {
-    var aging = deck.floor_today(cell)
+    var aging = deck.cell_today(cell) else panic("it's floor")
     aging.pass_year([])
     ug += 12 * (aging.state.salt.loose + aging.core().layers_ppb.sum())
   }
