@@ -1,5 +1,7 @@
 // Forecasts where and when road salt will damage a parking deck. C++ makes the calls in this file.
 
+part proofs/loops
+
 import ./src/aging_cell { AgingCell, Core, Outlook, aged }
 import ./src/calendar { Years, max_years }
 import ./src/conditions { Conditions }
@@ -148,29 +150,8 @@ export fn Deck.forecast(self, plan: Plan, years: Years) -> Forecast {
   proposer = Proposer.new(@survey, @conditions.repairs)
   var slab = @slab_today(), year_ends = List<YearEnd>()
   for done in 0..years {
-    invariant identical(slab.cells, @cells_after(plan, done)) and slab.grid == @survey.grid
-    invariant year_ends.size == done
-    invariant every index, year in year_ends {
-      year.year == index + 1 and year.reports_on(@cells_after(plan, index + 1), @survey.grid)
-    }
-
-    invariant every year in year_ends {
-      every cell in year.damaged_cells {
-        cell < slab.cells.size
-          and slab.cells[cell] is some(aging)
-          and aging.outlook.has_rusted_by(year.year)
-      }
-    }
-
-    invariant every cell, place in slab.cells { (place is not none) == @survey.has_floor(cell) }
-    invariant every cell, place in slab.cells {
-      if place is some(aging) {
-        aging.months_passed == 12 * done
-          and aging.state.cover_mm == @survey.cells[cell].cover_mm
-          and @cell_today(cell) is some(today)
-          and aging.start == today.start
-      }
-    }
+    invariant @is_slab_after(slab, plan, done)
+    invariant @are_reports_so_far(year_ends, slab, plan, done)
 
     slab.pass_year(plan, done + 1)
     prove identical(slab.cells, @cells_after(plan, done + 1))
@@ -242,33 +223,12 @@ export fn Deck.cores(self, cell: Size, plan: Plan, years: Years) -> List<Core> {
 
   var aging = @cell_today(cell) else panic("only a wall is none")
   var cores = List<Core>()
-  for passed in 0..years {
-    invariant cores.size == passed and aging.months_passed == 12 * passed
-    invariant identical(@cell_after(cell, plan, passed), some(aging))
+  for done in 0..years {
+    invariant @is_cell_after(aging, cell, plan, done)
+    invariant @are_cores_so_far(cores, aging, cell, plan, done)
 
-    invariant aging.state.is_found_damaged
-      == (@finds_damage(cell) and not plan.patches_by(@survey.grid, cell, passed))
-
-    invariant if @core_today(cell) returns today {
-      if passed > 0 { cores[0].keeps_salt_of(today, plan, @survey.grid, cell, 1) }
-    }
-
-    invariant if cores.last() is some(last) { last == aging.core() }
-    invariant every done in 1..passed {
-      cores[done].keeps_salt_of(cores[done - 1], plan, @survey.grid, cell, done + 1)
-    }
-
-    spec before = aging
-    aging.pass_year(plan.work_on(@survey.grid, cell, passed + 1))
-    core = aging.core()
-    prove if before.core() returns last {
-      core.keeps_salt_of(last, plan, @survey.grid, cell, passed + 1)
-    }
-
-    prove aging.state.is_found_damaged
-      == (@finds_damage(cell) and not plan.patches_by(@survey.grid, cell, passed + 1))
-    prove core.agrees_with(@conditions.steel.threshold_ppm, aging.state.is_found_damaged)
-    cores.push(core)
+    aging.pass_year(plan.work_on(@survey.grid, cell, done + 1))
+    cores.push(aging.core())
   }
 
   cores
