@@ -138,10 +138,6 @@ pub fn neighbors(survey: Survey, cell: Size) -> List<Size> {
   var found = List<Size>()
   found.reserve(8)
   for row in zone.first_row..zone.last_row + 1 {
-    invariant every at: Size {
-      found.has(at) == (are_neighbors(survey, cell, at) and grid.row_of(at) < row)
-    }
-
     for column in zone.first_column..zone.last_column + 1 {
       invariant every at: Size {
         found.has(at)

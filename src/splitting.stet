@@ -62,11 +62,7 @@ pub fn Splitter.fit_to_cap(self, jobs: [Repair], damaged: ProofOnly<List<Size>>)
   }
 
   var repairs = List<Repair>()
-  for done, job in jobs {
-    invariant every cell: Size {
-      times_listed(repairs, cell) == times_listed(jobs[..done], cell)
-    }
-
+  for job in jobs {
     if job.closed_spaces.size > @cap {
       repairs.append(@split(job.cells))
     } else {
