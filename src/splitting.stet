@@ -50,19 +50,23 @@ pub fn Splitter.if_needed(survey: Survey, rules: RepairRules, closures: Closures
 }
 
 // Returns the repairs for the jobs of the `damaged` cells, in the order of their first cells.
-pub fn Splitter.fit_to_cap(self, jobs: [Repair], damaged: ProofOnly<List<Size>>) -> List<Repair> {
+pub fn Splitter.fit_to_cap(
+  self,
+  take jobs: List<Repair>,
+  damaged: ProofOnly<List<Size>>,
+) -> List<Repair> {
   proved require every job in jobs {
     job.joins_just_what_is_near(damaged, @survey.grid, @rules) and job.is_described(@survey, @rules)
   }
 
-  claim every cell: Size { times_listed(result, cell) == times_listed(jobs, cell) }
+  claim every cell: Size { times_listed(result, cell) == times_listed(old jobs, cell) }
   claim every repair in result { repair.is_job_or_part(damaged, @survey, @rules) }
   claim every repair in result {
     repair.is_described(@survey, @rules) and repair.keeps_to_the_cap(@survey, @rules)
   }
 
   var repairs = List<Repair>()
-  for job in jobs {
+  for job in take jobs {
     if job.closed_spaces.size > @cap {
       repairs.append(@split(job.cells))
     } else {
