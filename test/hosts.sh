@@ -2,18 +2,18 @@
 set -eu
 # Builds the library for C++, and runs the programs that call it. It runs in the package's folder.
 
-out=dist
+out=dist/hosts
 . hosts/cpp/build.sh
 
 compile tests
-dist/tests
+"$out/tests"
 
 compile floors
-dist/floors
+"$out/floors"
 
 compile planner
-dist/planner > dist/planner.txt
-diff hosts/cpp/planner.txt dist/planner.txt
+"$out/planner" > "$out/planner.txt"
+diff hosts/cpp/planner.txt "$out/planner.txt"
 
 compile large
-dist/large 40 250 40
+"$out/large" 40 250 40
