@@ -37,7 +37,7 @@ spec fn is_first_rust(month: Size?, ahead: Forecast) -> Bool {
     and ahead.cells.all(cell => first <= (cell.first_rust_month else first))
 }
 
-// The order that NOTES.md gives.
+// The order that README.md gives.
 pub spec fn Outcome.beats(self, other: Outcome) -> Bool {
   if @first_rust_month != other.first_rust_month {
     mine = @first_rust_month else return true
