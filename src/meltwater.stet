@@ -35,6 +35,7 @@ spec fn can_dry(dried: [Int], survey: Survey, winter: Winter) -> Bool {
   }
 }
 
+// Drips the slush, and then moves it a cell at a time until it has all come to rest.
 pub fn run(survey: Survey, winter: Winter) -> Meltwater {
   proved require survey.is_valid()
 
